@@ -1,0 +1,105 @@
+// The courtyard's laundry, and everything that can happen to it. A garment's id is its index.
+import ./garment { Garment, Hanging, Kind, Place, most_pins }
+import ./neighbor { Neighbor }
+import ./rope { Line, Position }
+
+// This is the position in front of your window, and how far to either side of it you can reach.
+pub const at_window: Position = 60
+pub const reach = 45
+
+pub type Yard {
+  pub readonly garments: List<Garment>,
+  pub readonly pin_count: Size,
+  pub readonly spare_pins: Int,
+  pub readonly tick: Int = 0,
+}
+  // Every pin is in the bag or on a garment, and the bag is never overdrawn.
+  claim @spare_pins >= 0 and @spare_pins + @garments.sum(it => it.pins()) == @pin_count
+  // No two garments share a stretch of rope, so there's no doubt about their order.
+  claim every i, a in @garments {
+    every j, b in @garments { i == j or not a.overlaps(b) }
+  }
+  claim every item in @garments {
+    if item.place is :folded(_) { item.is_dry() }
+  }
+
+pub fn Yard.new(pin_count: Size) -> Yard { Yard { garments: [], pin_count, spare_pins: pin_count } }
+
+// Adds a soaking garment, which its owner will hand over at the tick `arrives`.
+pub fn Yard.add(edit self, kind: Kind, owner: Neighbor, arrives: Int) {
+  place: Place = if arrives <= @tick { :basket } else { :indoors(arrives) }
+  @garments.push(Garment { kind, owner, water: kind.soaked, place })
+}
+
+// Pulls a line round its pulleys. A positive distance sends the front strand away from you.
+pub fn Yard.reel(edit self, line: Line, distance: Int) {
+  claim @garments == (old @garments).map(it => it.reeled(line, distance))
+  claim identical(self, Yard { ..old self, garments: @garments })
+
+  @garments = @garments.map(it => it.reeled(line, distance))
+}
+
+pub fn Yard.has_room(self, kind: Kind, line: Line, position: Position) -> Bool {
+  not @garments.any(it => it.blocks(kind, line, position))
+}
+
+// Hangs a garment from its basket at a line's window, with a pin if there's one to spare. It does
+// nothing if there's no room there.
+pub fn Yard.hang(edit self, id: Int, line: Line) {
+  claim changes_only(old self, self, id)
+
+  if @garments[id].place != :basket { return }
+  if not @has_room(@garments[id].kind, line, at_window) { return }
+  pins = min(@spare_pins, 1)
+  @garments[id].place = :hung(Hanging { line, position: at_window, pins })
+  @spare_pins -= pins
+}
+
+// How a garment hangs, if it's near enough to its line's window for you to touch it.
+pub fn Yard.within_reach(self, id: Int) -> Hanging? {
+  hanging = try @garments[id].hanging()
+  if (hanging.position - at_window).abs() <= reach { hanging } else { none }
+}
+
+pub fn Yard.add_pin(edit self, id: Int) {
+  claim changes_only(old self, self, id) and hangs_still(old @garments[id], @garments[id])
+
+  hanging = @within_reach(id) else return
+  if @spare_pins == 0 or hanging.pins == most_pins { return }
+  @garments[id].place = :hung(Hanging { ..hanging, pins: hanging.pins + 1 })
+  @spare_pins -= 1
+}
+
+// Without its last pin a garment stays draped over the line, until there's any wind at all.
+pub fn Yard.remove_pin(edit self, id: Int) {
+  claim changes_only(old self, self, id) and hangs_still(old @garments[id], @garments[id])
+
+  hanging = @within_reach(id) else return
+  if hanging.pins == 0 { return }
+  @garments[id].place = :hung(Hanging { ..hanging, pins: hanging.pins - 1 })
+  @spare_pins += 1
+}
+
+// A dry garment is folded for good. A damp one goes back to its basket, to be hung again.
+pub fn Yard.take_in(edit self, id: Int) {
+  claim changes_only(old self, self, id) and @garments[id].owner == old @garments[id].owner
+  claim @garments[id] == old @garments[id] or @garments[id].place is :basket | :folded(_)
+  claim @garments[id].water == old @garments[id].water
+
+  hanging = @within_reach(id) else return
+  @garments[id].place = if @garments[id].is_dry() { :folded(@tick) } else { :basket }
+  @spare_pins += hanging.pins
+}
+
+// Your hands touch one garment at a time, and never make one fly.
+spec fn changes_only(before: Yard, after: Yard, id: Int) -> Bool {
+  after.garments.size == before.garments.size and every i, was in before.garments {
+    now = after.garments[i]
+    (i == id or now == was) and (now.place is :flown(_, _)) == (was.place is :flown(_, _))
+  }
+}
+
+spec fn hangs_still(before: Garment, after: Garment) -> Bool {
+  after.hanging()?.line == before.hanging()?.line
+    and after.hanging()?.position == before.hanging()?.position
+}

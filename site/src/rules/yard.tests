@@ -1,0 +1,80 @@
+fn yard_with(kinds: [Kind], pins: Size = 5) -> Yard {
+  var yard = Yard(pins)
+  for kind in kinds { yard.add(kind, :pia, 0) }
+  yard
+}
+
+fn positions(yard: Yard) -> List<Int> {
+  yard.garments.filter_map(it => it.hanging()).map(it => Int(it.position))
+}
+
+test "reeling moves everything on one line, and nothing on the others" {
+  var yard = yard_with([:sheet, :sock, :shirt])
+  yard.hang(0, :top)
+  yard.reel(:top, 200)
+  yard.hang(1, :top)
+  yard.hang(2, :middle)
+  yard.reel(:top, -100)
+  expect positions(yard) == [160, 920, 60]
+}
+
+test "a garment is hung only where there's room for all of it" {
+  var yard = yard_with([:sheet, :sock])
+  yard.hang(0, :top)
+  yard.reel(:top, 72)
+  yard.hang(1, :top)
+  expect yard.garments[1].place == :basket
+  yard.reel(:top, 1)
+  yard.hang(1, :top)
+  expect positions(yard) == [133, 60]
+}
+
+test "a garment can't be hung twice, or before it's handed over" {
+  var yard = yard_with([:sock])
+  yard.add(:shirt, :rao, 10)
+  yard.hang(0, :top)
+  before = copy yard
+  yard.hang(0, :middle)
+  yard.hang(1, :bottom)
+  expect yard == before
+}
+
+test "with no pins left, a garment is draped" {
+  var yard = yard_with([:sock, :shirt], pins: 1)
+  yard.hang(0, :top)
+  yard.hang(1, :middle)
+  yard.add_pin(1)
+  expect yard.garments.map(it => it.pins()) == [1, 0]
+  yard.remove_pin(0)
+  yard.remove_pin(0)
+  yard.add_pin(1)
+  expect yard.garments.map(it => it.pins()) == [0, 1] and yard.spare_pins == 0
+}
+
+test "a garment takes four pins at most" {
+  var yard = yard_with([:sheet], pins: 9)
+  yard.hang(0, :top)
+  for _ in 0..6 { yard.add_pin(0) }
+  expect yard.garments[0].pins() == 4 and yard.spare_pins == 5
+}
+
+test "you can't touch what's out of reach" {
+  var yard = yard_with([:shirt])
+  yard.hang(0, :top)
+  yard.reel(:top, each(-46, 46, 480))
+  before = copy yard
+  yard.add_pin(0)
+  expect yard == before
+  yard.remove_pin(0)
+  yard.take_in(0)
+  expect yard == before
+}
+
+test "a damp garment goes back to its basket, and frees its pins" {
+  var yard = yard_with([:shirt])
+  yard.hang(0, :top)
+  yard.add_pin(0)
+  yard.reel(:top, each(-45, 45))
+  yard.take_in(0)
+  expect yard.garments[0].place == :basket and yard.spare_pins == 5
+}

@@ -31,6 +31,7 @@ pub type Place =
 pub data Garment { kind: Kind, owner: Neighbor, water: Int, place: Place }
 
 pub fn Garment.is_dry(self) -> Bool { @water <= dry_enough }
+pub fn Garment.is_lost(self) -> Bool { @place is :flown(_, _) }
 
 pub fn Garment.hanging(self) -> Hanging? {
   if @place is :hung(hanging) { hanging } else { none }

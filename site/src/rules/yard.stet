@@ -2,6 +2,7 @@
 import ./garment { Garment, Hanging, Kind, Place, most_pins }
 import ./neighbor { Neighbor }
 import ./rope { Line, Position }
+import ./wind { Force, Gust }
 
 // This is the position in front of your window, and how far to either side of it you can reach.
 pub const at_window: Position = 60
@@ -11,6 +12,7 @@ pub type Yard {
   pub readonly garments: List<Garment>,
   pub readonly pin_count: Size,
   pub readonly spare_pins: Int,
+  pub readonly gusts: List<Gust>,
   pub readonly tick: Int = 0,
 }
   // Every pin is in the bag or on a garment, and the bag is never overdrawn.
@@ -23,7 +25,9 @@ pub type Yard {
     if item.place is :folded(_) { item.is_dry() }
   }
 
-pub fn Yard.new(pin_count: Size) -> Yard { Yard { garments: [], pin_count, spare_pins: pin_count } }
+pub fn Yard.new(pin_count: Size, gusts: [Gust] = []) -> Yard {
+  Yard { garments: [], pin_count, spare_pins: pin_count, gusts }
+}
 
 // Adds a soaking garment, which its owner will hand over at the tick `arrives`.
 pub fn Yard.add(edit self, kind: Kind, owner: Neighbor, arrives: Int) {
@@ -91,11 +95,63 @@ pub fn Yard.take_in(edit self, id: Int) {
   @spare_pins += hanging.pins
 }
 
+pub fn Yard.gust(self) -> Gust? { wind.in_sight(@gusts, @tick) }
+
+// The force that the gust in sight brings to a line.
+pub fn Yard.forecast(self, line: Line) -> Force { @gust()?.force_on(line) else :calm }
+
+// How many more pins a garment needs, to stay where it hangs through the gust in sight.
+pub fn Yard.missing_pins(self, item: Garment) -> Int {
+  hanging = item.hanging() else return 0
+  max(wind.pins_needed(item.kind, @forecast(hanging.line)) - hanging.pins, 0)
+}
+
+pub fn Yard.wind_on(self, hanging: Hanging) -> Force {
+  gust = @gust() else return :calm
+  gust.force_at(hanging.line, rope.across(hanging.position), @tick)
+}
+
+// Lets one tick go by.
+pub fn Yard.advance(edit self) {
+  claim @tick == old @tick + 1 and @garments.size == old @garments.size
+
+  // A hanging garment tears loose just when the pull exceeds the grip, and otherwise stays put.
+  claim every id, was in old @garments {
+    if was.place is :hung(hanging) {
+      is_torn = wind.pull(was.kind, (old self).wind_on(hanging)) > wind.grip(hanging.pins)
+      @garments[id].place == if is_torn { Place.flown(hanging, old @tick) } else { was.place }
+    }
+  }
+
+  // Nothing is lost without a warning that it needed more pins.
+  claim every id, was in old @garments {
+    if @garments[id].is_lost() and not was.is_lost() { (old self).missing_pins(was) > 0 }
+  }
+
+  // What's folded or lost stays so.
+  claim every id, was in old @garments {
+    if was.place is :folded(_) | :flown(_, _) { @garments[id] == was }
+  }
+
+  @garments = @garments.map(it => @after_tick(it))
+  @tick += 1
+}
+
+fn Yard.after_tick(self, item: Garment) -> Garment {
+  match item.place {
+    :indoors(until) if until <= @tick + 1 => Garment { ..item, place: :basket }
+    :hung(hanging) if wind.pull(item.kind, @wind_on(hanging)) > wind.grip(hanging.pins) => {
+      Garment { ..item, place: :flown(hanging, @tick) }
+    }
+    else => item
+  }
+}
+
 // Your hands touch one garment at a time, and never make one fly.
 spec fn changes_only(before: Yard, after: Yard, id: Int) -> Bool {
   after.garments.size == before.garments.size and every i, was in before.garments {
     now = after.garments[i]
-    (i == id or now == was) and (now.place is :flown(_, _)) == (was.place is :flown(_, _))
+    (i == id or now == was) and now.is_lost() == was.is_lost()
   }
 }
 

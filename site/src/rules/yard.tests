@@ -1,11 +1,15 @@
-fn yard_with(kinds: [Kind], pins: Size = 5) -> Yard {
-  var yard = Yard(pins)
+fn yard_with(kinds: [Kind], pins: Size = 5, gusts: [Gust] = []) -> Yard {
+  var yard = Yard(pins, gusts: gusts)
   for kind in kinds { yard.add(kind, :pia, 0) }
   yard
 }
 
 fn positions(yard: Yard) -> List<Int> {
   yard.garments.filter_map(it => it.hanging()).map(it => Int(it.position))
+}
+
+fn pass(edit yard: Yard, ticks: Int) {
+  for _ in 0..ticks { yard.advance() }
 }
 
 test "reeling moves everything on one line, and nothing on the others" {
@@ -77,4 +81,32 @@ test "a damp garment goes back to its basket, and frees its pins" {
   yard.reel(:top, each(-45, 45))
   yard.take_in(0)
   expect yard.garments[0].place == :basket and yard.spare_pins == 5
+}
+
+test "a sheet holds when the pull equals the grip, and flies with a pin fewer" {
+  var yard = yard_with([:sheet, :sheet], gusts: [Gust { arrives: 10, top: :gust, middle: :gust }])
+  yard.hang(0, :top)
+  yard.add_pin(0)
+  yard.hang(1, :middle)
+  expect yard.garments.map(it => yard.missing_pins(it)) == [0, 1]
+  pass(edit yard, 100)
+  expect yard.garments.map(it => it.is_lost()) == [false, true]
+  expect yard.garments[1].place is :flown(_, 52) and yard.spare_pins == 2
+}
+
+test "a draped sock flies in a breeze, but not on a line that stays calm" {
+  var yard = yard_with([:sock, :sock], pins: 0, gusts: [Gust { arrives: 10, bottom: :breeze }])
+  yard.hang(0, :top)
+  yard.hang(1, :bottom)
+  pass(edit yard, 100)
+  expect yard.garments.map(it => it.is_lost()) == [false, true]
+}
+
+test "a garment is handed over on its tick" {
+  var yard = Yard(1)
+  yard.add(:shirt, :rao, 10)
+  pass(edit yard, 9)
+  expect yard.garments[0].place == :indoors(10)
+  yard.advance()
+  expect yard.garments[0].place == :basket
 }

@@ -37,6 +37,10 @@ pub fn Garment.hanging(self) -> Hanging? {
   if @place is :hung(hanging) { hanging } else { none }
 }
 
+pub fn Garment.folded_at(self) -> Int? {
+  if @place is :folded(tick) { tick } else { none }
+}
+
 // A garment that flies away takes its pins with it.
 pub fn Garment.pins(self) -> Int {
   match @place {

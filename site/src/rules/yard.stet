@@ -1,4 +1,5 @@
 // The courtyard's laundry, and everything that can happen to it. A garment's id is its index.
+import ./drying { Drip }
 import ./garment { Garment, Hanging, Kind, Place, most_pins }
 import ./neighbor { Neighbor }
 import ./rope { Line, Position }
@@ -133,18 +134,24 @@ pub fn Yard.advance(edit self) {
     if was.place is :folded(_) | :flown(_, _) { @garments[id] == was }
   }
 
-  @garments = @garments.map(it => @after_tick(it))
+  falling = drying.drips(@garments)
+  @garments = @garments.map(it => @after_tick(it, falling))
   @tick += 1
 }
 
-fn Yard.after_tick(self, item: Garment) -> Garment {
-  match item.place {
-    :indoors(until) if until <= @tick + 1 => Garment { ..item, place: :basket }
-    :hung(hanging) if wind.pull(item.kind, @wind_on(hanging)) > wind.grip(hanging.pins) => {
-      Garment { ..item, place: :flown(hanging, @tick) }
-    }
-    else => item
+fn Yard.after_tick(self, item: Garment, falling: [Drip]) -> Garment {
+  if item.place is :indoors(until) and until <= @tick + 1 {
+    return Garment { ..item, place: :basket }
   }
+
+  hanging = item.hanging() else return item
+  force = @wind_on(hanging)
+  if wind.pull(item.kind, force) > wind.grip(hanging.pins) {
+    return Garment { ..item, place: :flown(hanging, @tick) }
+  }
+
+  exposed = drying.exposure(item.kind, hanging, falling, @tick)
+  Garment { ..item, water: drying.water_after(item, exposed, force) }
 }
 
 // Your hands touch one garment at a time, and never make one fly.

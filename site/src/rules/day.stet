@@ -1,0 +1,128 @@
+// A day's work: which window you're at, and the reeling that it takes to get at a garment.
+import ./basket { Basket }
+import ./garment { Kind }
+import ./rope { Line }
+import ./sun
+import ./wind { Gust }
+import ./yard { Yard, at_window }
+
+pub data Plan { pins: Size, baskets: List<Basket>, gusts: List<Gust> }
+
+type Purpose = hang | take_in | look
+
+// A line that's being reeled for you, with the distance still to go and what to do on arrival.
+type Errand { line: Line, distance: Int, id: Int, purpose: Purpose }
+
+pub type Day {
+  pub readonly baskets: List<Basket>,
+  pub readonly yard: Yard,
+  pub readonly line: Line = :top,
+  // How far each line has been reeled in all, which is what turns its pulleys.
+  reeled: [Int; 3] = [0; 3],
+  errand: Errand? = none,
+}
+
+pub fn Day.new(plan: Plan) -> Day {
+  var laundry = Yard(plan.pins, gusts: plan.gusts)
+  for load in plan.baskets {
+    for kind in load.kinds { laundry.add(kind, load.owner, load.arrives) }
+  }
+
+  Day { baskets: plan.baskets, yard: laundry }
+}
+
+pub fn Day.is_over(self) -> Bool {
+  @yard.tick >= sun.sunset or @baskets.all(it => it.status(@yard) is :short | :complete(_))
+}
+
+pub fn Day.advance(edit self) {
+  if not @is_over() { @yard.advance() }
+}
+
+pub fn Day.distance_reeled(self, line: Line) -> Int { @reeled[Int(line)] }
+
+pub fn Day.go_to(edit self, line: Line) { @line = line }
+
+// Reels your line by hand.
+pub fn Day.pull(edit self, distance: Int) {
+  @finish_errand()
+  @reel(@line, distance)
+}
+
+// Does the obvious thing with a garment. One that's in a basket is hung on your line. One that's
+// hanging is reeled to its window, and taken in if it's dry.
+pub fn Day.choose(edit self, id: Int) {
+  @finish_errand()
+  item = @yard.garments[id]
+  match item.place {
+    :basket => {
+      distance = @way_to_room(item.kind) else return
+      @errand = Errand { line: @line, distance, id, purpose: :hang }
+    }
+    :hung(hanging) => {
+      distance = rope.shortest_way(hanging.position, at_window)
+      purpose: Purpose = if item.is_dry() { :take_in } else { :look }
+      @line = hanging.line
+      @errand = Errand { line: @line, distance, id, purpose }
+    }
+    else => return
+  }
+}
+
+// The least reeling that brings a wide enough gap to your window.
+pub fn Day.way_to_room(self, kind: Kind) -> Int? {
+  for outward in 0..=rope.span {
+    for distance in [outward, -outward] {
+      if @yard.has_room(kind, @line, rope.moved(at_window, -distance)) { return distance }
+    }
+  }
+
+  none
+}
+
+// The garment that your hands would work on: the one that's on its way, or else the nearest.
+pub fn Day.at_hand(self) -> Int? {
+  if @errand is some(errand) and errand.line == @line { return errand.id }
+
+  var near = List<(Int, Int)>()
+  for id in 0..@yard.garments.size {
+    hanging = @yard.within_reach(id) else continue
+    if hanging.line == @line { near.push(((hanging.position - at_window).abs(), id)) }
+  }
+
+  near.min_by(it => it.0).map(it => it.1)
+}
+
+pub type Touch = add_pin | remove_pin | take_in
+
+pub fn Day.touch(edit self, touch: Touch) {
+  id = @at_hand() else return
+  @finish_errand()
+  match touch {
+    :add_pin => @yard.add_pin(id)
+    :remove_pin => @yard.remove_pin(id)
+    :take_in => @yard.take_in(id)
+  }
+}
+
+// Reels for the errand, by no more than `most`.
+pub fn Day.continue_errand(edit self, most: Size) {
+  errand = @errand.take() else return
+  step = errand.distance.clamp(-most, most)
+  @reel(errand.line, step)
+  if step != errand.distance {
+    @errand = Errand { ..errand, distance: errand.distance - step }
+  } else if errand.purpose == :hang {
+    @yard.hang(errand.id, errand.line)
+  } else if errand.purpose == :take_in and @yard.garments[errand.id].is_dry() {
+    @yard.take_in(errand.id)
+  }
+}
+
+// A new order hurries the last one to its end, so that quick clicks are never lost.
+pub fn Day.finish_errand(edit self) { @continue_errand(rope.length) }
+
+fn Day.reel(edit self, line: Line, distance: Int) {
+  @yard.reel(line, distance)
+  @reeled[Int(line)] += distance
+}

@@ -1,0 +1,80 @@
+fn day_with(kinds: [Kind]) -> Day {
+  Day(Plan {
+    pins: 5,
+    gusts: [],
+    baskets: [Basket { owner: :pia, arrives: 0, wanted_by: 900, kinds }],
+  })
+}
+
+fn choose_all(edit day: Day) {
+  for id in 0..day.yard.garments.size { day.choose(id) }
+  day.finish_errand()
+}
+
+fn positions(day: Day) -> List<Int> {
+  day.yard.garments.filter_map(it => it.hanging()).map(it => Int(it.position))
+}
+
+fn pass(edit day: Day, ticks: Int) {
+  for _ in 0..ticks { day.advance() }
+}
+
+test "garments that are chosen one after another hang side by side" {
+  var day = day_with([:shirt, :sock, :sock])
+  choose_all(edit day)
+  expect positions(day) == [143, 90, 60] and day.at_hand() == 2
+}
+
+test "a full line leaves a garment in its basket" {
+  var day = day_with(List.filled(9, Kind.sheet) + [Kind.sock])
+  choose_all(edit day)
+  expect day.yard.garments[8].place == :basket and day.way_to_room(:sheet) is none
+  expect day.yard.garments[9].place is :hung(_)
+}
+
+test "choosing a damp garment takes you to its line, and reels it in a step at a time" {
+  var day = day_with([:shirt, :sock])
+  choose_all(edit day)
+  day.pull(200)
+  day.go_to(:bottom)
+  expect day.at_hand() is none
+  day.choose(0)
+  day.continue_errand(100)
+  expect day.line == :top and positions(day) == [213, 160]
+  day.continue_errand(200)
+  expect positions(day) == [60, 7]
+}
+
+test "a pin that's added in mid-reel goes on the garment that was chosen" {
+  var day = day_with([:shirt, :sock])
+  choose_all(edit day)
+  day.choose(0)
+  day.touch(:add_pin)
+  expect day.yard.garments.map(it => it.pins()) == [2, 1]
+}
+
+test "taking in a dry sock that's already on its way in leaves its neighbor alone" {
+  var day = day_with([:sock, :sock])
+  choose_all(edit day)
+  pass(edit day, 480)
+  day.choose(0)
+  day.touch(:take_in)
+  expect day.yard.garments[0].place == :folded(480) and positions(day) == [30]
+}
+
+test "the day ends when the last basket is done" {
+  var day = day_with([:sock, :sock])
+  choose_all(edit day)
+  pass(edit day, 480)
+  expect not day.is_over()
+  choose_all(edit day)
+  expect day.is_over()
+}
+
+test "time stops at sunset" {
+  var day = day_with([:sock])
+  pass(edit day, 1799)
+  expect not day.is_over()
+  pass(edit day, 5)
+  expect day.is_over() and day.yard.tick == 1800
+}

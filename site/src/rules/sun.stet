@@ -4,13 +4,11 @@ import ./rope { Line, Stretch }
 pub const ticks_a_minute = 3
 const first_hour = 8
 
-pub const sunset = at(18)
+pub const sunset = at(18, 0)
 const beam_width = 200
 
 // The tick for a time of day.
-pub fn at(hour: Int, minute: Int = 0) -> Int {
-  ((hour - first_hour) * 60 + minute) * ticks_a_minute
-}
+pub fn at(hour: Int, minute: Int) -> Int { ((hour - first_hour) * 60 + minute) * ticks_a_minute }
 
 pub fn clock(tick: Int) -> Text {
   minutes = tick / ticks_a_minute

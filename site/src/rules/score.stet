@@ -1,0 +1,25 @@
+// How well a day went.
+import ./day { Day }
+
+pub type Stars = Int where 0 <= it <= 3
+
+pub data Score { baskets: Int, returned: Int = 0, late: Int = 0, lost_garments: Int = 0 }
+
+pub fn Score.of(today: Day) -> Score {
+  lost_garments = today.yard.garments.count(it => it.is_lost())
+  var score = Score { baskets: today.baskets.size, lost_garments }
+  for load in today.baskets {
+    :complete(tick) = load.status(today.yard) else continue
+    score.returned += 1
+    if load.is_late_at(tick) { score.late += 1 }
+  }
+
+  score
+}
+
+// There's a star for returning half of the baskets, two for all, and three if none was late.
+pub fn Score.stars(self) -> Stars {
+  if 2 * @returned < @baskets { return 0 }
+  if @returned < @baskets { return 1 }
+  if @late > 0 { 2 } else { 3 }
+}

@@ -1,0 +1,114 @@
+// The five washdays. week.tests plays each of them, to show that it can be won.
+import ./basket { Basket }
+import ./day { Plan }
+import ./garment { Kind }
+import ./neighbor { Neighbor }
+import ./sun { at }
+import ./wind { Gust }
+
+pub table Weekday | title: Str  | outlook: Str {
+  monday          | "Monday"    | "Three baskets, and hardly any wind."
+  tuesday         | "Tuesday"   | "Bath day. Mind what hangs under the towels."
+  wednesday       | "Wednesday" | "Everyone has stripped their beds, and sheets make good sails."
+  thursday        | "Thursday"  | "A fickle wind that picks on one line at a time, and very few pins."
+  friday          | "Friday"    | "The whole building’s wash, with a gale after lunch."
+}
+
+pub fn Weekday.next(self) -> Weekday? { Weekday.all.get(Int(self) + 1) }
+
+pub fn Weekday.plan(self) -> Plan {
+  match self {
+    :monday => monday
+    :tuesday => tuesday
+    :wednesday => wednesday
+    :thursday => thursday
+    :friday => friday
+  }
+}
+
+fn load(owner: Neighbor, arrives: Int, wanted_by: Int, kinds: [Kind]) -> Basket {
+  Basket { owner, arrives, wanted_by, kinds }
+}
+
+const monday = Plan {
+  pins: 8,
+  baskets: [
+    load(:okafor, at(8, 0), at(12, 0), [:shirt, :sock, :sock]),
+    load(:lindqvist, at(10, 0), at(15, 0), [:towel, :shirt, :sock, :sock]),
+    load(:pia, at(12, 0), at(17, 0), [:sheet, :dress, :sock, :sock]),
+  ],
+  gusts: [
+    Gust { arrives: at(11, 15), top: :gust, middle: :breeze },
+    Gust { arrives: at(13, 30), top: :gust, middle: :gust, bottom: :breeze },
+    Gust { arrives: at(16, 0), top: :gust, middle: :breeze, bottom: :breeze },
+  ],
+}
+
+const tuesday = Plan {
+  pins: 9,
+  baskets: [
+    load(:rao, at(8, 0), at(12, 30), [:towel, :towel, :sock, :sock]),
+    load(:mei, at(8, 45), at(13, 30), [:towel, :dress, :shirt]),
+    load(:juno, at(11, 0), at(16, 0), [:trousers, :towel, :shirt, :sock, :sock]),
+    load(:okafor, at(13, 0), at(17, 30), [:towel, :towel, :sock, :sock]),
+  ],
+  gusts: [
+    Gust { arrives: at(10, 0), top: :gust, middle: :gust, bottom: :breeze },
+    Gust { arrives: at(12, 15), top: :squall, middle: :gust },
+    Gust { arrives: at(14, 15), top: :squall, middle: :squall, bottom: :breeze },
+    Gust { arrives: at(16, 15), top: :gust, middle: :breeze, bottom: :gust },
+  ],
+}
+
+const wednesday = Plan {
+  pins: 10,
+  baskets: [
+    load(:pia, at(8, 0), at(12, 30), [:sheet, :sheet, :sock, :sock]),
+    load(:lindqvist, at(9, 0), at(13, 30), [:sheet, :shirt, :sock, :sock]),
+    load(:mei, at(11, 0), at(15, 30), [:sheet, :sheet, :dress, :sock, :sock]),
+    load(:rao, at(13, 0), at(17, 30), [:sheet, :sheet, :trousers, :sock, :sock]),
+  ],
+  gusts: [
+    Gust { arrives: at(9, 30), top: :gust, middle: :gust, bottom: :breeze },
+    Gust { arrives: at(12, 0), top: :squall, middle: :gust, bottom: :gust },
+    Gust { arrives: at(14, 15), top: :squall, middle: :squall, bottom: :gust },
+    Gust { arrives: at(16, 15), top: :gust, middle: :squall, bottom: :breeze },
+  ],
+}
+
+const thursday = Plan {
+  pins: 6,
+  baskets: [
+    load(:juno, at(8, 0), at(11, 30), [:shirt, :shirt, :sock, :sock]),
+    load(:okafor, at(8, 30), at(13, 0), [:dress, :dress, :towel]),
+    load(:rao, at(10, 15), at(14, 30), [:shirt, :trousers, :sock, :sock]),
+    load(:lindqvist, at(12, 0), at(16, 30), [:sheet, :towel, :sock, :sock]),
+    load(:mei, at(13, 30), at(17, 30), [:dress, :shirt, :sock, :sock]),
+  ],
+  gusts: [
+    Gust { arrives: at(9, 0), top: :squall },
+    Gust { arrives: at(10, 40), middle: :squall, bottom: :breeze },
+    Gust { arrives: at(12, 20), top: :breeze, bottom: :squall },
+    Gust { arrives: at(14, 0), top: :gale, middle: :breeze },
+    Gust { arrives: at(15, 40), middle: :gale },
+  ],
+}
+
+const friday = Plan {
+  pins: 12,
+  baskets: [
+    load(:lindqvist, at(8, 0), at(11, 30), [:shirt, :trousers, :sock, :sock]),
+    load(:pia, at(8, 0), at(12, 30), [:sheet, :towel, :dress]),
+    load(:juno, at(9, 45), at(13, 30), [:shirt, :sock, :sock, :sock, :sock]),
+    load(:mei, at(11, 15), at(16, 0), [:sheet, :dress, :sock, :sock]),
+    load(:rao, at(12, 30), at(17, 0), [:towel, :shirt, :trousers]),
+    load(:okafor, at(13, 45), at(17, 45), [:sheet, :dress, :sock, :sock]),
+  ],
+  gusts: [
+    Gust { arrives: at(9, 20), top: :gust, middle: :gust, bottom: :breeze },
+    Gust { arrives: at(11, 0), top: :squall, middle: :gust, bottom: :gust },
+    Gust { arrives: at(13, 10), top: :gale, middle: :squall, bottom: :gust },
+    Gust { arrives: at(15, 10), top: :gale, middle: :gale, bottom: :squall },
+    Gust { arrives: at(17, 0), top: :gust, middle: :breeze, bottom: :breeze },
+  ],
+}

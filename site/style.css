@@ -14,6 +14,14 @@
   --wood: #f0c078;
 }
 
+/* Each neighbor's laundry, card and portrait share these colors. */
+.owner-okafor { --dye: #fb9a1e; --skin: #7c4a2d; --hair: #fb9a1e; }
+.owner-lindqvist { --dye: #3d8fe0; --skin: #f5c9ab; --hair: #f1eee8; }
+.owner-pia { --dye: #e8483f; --skin: #e9b48c; --hair: #c9c6cf; }
+.owner-rao { --dye: #2fae7d; --skin: #b0754a; --hair: #241c24; }
+.owner-juno { --dye: #9563e0; --skin: #d79b6f; --hair: #35c4c0; }
+.owner-mei { --dye: #f78fbc; --skin: #f0c9a0; --hair: #241c24; }
+
 body { margin: 0; }
 
 /* The courtyard is as tall as the window allows, with a column of cards on each of its walls. */
@@ -57,8 +65,6 @@ body { margin: 0; }
   background: var(--paper);
   box-shadow: 0 2px 0 #0002, 0 6px 16px #2a102022;
 }
-
-.masthead h1 { font-size: 1.4rem; line-height: 1.1; }
 
 /* In a window that's taller than it's wide, the cards go above and below the courtyard. */
 @media (max-aspect-ratio: 1/1), (max-width: 700px) {

@@ -1,10 +1,13 @@
+import ./cards/baskets { Baskets }
+import ./cards/masthead { Masthead }
 import ./picture/backdrop { Backdrop }
+import ./picture/cloth { Fabrics }
 
 view Page() {
   <main class="game light">
+    <Fabrics/>
+    <div class="yours"><Masthead/></div>
     <div class="stage"><Backdrop/></div>
-    <div class="yours">
-      <header class="paper masthead"><h1>"Lines Across the Courtyard"</h1></header>
-    </div>
+    <Baskets/>
   </main>
 }

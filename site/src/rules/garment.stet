@@ -33,6 +33,15 @@ pub data Garment { kind: Kind, owner: Neighbor, water: Int, place: Place }
 pub fn Garment.is_dry(self) -> Bool { @water <= dry_enough }
 pub fn Garment.is_lost(self) -> Bool { @place is :flown(_, _) }
 
+// This rounds up, so that only a dry garment is ever shown as 0% damp.
+pub fn Garment.percent_damp(self) -> Int {
+  claim (result == 0) == @is_dry()
+
+  (100 * max(@water - dry_enough, 0)).ceil_div(Int(@kind.soaked) - dry_enough)
+}
+
+pub fn Garment.title(self) -> Text { "{@owner.title}’s {@kind.name}" }
+
 pub fn Garment.hanging(self) -> Hanging? {
   if @place is :hung(hanging) { hanging } else { none }
 }

@@ -1,0 +1,33 @@
+.basket { flex: none; padding: 7px 10px 9px; background: #f3dcb0; box-shadow: none; transition: background 0.3s; }
+.basket.open { background: var(--paper); box-shadow: 0 3px 0 var(--dye), 0 6px 16px #2a102033; animation: arrive 0.5s; }
+.basket.complete { background: #e4f1d4; }
+
+header { display: flex; justify-content: space-between; align-items: baseline; gap: 6px; margin-bottom: 5px; white-space: nowrap; }
+h2 { margin: 0; font-size: 1.05rem; }
+p { margin: 0; font-size: 0.78rem; color: var(--faded-ink); }
+.overdue p { color: var(--alarm); font-weight: 700; }
+.complete p { color: var(--good); font-weight: 700; }
+
+.contents { display: grid; grid-template-columns: repeat(5, minmax(0, 48px)); gap: 4px; }
+
+button { position: relative; display: block; width: 100%; aspect-ratio: 1; min-height: 0; padding: 0; border-radius: 9px; opacity: 1; transition: translate 0.1s; }
+button:enabled { cursor: pointer; }
+button:enabled:hover { translate: 0 -2px; }
+button.waiting { background: #dcecfa; box-shadow: inset 0 0 0 2px var(--water); }
+button.ready { background: #dcf3dc; box-shadow: inset 0 0 0 2px var(--good); }
+
+.picture { position: absolute; inset: 4px; opacity: 0.45; }
+.waiting .picture, .ready .picture, button:has(.folded) .picture { opacity: 1; }
+
+.mark { position: absolute; right: -1px; bottom: -3px; display: flex; padding: 2px 3px; border-radius: 9px; background: var(--faded-ink); color: #fff; font-size: 0.66rem; font-weight: 700; line-height: 1; }
+.ready .mark, .folded { background: var(--good); }
+.flown { background: var(--alarm); }
+
+@keyframes arrive { 30% { translate: -8px; } }
+
+@media (max-aspect-ratio: 1/1), (max-width: 700px) {
+  .basket { display: none; }
+  .basket.open { display: flex; justify-content: space-between; align-items: center; gap: 8px; padding: 4px 10px; }
+  header { display: block; margin: 0; }
+  .contents { grid-template-columns: repeat(5, minmax(0, 42px)); }
+}

@@ -1,0 +1,79 @@
+// A card for each of the day's baskets, with a button for each garment.
+import icons { Icon }
+import ../game
+import ../picture/cloth { Swatch }
+import ../rules/basket { Basket, Status }
+import ../rules/garment { Garment }
+import ../rules/sun
+
+pub view Baskets() {
+  <div class="theirs" role="group" aria-label="Baskets" tabindex="-1">
+    for load in game.today.baskets { <BasketCard load={load}/> }
+  </div>
+}
+
+view BasketCard(load: Basket) {
+  live status = load.status(game.today.yard)
+  live is_overdue = @status == :open and load.is_late_at(game.today.yard.tick)
+
+  <article
+    class="paper basket owner-{load.owner.name}"
+    class.open={@status == :open}
+    class.complete={@status is :complete(_)}
+    class.overdue={@is_overdue}
+  >
+    <header>
+      <h2>{load.owner.title}</h2>
+      <p>
+        if @is_overdue { "Was due {sun.clock(load.wanted_by)}" } else { {summary(load, @status)} }
+      </p>
+    </header>
+    <div class="contents">
+      for id, item in game.today.yard.garments key id {
+        if item.owner == load.owner { <GarmentButton id={id} item={item}/> }
+      }
+    </div>
+  </article>
+}
+
+fn summary(load: Basket, status: Status) -> Text {
+  match status {
+    :expected => "Comes at {sun.clock(load.arrives)}"
+    :open => "Due by {sun.clock(load.wanted_by)}"
+    :short => "Incomplete"
+    :complete(tick) => if load.is_late_at(tick) { "Returned late" } else { "Returned" }
+  }
+}
+
+fn label(item: Garment) -> Text {
+  match item.place {
+    :indoors(_) => "{item.title()}, still indoors"
+    :basket => "Hang {item.title()}"
+    :hung(_) => if item.is_dry() { "Take in {item.title()}" } else { "Reel in {item.title()}" }
+    :folded(_) => "{item.title()}, folded"
+    :flown(_, _) => "{item.title()}, blown away"
+  }
+}
+
+view GarmentButton(id: Int, item: Garment) {
+  <button
+    id="garment-{id}"
+    class="plain"
+    class.waiting={item.place == :basket}
+    class.ready={item.place is :hung(_) and item.is_dry()}
+    aria-label={label(item)}
+    disabled={item.place is not (:basket | :hung(_))}
+  >
+    <span class="picture">
+      <Swatch kind={item.kind} owner={item.owner} damp={item.percent_damp()}/>
+    </span>
+    match item.place {
+      :folded(_) => <span class="mark folded"><Icon name={icons.check}/></span>
+      :flown(_, _) => <span class="mark flown"><Icon name={icons.wind}/></span>
+      :hung(_) => <span class="mark">
+        if item.is_dry() { "Dry" } else { "{100 - item.percent_damp()}%" }
+      </span>
+      else => {}
+    }
+  </button>
+}

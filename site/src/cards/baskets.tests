@@ -1,0 +1,18 @@
+import test_tabs { css }
+import ../playing { start, wait_until }
+
+with test_tabs
+
+test "a basket comes when its card says, and is overdue a minute after it's due" {
+  tab = start()
+  expect tab.texts(css(".basket h2")) == ["Mrs. Okafor", "Mr. Lindqvist", "Nonna Pia"]
+  wait_until(tab, "9:59")
+  expect tab.texts(css(".basket p")) == ["Due by 12:00", "Comes at 10:00", "Comes at 12:00"]
+  expect tab.is_disabled("Mr. Lindqvist’s towel, still indoors")
+  wait_until(tab, "10:00")
+  expect tab.is_enabled("Hang Mr. Lindqvist’s towel")
+  wait_until(tab, "12:00")
+  expect tab.texts(css(".basket p")) == ["Due by 12:00", "Due by 15:00", "Due by 17:00"]
+  wait_until(tab, "12:01")
+  expect tab.texts(css(".overdue p")) == ["Was due 12:00"]
+}

@@ -1,0 +1,9 @@
+.masthead { display: flex; flex-wrap: wrap; justify-content: space-between; align-items: center; gap: 4px 0; }
+h1 { width: 100%; margin: 0; font-size: 1.45rem; line-height: 1.05; color: var(--primary-text); }
+p { margin: 0; font-variant-numeric: tabular-nums; }
+strong { font-size: 1.15rem; }
+progress { width: 100%; height: 5px; }
+
+@media (max-height: 700px), (max-aspect-ratio: 1/1), (max-width: 700px) {
+  h1 { position: absolute; width: 1px; height: 1px; overflow: hidden; clip-path: inset(50%); }
+}

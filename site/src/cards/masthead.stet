@@ -1,0 +1,17 @@
+// The title and the clock.
+import ../game
+import ../rules/sun
+
+pub view Masthead() {
+  live tick = game.today.yard.tick
+
+  <header class="paper masthead">
+    <h1>"Lines Across the Courtyard"</h1>
+    <p role="timer">"{game.weekday.title} " <strong>{sun.clock(@tick)}</strong></p>
+    <progress
+      aria-label="The day, until sunset at {sun.clock(sun.sunset)}"
+      max={sun.sunset}
+      value={@tick}
+    ></progress>
+  </header>
+}

@@ -43,7 +43,8 @@ body { margin: 0; }
   user-select: none;
 }
 
-.layer { position: absolute; inset: 0; width: 100%; height: 100%; overflow: visible; }
+.layer { position: absolute; inset: 0; width: 100%; height: 100%; overflow: visible; pointer-events: none; }
+.layer.moving { will-change: transform; }
 
 .yours, .theirs {
   z-index: 1;
@@ -66,8 +67,8 @@ body { margin: 0; }
   box-shadow: 0 2px 0 #0002, 0 6px 16px #2a102022;
 }
 
-/* In a window that's taller than it's wide, the cards go above and below the courtyard. */
-@media (max-aspect-ratio: 1/1), (max-width: 700px) {
+/* On an upright phone or tablet, the cards go above and below the courtyard. */
+@media (max-width: 700px), (max-width: 1000px) and (min-height: 900px) {
   .game { display: flex; flex-direction: column; justify-content: start; align-items: center; gap: 6px; min-height: 100dvh; padding-block: 6px; }
   .stage { width: min(100%, 60dvh); }
   .yours { display: contents; }

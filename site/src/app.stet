@@ -1,13 +1,13 @@
 import ./cards/baskets { Baskets }
 import ./cards/masthead { Masthead }
-import ./picture/backdrop { Backdrop }
 import ./picture/cloth { Fabrics }
+import ./picture/courtyard { Courtyard }
 
 view Page() {
   <main class="game light">
     <Fabrics/>
     <div class="yours"><Masthead/></div>
-    <div class="stage"><Backdrop/></div>
+    <Courtyard/>
     <Baskets/>
   </main>
 }

@@ -1,8 +1,13 @@
 // The day that's being played, and the clock that drives it.
 import ./rules/day { Day }
+import ./rules/drying { Exposure }
+import ./rules/garment { Garment, Hanging }
 import ./rules/week { Weekday }
 
 const ticks_a_second = 10.0
+
+// A garment that you choose is reeled this far in a second.
+const reeling_speed = 900.0
 
 // A hidden tab gets no frames, so any longer gap between two of them counts as this many seconds.
 const longest_frame = 0.25
@@ -12,6 +17,14 @@ pub var today = Day(Weekday.monday.plan())
 
 // The time in ticks, with the fraction that lets things move smoothly between them.
 pub var now = 0.0
+
+pub live drips = drying.drips(@today.yard.garments)
+
+pub fn exposure(item: Garment, hanging: Hanging) -> Exposure {
+  drying.exposure(item.kind, hanging, @drips, @today.yard.tick)
+}
+
+pub fn choose(id: Int) { @today.choose(id) }
 
 task keep_time {
   var last_frame = await Window.next_frame()
@@ -23,6 +36,7 @@ task keep_time {
 }
 
 fn pass(seconds: F64) {
+  @today.continue_errand((seconds * reeling_speed).ceil().to_int_clamped(0, 1000))
   @now += seconds * ticks_a_second
   for _ in @today.yard.tick..@now.floor().to_int_clamped() { @today.advance() }
 }

@@ -18,3 +18,16 @@ pub fn wait_until(tab: BrowserTab, time: Str) {
 
   panic("the clock never showed {time}")
 }
+
+// Clicks garments in their baskets' cards, and lets the reeling finish.
+pub fn choose(tab: BrowserTab, ids: [Int]) {
+  for id in ids { tab.click(css("#garment-{id}")) }
+  wait(800ms)
+}
+
+// Where a garment is drawn, across the picture. Your window's spot on a line is at 220.
+pub fn drawn_x(tab: BrowserTab, id: Int) -> Int {
+  transform = tab.attribute(css("#hung-{id}"), "transform") else panic("it has no transform")
+  (x, _) = (transform.strip_prefix("translate(") else "").cut(' ')
+  x.to_int() else panic("its transform is {transform}")
+}

@@ -3,7 +3,7 @@
 .basket.complete { background: #e4f1d4; }
 
 header { display: flex; justify-content: space-between; align-items: baseline; gap: 6px; margin-bottom: 5px; white-space: nowrap; }
-h2 { margin: 0; font-size: 1.05rem; }
+h2 { margin: 0; font-family: var(--font-heading); font-size: 1.1rem; }
 p { margin: 0; font-size: 0.78rem; color: var(--faded-ink); }
 .overdue p { color: var(--alarm); font-weight: 700; }
 .complete p { color: var(--good); font-weight: 700; }
@@ -25,7 +25,7 @@ button.ready { background: #dcf3dc; box-shadow: inset 0 0 0 2px var(--good); }
 
 @keyframes arrive { 30% { translate: -8px; } }
 
-@media (max-aspect-ratio: 1/1), (max-width: 700px) {
+@media (max-width: 700px), (max-width: 1000px) and (min-height: 900px) {
   .basket { display: none; }
   .basket.open { display: flex; justify-content: space-between; align-items: center; gap: 8px; padding: 4px 10px; }
   header { display: block; margin: 0; }

@@ -63,6 +63,7 @@ view GarmentButton(id: Int, item: Garment) {
     class.ready={item.place is :hung(_) and item.is_dry()}
     aria-label={label(item)}
     disabled={item.place is not (:basket | :hung(_))}
+    on.click={game.choose(id)}
   >
     <span class="picture">
       <Swatch kind={item.kind} owner={item.owner} damp={item.percent_damp()}/>

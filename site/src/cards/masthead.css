@@ -4,6 +4,6 @@ p { margin: 0; font-variant-numeric: tabular-nums; }
 strong { font-size: 1.15rem; }
 progress { width: 100%; height: 5px; }
 
-@media (max-height: 700px), (max-aspect-ratio: 1/1), (max-width: 700px) {
+@media (max-height: 700px), (max-width: 700px), (max-width: 1000px) and (min-height: 900px) {
   h1 { position: absolute; width: 1px; height: 1px; overflow: hidden; clip-path: inset(50%); }
 }

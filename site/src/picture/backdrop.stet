@@ -3,7 +3,7 @@
 import ./layout { ground }
 
 pub view Backdrop() {
-  <svg class="layer" viewBox="0 0 {layout.width} {layout.height}" aria-hidden="true">
+  <g>
     <defs>
       <linearGradient id="sky" x1="0" y1="-60" x2="0" y2="140" gradientUnits="userSpaceOnUse">
         <stop offset="0" stop-color="#6db7e6"/>
@@ -30,8 +30,7 @@ pub view Backdrop() {
     <rect x="664" y="44" width="2136" height={ground - 44.0} fill="url(#bricks)"/>
     <path class="cornice" d="M-2000 58H148v10l-8 10H-2000zM2800 32H652v10l8 10H2800z"/>
     <path class="plinth" d="M-2000 764H139v38H-2000zM2800 764H661v38H2800z"/>
-    <Ground/>
-  </svg>
+  </g>
 }
 
 view FarWall() {
@@ -54,7 +53,7 @@ view FarWall() {
   <path class="street" d="M378 802V748a22 22 0 0 1 44 0v54z"/>
 }
 
-view Ground() {
+pub view Ground() {
   <rect class="ground" x="-2000" y={ground} width="4800" height="1500"/>
   <rect x="-2000" y={ground} width="4800" height="1500" fill="url(#cobbles)"/>
   <g class="bicycle" transform="translate(500 792)">

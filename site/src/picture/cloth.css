@@ -1,7 +1,7 @@
 .definitions { position: absolute; width: 0; height: 0; }
 .dye { fill: var(--dye); }
 .print { fill: none; stroke: #fffaf0; stroke-linecap: round; }
-.damp { fill: #10255c; opacity: 0.36; }
+.damp { fill: #10255c; opacity: 0.3; }
 .seams, .hem { fill: none; stroke: var(--ink); stroke-linejoin: round; stroke-linecap: round; }
 .seams { stroke-width: 1.2; opacity: 0.45; }
 .hem { stroke-width: 1.6; }

@@ -1,5 +1,5 @@
 // Where things are in the picture of the courtyard.
-import ../rules/rope { Line }
+import ../rules/rope { Line, Position }
 
 pub const width = 800.0
 pub const height = 880.0
@@ -14,3 +14,20 @@ pub fn x_of(across: Int) -> F64 { near_pulley + F64(across) }
 
 // The height of a line's pulleys.
 pub fn y_of(line: Line) -> F64 { top_line + storey * F64(Int(line)) }
+
+// The front strand sags, which lets the laundry on the back one show above it.
+pub fn sag(is_in_front: Bool) -> F64 {
+  if is_in_front { 44.0 } else { 4.0 }
+}
+
+pub fn rope_y(line: Line, position: Position) -> F64 {
+  x = rope.across(position)
+  side = if rope.is_in_front(position) { 1.0 } else { -1.0 }
+  past_axle = F64(min(x, rope.span - x)) - pulley_radius
+  if past_axle < 0.0 {
+    return y_of(line) + side * (pulley_radius.powi(2) - past_axle.powi(2)).sqrt()
+  }
+
+  along = past_axle / (F64(rope.span) - 2.0 * pulley_radius)
+  y_of(line) + side * pulley_radius + sag(rope.is_in_front(position)) * 4.0 * along * (1.0 - along)
+}

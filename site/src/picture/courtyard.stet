@@ -1,0 +1,27 @@
+// The picture of the courtyard. What moves is a layer of its own, so the rest isn't painted again.
+import ../game
+import ../rules/rope { Line }
+import ./backdrop { Backdrop, Ground }
+import ./clothesline { Clothesline }
+import ./laundry { Trickle }
+import ./layout
+import ./sunlight { Sunlight }
+
+pub view Courtyard() {
+  <div class="stage">
+    <svg class="layer" viewBox="0 0 {layout.width} {layout.height}" aria-hidden="true">
+      <Backdrop/>
+      <Sunlight tick={game.today.yard.tick}/>
+      <Ground/>
+    </svg>
+    <svg
+      class="layer moving"
+      viewBox="0 0 {layout.width} {layout.height}"
+      role="img"
+      aria-label="The courtyard"
+    >
+      for drip in game.drips { <Trickle drip={drip}/> }
+      for line in Line.all { <Clothesline line={line}/> }
+    </svg>
+  </div>
+}

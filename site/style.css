@@ -44,7 +44,8 @@ body { margin: 0; }
 }
 
 .layer { position: absolute; inset: 0; width: 100%; height: 100%; overflow: visible; pointer-events: none; }
-.layer.moving { will-change: transform; }
+.layer.moving { will-change: transform; pointer-events: auto; touch-action: pan-y; cursor: grab; }
+.layer.dragging { cursor: grabbing; }
 
 .yours, .theirs {
   z-index: 1;

@@ -1,12 +1,14 @@
 import ./cards/baskets { Baskets }
+import ./cards/hands { Hands }
 import ./cards/masthead { Masthead }
+import ./keys
 import ./picture/cloth { Fabrics }
 import ./picture/courtyard { Courtyard }
 
 view Page() {
-  <main class="game light">
+  <main class="game light" on.keydown={keys.press(event)}>
     <Fabrics/>
-    <div class="yours"><Masthead/></div>
+    <div class="yours"><Masthead/><Hands/></div>
     <Courtyard/>
     <Baskets/>
   </main>

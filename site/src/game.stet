@@ -1,7 +1,8 @@
 // The day that's being played, and the clock that drives it.
-import ./rules/day { Day }
+import ./rules/day { Day, Touch }
 import ./rules/drying { Exposure }
 import ./rules/garment { Garment, Hanging }
+import ./rules/rope { Line }
 import ./rules/week { Weekday }
 
 const ticks_a_second = 10.0
@@ -18,6 +19,7 @@ pub var today = Day(Weekday.monday.plan())
 // The time in ticks, with the fraction that lets things move smoothly between them.
 pub var now = 0.0
 
+pub live at_hand = @today.at_hand()
 pub live drips = drying.drips(@today.yard.garments)
 
 pub fn exposure(item: Garment, hanging: Hanging) -> Exposure {
@@ -25,6 +27,10 @@ pub fn exposure(item: Garment, hanging: Hanging) -> Exposure {
 }
 
 pub fn choose(id: Int) { @today.choose(id) }
+pub fn hang_next() { @today.hang_next() }
+pub fn go_to(line: Line) { @today.go_to(line) }
+pub fn pull(distance: Int) { @today.pull(distance) }
+pub fn touch(how: Touch) { @today.touch(how) }
 
 task keep_time {
   var last_frame = await Window.next_frame()

@@ -3,6 +3,7 @@ import ../game
 import ../rules/rope { Line }
 import ./backdrop { Backdrop, Ground }
 import ./clothesline { Clothesline }
+import ./dragging
 import ./laundry { Trickle }
 import ./layout
 import ./sunlight { Sunlight }
@@ -19,6 +20,11 @@ pub view Courtyard() {
       viewBox="0 0 {layout.width} {layout.height}"
       role="img"
       aria-label="The courtyard"
+      class.dragging={dragging.is_dragging}
+      on.pointerdown={dragging.press(event)}
+      on.pointermove={dragging.move(event)}
+      on.pointerup={dragging.release(event)}
+      on.pointercancel={dragging.cancel(event)}
     >
       for drip in game.drips { <Trickle drip={drip}/> }
       for line in Line.all { <Clothesline line={line}/> }

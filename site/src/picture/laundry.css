@@ -2,6 +2,11 @@
 .exposed-shade { --tone: #7b7f9e; }
 .exposed-drip { --tone: var(--water); }
 
+.hung { cursor: pointer; }
+.halo { fill: #fff; fill-opacity: 0; }
+.hung:hover .halo { fill-opacity: 0.25; }
+.hung .halo.in-hand { fill-opacity: 0.45; stroke: #fff; stroke-width: 2; }
+
 .pin { fill: var(--wood); stroke: #5d3a17; stroke-width: 1.2; stroke-linejoin: round; }
 
 .dial { fill: var(--paper); }

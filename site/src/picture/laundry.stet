@@ -4,6 +4,7 @@ import ../rules/drying { Drip, Exposure }
 import ../rules/garment { Garment, Hanging, Kind }
 import ../rules/rope
 import ./cloth { Cloth }
+import ./dragging
 import ./layout { rope_y, x_of }
 
 // The back strand is further away, so what hangs there is drawn a little shorter.
@@ -25,8 +26,18 @@ pub view Hung(id: Int, item: Garment, hanging: Hanging) {
     id="hung-{id}"
     class="hung exposed-{@exposed.name}"
     transform="translate({x_of(@stretch.middle())} {rope_y(hanging.line, hanging.position).round_to(1)})"
+    on.pointerdown={dragging.touch_garment(id)}
   >
     <g transform="skewY({slope(hanging)})">
+      <rect
+        class="halo"
+        class.in-hand={game.at_hand == id}
+        x={-2 - (@stretch.right - @stretch.left) / 2}
+        y="-16"
+        width={@stretch.right - @stretch.left + 4}
+        height={cloth.height(item.kind) + 24.0}
+        rx="12"
+      />
       <g transform="scale({@squeeze} {perspective(hanging)})">
         <Cloth kind={item.kind} owner={item.owner} damp={item.percent_damp()}/>
       </g>

@@ -31,3 +31,10 @@ pub fn rope_y(line: Line, position: Position) -> F64 {
   along = past_axle / (F64(rope.span) - 2.0 * pulley_radius)
   y_of(line) + side * pulley_radius + sag(rope.is_in_front(position)) * 4.0 * along * (1.0 - along)
 }
+
+// The line that's nearest to a height, and whether it's the front strand that would be grabbed
+// there. That one gets all the empty air, since dragging it outward is what people expect.
+pub fn strand_at(y: F64) -> (Line, Bool) {
+  line = Line.all.last_where(it => y >= y_of(it) - 50.0) else :top
+  (line, (y - (y_of(line) - pulley_radius)).abs() > 12.0)
+}

@@ -69,6 +69,11 @@ pub fn Day.choose(edit self, id: Int) {
   }
 }
 
+pub fn Day.hang_next(edit self) {
+  @finish_errand()
+  if @yard.garments.find_where(it => it.place == :basket) is some(id) { @choose(id) }
+}
+
 // The least reeling that brings a wide enough gap to your window.
 pub fn Day.way_to_room(self, kind: Kind) -> Int? {
   for outward in 0..=rope.span {

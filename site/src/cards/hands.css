@@ -1,0 +1,20 @@
+.hands { display: grid; grid-template-columns: minmax(0, 1fr); gap: 8px; }
+.segmented, .touches { display: flex; width: 100%; }
+.touches { gap: 5px; }
+button { flex: 1 1 auto; gap: 2px; padding-inline: 6px; white-space: nowrap; touch-action: manipulation; }
+
+.at-hand { display: flex; align-items: center; gap: 8px; height: 46px; font-size: 0.88rem; line-height: 1.2; }
+.at-hand p { margin: 0; font-size: 0.8rem; color: var(--faded-ink); }
+.picture { flex: none; width: 42px; height: 42px; }
+
+.pin-bag { display: flex; justify-content: space-between; align-items: center; gap: 8px; font-size: 0.85rem; white-space: nowrap; }
+.pin-bag svg { flex: 0 1 auto; min-width: 0; height: 28px; }
+.string { stroke: #cbbfae; stroke-width: 1.5; }
+.used-up { color: var(--alarm); }
+
+@media (max-width: 700px), (max-width: 1000px) and (min-height: 900px) {
+  .hands { grid-template: "line bag" "hand touches" / minmax(0, 1fr) minmax(0, 1fr); gap: 2px 8px; align-items: center; }
+  .pin-bag { grid-area: bag; }
+  .picture { display: none; }
+  button { padding-inline: 4px; font-size: 0.85rem; }
+}

@@ -1,0 +1,67 @@
+// Your window, the garment that's in front of it, and your bag of pins.
+import icons { Icon }
+import ../game
+import ../picture/cloth { Swatch }
+import ../picture/laundry { Pin }
+import ../rules/garment { Garment, most_pins }
+import ../rules/rope { Line }
+
+pub view Hands() {
+  live held = game.at_hand.map(id => game.today.yard.garments[id])
+  live pins = @held?.pins() else 0
+  live can_pin = @held is not none and @pins < most_pins and game.today.yard.spare_pins > 0
+
+  <section class="paper hands" aria-label="Your window">
+    <div class="segmented" role="group" aria-label="Line">
+      for line in Line.all {
+        <button aria-pressed={game.today.line == line} on.click={game.go_to(line)}>
+          {line.label}
+        </button>
+      }
+    </div>
+    <div class="at-hand">
+      if @held is some(item) { <AtHand item={item}/> } else { <p>"Nothing is within reach."</p> }
+    </div>
+    <div class="touches">
+      <button aria-label="Remove a pin" disabled={@pins == 0} on.click={game.touch(:remove_pin)}>
+        <Icon name={icons.minus}/>"Pin"
+      </button>
+      <button aria-label="Add a pin" disabled={not @can_pin} on.click={game.touch(:add_pin)}>
+        <Icon name={icons.plus}/>"Pin"
+      </button>
+      <button
+        class.primary={@held?.is_dry() == true}
+        disabled={@held is none}
+        on.click={game.touch(:take_in)}
+      >
+        "Take in"
+      </button>
+    </div>
+    <PinBag spare={game.today.yard.spare_pins}/>
+  </section>
+}
+
+view AtHand(item: Garment) {
+  <div class="picture">
+    <Swatch kind={item.kind} owner={item.owner} damp={item.percent_damp()}/>
+  </div>
+  <div>
+    <strong>{item.title()}</strong>
+    if item.hanging() is some(hanging) {
+      dryness = "{100 - item.percent_damp()}% dry"
+      <p>
+        "{dryness}, {game.exposure(item, hanging).label}, {item.pins().with_noun("pin", "pins")}"
+      </p>
+    }
+  </div>
+}
+
+view PinBag(spare: Int) {
+  <div class="pin-bag" class.used-up={spare == 0}>
+    <svg viewBox="0 -13 126 24" aria-hidden="true">
+      <path class="string" d="M0 0H126"/>
+      for pin in 0..spare { <Pin x={8.0 + 10.0 * F64(pin)}/> }
+    </svg>
+    <strong>{spare.with_noun("spare pin", "spare pins")}</strong>
+  </div>
+}

@@ -1,0 +1,36 @@
+import test_tabs { css, wait }
+import ../playing { choose, start }
+
+with test_tabs
+
+test "pins move between the bag and the garment at your window" {
+  tab = start()
+  expect tab.is_visible("Nothing is within reach.") and tab.is_visible("8 spare pins")
+  expect ["Add a pin", "Remove a pin", "Take in"].all(button => tab.is_disabled(button))
+  choose(tab, [0])
+  for _ in 0..3 { tab.click("Add a pin") }
+  expect tab.is_disabled("Add a pin") and tab.count(css("#hung-0 .pin")) == 4
+  expect tab.is_visible("4 spare pins") and tab.count(css(".pin-bag .pin")) == 4
+
+  choose(tab, [1, 2])
+  for _ in 0..2 { tab.click("Add a pin") }
+  expect tab.is_disabled("Add a pin") and tab.is_visible("0 spare pins")
+  for _ in 0..3 { tab.click("Remove a pin") }
+  expect tab.is_disabled("Remove a pin") and tab.is_visible("3 spare pins")
+}
+
+test "a damp sock can be taken in, and is just as damp when it's hung on another line" {
+  tab = start()
+  tab.click(css("#garment-1"))
+
+  // In the shade a sock loses 10 of its 456 drops a second.
+  wait(12100ms)
+  expect tab.texts(css(".at-hand")) == ["Mrs. Okafor’s sock 26% dry, in the shade, 1 pin"]
+  expect tab.texts(css("#garment-1")) == ["26%"]
+  tab.click("Take in")
+  wait(5s)
+  tab.click("Middle")
+  tab.click(css("#garment-1"))
+  wait(200ms)
+  expect tab.count(css("#line-middle .hung")) == 1 and tab.texts(css("#garment-1")) == ["26%"]
+}

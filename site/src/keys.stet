@@ -1,0 +1,33 @@
+// Playing by the keyboard.
+import widgets/shortcuts { Command }
+import ./game
+import ./rules/day { Touch }
+import ./rules/rope { Line }
+
+// A press of an arrow key reels by less than a sock's width, so it can't skip past one.
+const arrow_pull = 24
+
+pub type Move = climb(Int) | pull(Int) | hang_next | touch(Touch)
+
+pub const commands: List<Command<Move>> = [
+  Command { id: :climb(-1), label: "Go up a line", keys: "up" },
+  Command { id: :climb(1), label: "Go down a line", keys: "down" },
+  Command { id: :pull(-arrow_pull), label: "Reel in", keys: "left" },
+  Command { id: :pull(arrow_pull), label: "Reel out", keys: "right" },
+  Command { id: :hang_next, label: "Hang the next garment", keys: "w" },
+  Command { id: :touch(:take_in), label: "Take in", keys: "s" },
+  Command { id: :touch(:remove_pin), label: "Remove a pin", keys: "a" },
+  Command { id: :touch(:add_pin), label: "Add a pin", keys: "d" },
+]
+
+var listener = shortcuts.Listener()
+
+pub fn press(event: KeyEvent) {
+  move = @listener.press(event, commands) else return
+  match move {
+    :climb(step) => if Line.all.get(Int(game.today.line) + step) is some(line) { game.go_to(line) }
+    :pull(distance) => game.pull(distance)
+    :hang_next => game.hang_next()
+    :touch(touch) => game.touch(touch)
+  }
+}

@@ -22,6 +22,12 @@
 .owner-juno { --dye: #9563e0; --skin: #d79b6f; --hair: #35c4c0; }
 .owner-mei { --dye: #f78fbc; --skin: #f0c9a0; --hair: #241c24; }
 
+.force-calm { --force: #efe7d9; }
+.force-breeze { --force: #2a7f8a; }
+.force-gust { --force: #3558b8; }
+.force-squall { --force: #7a3bb0; }
+.force-gale { --force: #b0184a; }
+
 body { margin: 0; }
 
 /* The courtyard is as tall as the window allows, with a column of cards on each of its walls. */
@@ -76,4 +82,8 @@ body { margin: 0; }
   .yours > *, .theirs { z-index: 1; width: min(100% - 12px, 640px); }
   .paper { padding: 6px 10px; }
   .masthead { order: -1; }
+}
+
+@media (prefers-reduced-motion: reduce) {
+  * { animation: none !important; transition: none !important; }
 }

@@ -5,7 +5,7 @@ import ./rules/garment { Garment, Hanging }
 import ./rules/rope { Line }
 import ./rules/week { Weekday }
 
-const ticks_a_second = 10.0
+pub const ticks_a_second = 10.0
 
 // A garment that you choose is reeled this far in a second.
 const reeling_speed = 900.0
@@ -20,10 +20,15 @@ pub var today = Day(Weekday.monday.plan())
 pub var now = 0.0
 
 pub live at_hand = @today.at_hand()
+pub live gust = @today.yard.gust()
 pub live drips = drying.drips(@today.yard.garments)
 
 pub fn exposure(item: Garment, hanging: Hanging) -> Exposure {
   drying.exposure(item.kind, hanging, @drips, @today.yard.tick)
+}
+
+pub fn seconds_until(tick: Int) -> Int {
+  (F64(tick - @today.yard.tick) / ticks_a_second).ceil().to_int_clamped()
 }
 
 pub fn choose(id: Int) { @today.choose(id) }

@@ -4,6 +4,7 @@ import ../rules/rope { Line }
 import ./backdrop { Backdrop, Ground }
 import ./clothesline { Clothesline }
 import ./dragging
+import ./gusts { Flight, Ripples }
 import ./laundry { Trickle }
 import ./layout
 import ./sunlight { Sunlight }
@@ -28,6 +29,12 @@ pub view Courtyard() {
     >
       for drip in game.drips { <Trickle drip={drip}/> }
       for line in Line.all { <Clothesline line={line}/> }
+      if game.gust is some(gust) {
+        for line in Line.all { <Ripples gust={gust} line={line}/> }
+      }
+      for id, item in game.today.yard.garments key id {
+        if item.place is :flown(from, tick) { <Flight item={item} from={from} tick={tick}/> }
+      }
     </svg>
   </div>
 }

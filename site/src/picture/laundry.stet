@@ -5,6 +5,7 @@ import ../rules/garment { Garment, Hanging, Kind }
 import ../rules/rope
 import ./cloth { Cloth }
 import ./dragging
+import ./gusts
 import ./layout { rope_y, x_of }
 
 // The back strand is further away, so what hangs there is drawn a little shorter.
@@ -14,41 +15,50 @@ fn perspective(hanging: Hanging) -> F64 {
 
 pub view Hung(id: Int, item: Garment, hanging: Hanging) {
   live stretch = rope.covered(hanging.position, item.kind.width)
-  live squeeze = F64(@stretch.right - @stretch.left) / F64(item.kind.width)
+  live width = F64(@stretch.right - @stretch.left)
+  live y = rope_y(hanging.line, hanging.position).round_to(1)
   live exposed = game.exposure(item, hanging)
-  live badge_y = if rope.is_in_front(hanging.position) {
-    cloth.height(item.kind) + 7.0
-  } else {
-    -24.0
-  }
+  live missing = game.today.yard.missing_pins(item)
 
   <g
     id="hung-{id}"
     class="hung exposed-{@exposed.name}"
-    transform="translate({x_of(@stretch.middle())} {rope_y(hanging.line, hanging.position).round_to(1)})"
+    class.in-hand={game.at_hand == id}
+    transform="translate({x_of(@stretch.middle())} {@y})"
     on.pointerdown={dragging.touch_garment(id)}
   >
+    height = cloth.height(item.kind)
     <g transform="skewY({slope(hanging)})">
-      <rect
-        class="halo"
-        class.in-hand={game.at_hand == id}
-        x={-2 - (@stretch.right - @stretch.left) / 2}
-        y="-16"
-        width={@stretch.right - @stretch.left + 4}
-        height={cloth.height(item.kind) + 24.0}
-        rx="12"
+      <rect class="halo" x={-@width / 2.0} y="-16" width={@width} height={height + 24.0} rx="12"/>
+      <Pinned
+        item={item}
+        hanging={hanging}
+        squeeze={@width / F64(item.kind.width)}
+        missing={@missing}
       />
-      <g transform="scale({@squeeze} {perspective(hanging)})">
-        <Cloth kind={item.kind} owner={item.owner} damp={item.percent_damp()}/>
-      </g>
-      for pin in 0..hanging.pins {
-        <Pin x={pin_x(item.kind, pin, hanging.pins) * @squeeze}/>
-      }
     </g>
-    <g transform="translate(0 {@badge_y})">
+    // The two strands keep their labels on opposite sides, so that they don't cover each other.
+    is_in_front = rope.is_in_front(hanging.position)
+    <g transform="translate(0 {if is_in_front { height + 10.0 } else { -25.0 }})">
       <Badge damp={item.percent_damp()} exposed={@exposed}/>
+      if @missing > 0 { <Warning missing={@missing}/> }
     </g>
   </g>
+}
+
+// The pins that are missing are drawn in red, where they would go.
+view Pinned(item: Garment, hanging: Hanging, squeeze: F64, missing: Int) {
+  live flap = gusts.flap(hanging)
+  live places = hanging.pins + missing
+
+  <g transform="skewX({-@flap}) scale({squeeze} {perspective(hanging) * @flap.to_radians().cos()})">
+    <g class="swaying" style.animation-duration="{cloth.height(item.kind) * 25.0}ms">
+      <Cloth kind={item.kind} owner={item.owner} damp={item.percent_damp()}/>
+    </g>
+  </g>
+  for pin in 0..@places {
+    <Pin x={pin_x(item.kind, pin, @places) * squeeze} is_missing={pin >= hanging.pins}/>
+  }
 }
 
 // The angle of the rope's sag, in degrees.
@@ -68,8 +78,17 @@ fn pin_x(kind: Kind, pin: Int, pins: Int) -> F64 {
   if pins == 1 { 0.0 } else { spread * (2.0 * F64(pin) / F64(pins - 1) - 1.0) }
 }
 
-pub view Pin(x: F64 = 0.0) {
-  <path class="pin" d="M{x - 3.5} -11h2.5l1 5l1-5h2.5l-1 9l0.5 11h-6l0.5-11zm1 9h5"/>
+pub view Pin(x: F64, is_missing: Bool = false) {
+  <path
+    class={if is_missing { "missing-pin" } else { "pin" }}
+    d="M{x - 3.5} -11h2.5l1 5l1-5h2.5l-1 9l0.5 11h-6l0.5-11zm1 9h5"
+  />
+}
+
+view Warning(missing: Int) {
+  <g class="warning">
+    <rect x="-15" y="-36" width="30" height="21" rx="8"/><text y="-20">"+{missing}"</text>
+  </g>
 }
 
 view Badge(damp: Int, exposed: Exposure) {

@@ -1,0 +1,29 @@
+import test_tabs { css, wait }
+import ../playing { choose, start, wait_until }
+
+with test_tabs
+
+// Monday's first wind comes at 11:15. It's a gust on the top line, and a breeze on the middle one.
+test "the wind takes just the garments that it warned of" {
+  tab = start()
+  wait_until(tab, "10:10")
+  choose(tab, [0, 1, 4])
+  expect tab.texts(css(".forecast header")) == ["The air is still"]
+  expect tab.count(css(".ripples, .warning")) == 0
+
+  wait_until(tab, "10:46")
+  expect tab.texts(css(".forecast header")) == ["Wind in 9 s 2 pins short"]
+  expect tab.texts(css(".forecast dd")) == ["Gust", "Breeze", "Calm"]
+  expect tab.texts(css(".wind-tag")) == ["‹ Gust", "‹ Breeze"] and tab.count(css(".ripples")) == 2
+  expect [0, 1, 4].map(id => tab.texts(css("#hung-{id} .warning")).join("")) == ["+1", "", "+1"]
+
+  tab.click("Add a pin")
+  expect tab.is_visible("1 pin short") and tab.count(css("#hung-4 .warning")) == 0
+
+  wait_until(tab, "11:32")
+  expect tab.texts(css(".forecast header")) == ["Here it comes! All secure"]
+  expect tab.count(css(".flight")) == 1 and tab.is_disabled("Mrs. Okafor’s shirt, blown away")
+  wait(5s)
+  expect [0, 1, 4].map(id => tab.count(css("#hung-{id}"))) == [0, 1, 1]
+  expect tab.count(css(".flight, .ripples")) == 0 and tab.is_visible("4 spare pins")
+}

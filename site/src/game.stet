@@ -2,6 +2,7 @@
 import ./rules/day { Day, Touch }
 import ./rules/drying { Exposure }
 import ./rules/garment { Garment, Hanging }
+import ./rules/neighbor { Neighbor }
 import ./rules/rope { Line }
 import ./rules/week { Weekday }
 
@@ -21,6 +22,7 @@ pub var now = 0.0
 
 pub live at_hand = @today.at_hand()
 pub live gust = @today.yard.gust()
+pub live missing_pins = @today.yard.garments.sum(it => @today.yard.missing_pins(it))
 pub live drips = drying.drips(@today.yard.garments)
 
 pub fn exposure(item: Garment, hanging: Hanging) -> Exposure {
@@ -32,7 +34,7 @@ pub fn seconds_until(tick: Int) -> Int {
 }
 
 pub fn choose(id: Int) { @today.choose(id) }
-pub fn hang_next() { @today.hang_next() }
+pub fn hang_next(owner: Neighbor?) { @today.hang_next(owner) }
 pub fn go_to(line: Line) { @today.go_to(line) }
 pub fn pull(distance: Int) { @today.pull(distance) }
 pub fn touch(how: Touch) { @today.touch(how) }

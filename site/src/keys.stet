@@ -27,7 +27,7 @@ pub fn press(event: KeyEvent) {
   match move {
     :climb(step) => if Line.all.get(Int(game.today.line) + step) is some(line) { game.go_to(line) }
     :pull(distance) => game.pull(distance)
-    :hang_next => game.hang_next()
+    :hang_next => game.hang_next(none)
     :touch(touch) => game.touch(touch)
   }
 }

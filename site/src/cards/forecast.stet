@@ -10,13 +10,11 @@ live headline = match game.gust {
 }
 
 pub view Forecast() {
-  live missing = game.today.yard.garments.sum(it => game.today.yard.missing_pins(it))
-
   <section class="paper forecast" aria-label="Wind">
     <header>
       <h2><Icon name={icons.wind}/>{@headline}</h2>
-      if @missing > 0 {
-        <p class="short">"{@missing.with_noun("pin", "pins")} short"</p>
+      if game.missing_pins > 0 {
+        <p class="short">"{game.missing_pins.with_noun("pin", "pins")} short"</p>
       } else if game.gust is not none {
         <p>"All secure"</p>
       }

@@ -1,5 +1,6 @@
 // The picture of the courtyard. What moves is a layer of its own, so the rest isn't painted again.
 import ../game
+import ../rules/neighbor { Neighbor }
 import ../rules/rope { Line }
 import ./backdrop { Backdrop, Ground }
 import ./clothesline { Clothesline }
@@ -8,6 +9,7 @@ import ./gusts { Flight, Ripples }
 import ./laundry { Trickle }
 import ./layout
 import ./sunlight { Sunlight }
+import ./windows { NeighborsWindow, YourWindow }
 
 pub view Courtyard() {
   <div class="stage">
@@ -27,6 +29,8 @@ pub view Courtyard() {
       on.pointerup={dragging.release(event)}
       on.pointercancel={dragging.cancel(event)}
     >
+      for line in Line.all { <YourWindow line={line}/> }
+      for owner in Neighbor.all { <NeighborsWindow owner={owner}/> }
       for drip in game.drips { <Trickle drip={drip}/> }
       for line in Line.all { <Clothesline line={line}/> }
       if game.gust is some(gust) {

@@ -1,6 +1,7 @@
 // A day's work: which window you're at, and the reeling that it takes to get at a garment.
 import ./basket { Basket }
 import ./garment { Kind }
+import ./neighbor { Neighbor }
 import ./rope { Line }
 import ./sun
 import ./wind { Gust }
@@ -69,9 +70,11 @@ pub fn Day.choose(edit self, id: Int) {
   }
 }
 
-pub fn Day.hang_next(edit self) {
+// Hangs the first garment that's waiting in this owner's basket, or with none, in anyone's.
+pub fn Day.hang_next(edit self, owner: Neighbor?) {
   @finish_errand()
-  if @yard.garments.find_where(it => it.place == :basket) is some(id) { @choose(id) }
+  next = @yard.garments.find_where(it => it.place == :basket and it.owner == (owner else it.owner))
+  if next is some(id) { @choose(id) }
 }
 
 // The least reeling that brings a wide enough gap to your window.

@@ -1,0 +1,65 @@
+// The windows on both sides of the courtyard, and who is at them.
+import ../game
+import ../rules/basket { Basket }
+import ../rules/neighbor { Neighbor }
+import ../rules/rope { Line }
+import ../rules/yard { Yard }
+import ./layout
+import ./people { Hamper, Mood, Portrait, You }
+
+pub view YourWindow(line: Line) {
+  <g transform="translate(74 {layout.y_of(line) + 52.0})">
+    <path class="room" class.lit={game.today.line == line} d="M-40 0v-66a40 40 0 0 1 80 0V0z"/>
+    if game.today.line == line {
+      <You
+        mood={if game.missing_pins > 0 { :sorry } else { :hopeful }}
+        reeled={game.today.distance_reeled(line)}
+      />
+    } else {
+      <path class="glazing" d="M0 0v-106M-40-62h80"/>
+    }
+    <rect class="sill" x="-48" width="96" height="9" rx="2"/>
+  </g>
+}
+
+pub view NeighborsWindow(owner: Neighbor) {
+  live load = game.today.baskets.first_where(it => {
+    it.owner == owner and it.status(game.today.yard) != :expected
+  })
+
+  <g id="window-{owner.name}" transform="translate(736 {160 + 116 * Int(owner)})">
+    <rect class="room lit" x="-38" y="-86" width="76" height="86"/>
+    <rect class="sill" x="-46" width="92" height="8" rx="2"/>
+    if @load is some(load) {
+      <Shutter x={-56} width={16}/>
+      <Shutter x={40} width={16}/>
+      <Caller load={load}/>
+    } else {
+      <Shutter x={-36} width={36}/>
+      <Shutter x={0} width={36}/>
+    }
+  </g>
+}
+
+view Shutter(x: Int, width: Int) {
+  <rect class="shutter" x={x} y="-84" width={width} height="83"/>
+  <path class="slats" d="M{x + width / 2} -77v72" stroke-width={width - 8}/>
+}
+
+// A click on a neighbor takes the next wet garment from them. It mustn't also grab a line.
+view Caller(load: Basket) {
+  live layers = load.garments(game.today.yard).count(it => it.place is :basket | :folded(_))
+
+  <g class="caller" on.pointerdown={event.stop_propagation()} on.click={game.hang_next(load.owner)}>
+    <g transform="translate(9 0)">
+      <Portrait owner={load.owner} mood={mood(load, game.today.yard)}/>
+    </g>
+    <g transform="translate(-27 -1) scale(0.85)"><Hamper owner={load.owner} layers={@layers}/></g>
+  </g>
+}
+
+fn mood(load: Basket, laundry: Yard) -> Mood {
+  if load.status(laundry) is :complete(_) { return :delighted }
+  if load.garments(laundry).any(it => it.is_lost()) { return :sorry }
+  if load.is_late_at(laundry.tick) { :impatient } else { :hopeful }
+}

@@ -38,6 +38,7 @@ body { margin: 0; }
   justify-content: center;
   overflow: clip;
   color: var(--ink);
+  outline: none;
 }
 
 .stage {
@@ -77,11 +78,12 @@ body { margin: 0; }
 /* On an upright phone or tablet, the cards go above and below the courtyard. */
 @media (max-width: 700px), (max-width: 1000px) and (min-height: 900px) {
   .game { display: flex; flex-direction: column; justify-content: start; align-items: center; gap: 6px; min-height: 100dvh; padding-block: 6px; }
-  .stage { width: min(100%, 60dvh); }
+  .stage { width: min(100%, 60dvh); margin-block: -10px -30px; }
   .yours { display: contents; }
   .yours > *, .theirs { z-index: 1; width: min(100% - 12px, 640px); }
   .paper { padding: 6px 10px; }
-  .masthead { order: -1; }
+  .hands, .theirs { order: 1; }
+  .theirs { padding: 0; overflow: visible; }
 }
 
 @media (prefers-reduced-motion: reduce) {

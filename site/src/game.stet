@@ -4,9 +4,8 @@ import ./rules/drying { Exposure }
 import ./rules/garment { Garment, Hanging }
 import ./rules/neighbor { Neighbor }
 import ./rules/rope { Line }
+import ./rules/showcase
 import ./rules/week { Weekday }
-
-pub const ticks_a_second = 10.0
 
 // A garment that you choose is reeled this far in a second.
 const reeling_speed = 900.0
@@ -14,8 +13,20 @@ const reeling_speed = 900.0
 // A hidden tab gets no frames, so any longer gap between two of them counts as this many seconds.
 const longest_frame = 0.25
 
+const morning_view = showcase.full_lines()
+
+pub type Phase = morning | working | paused
+
+pub table Pace | label: Str | ticks_a_second: F64 {
+  gentle       | "Gentle"   | 6.0
+  steady       | "Steady"   | 10.0
+  brisk        | "Brisk"    | 15.0
+}
+
+pub var phase = Phase.morning
+pub var pace = Pace.steady
 pub var weekday = Weekday.monday
-pub var today = Day(Weekday.monday.plan())
+pub var today = morning_view
 
 // The time in ticks, with the fraction that lets things move smoothly between them.
 pub var now = 0.0
@@ -25,31 +36,80 @@ pub live gust = @today.yard.gust()
 pub live missing_pins = @today.yard.garments.sum(it => @today.yard.missing_pins(it))
 pub live drips = drying.drips(@today.yard.garments)
 
+// The lines can be played with in the morning too, though the clock stands still.
+pub live can_work = @phase is :morning | :working and not @today.is_over()
+
 pub fn exposure(item: Garment, hanging: Hanging) -> Exposure {
   drying.exposure(item.kind, hanging, @drips, @today.yard.tick)
 }
 
 pub fn seconds_until(tick: Int) -> Int {
-  (F64(tick - @today.yard.tick) / ticks_a_second).ceil().to_int_clamped()
+  (F64(tick - @today.yard.tick) / @pace.ticks_a_second).ceil().to_int_clamped()
 }
 
-pub fn choose(id: Int) { @today.choose(id) }
-pub fn hang_next(owner: Neighbor?) { @today.hang_next(owner) }
-pub fn go_to(line: Line) { @today.go_to(line) }
-pub fn pull(distance: Int) { @today.pull(distance) }
-pub fn touch(how: Touch) { @today.touch(how) }
+pub fn begin(chosen: Weekday) {
+  @weekday = chosen
+  @today = Day(chosen.plan())
+  @now = 0.0
+  @phase = :working
+}
+
+pub fn leave() {
+  @today = morning_view
+  @phase = :morning
+}
+
+pub fn pause() {
+  if @phase == :working { @phase = :paused }
+}
+
+pub fn resume() {
+  if @phase == :paused { @phase = :working }
+}
+
+pub fn set_pace(chosen: Pace) { @pace = chosen }
+
+pub fn choose(id: Int) {
+  if @can_work { @today.choose(id) }
+}
+
+pub fn hang_next(owner: Neighbor?) {
+  if @can_work { @today.hang_next(owner) }
+}
+
+pub fn go_to(line: Line) {
+  if @can_work { @today.go_to(line) }
+}
+
+pub fn pull(distance: Int) {
+  if @can_work { @today.pull(distance) }
+}
+
+pub fn touch(how: Touch) {
+  if @can_work { @today.touch(how) }
+}
+
+task pause_when_away {
+  loop {
+    await Window.wait_for(["blur"])
+    pause()
+  }
+}
 
 task keep_time {
+  run while @phase is :morning | :working
+
   var last_frame = await Window.next_frame()
   loop {
     frame = await Window.next_frame()
-    pass(min((frame - last_frame) / 1000.0, longest_frame))
+    seconds = min((frame - last_frame) / 1000.0, longest_frame)
     last_frame = frame
+    @today.continue_errand((seconds * reeling_speed).ceil().to_int_clamped(0, rope.length))
+    if @phase == :working { pass(seconds) }
   }
 }
 
 fn pass(seconds: F64) {
-  @today.continue_errand((seconds * reeling_speed).ceil().to_int_clamped(0, 1000))
-  @now += seconds * ticks_a_second
+  @now += seconds * @pace.ticks_a_second
   for _ in @today.yard.tick..@now.floor().to_int_clamped() { @today.advance() }
 }

@@ -7,7 +7,7 @@ import ./rules/rope { Line }
 // A press of an arrow key reels by less than a sock's width, so it can't skip past one.
 const arrow_pull = 24
 
-pub type Move = climb(Int) | pull(Int) | hang_next | touch(Touch)
+pub type Move = climb(Int) | pull(Int) | hang_next | touch(Touch) | pause
 
 pub const commands: List<Command<Move>> = [
   Command { id: :climb(-1), label: "Go up a line", keys: "up" },
@@ -18,6 +18,7 @@ pub const commands: List<Command<Move>> = [
   Command { id: :touch(:take_in), label: "Take in", keys: "s" },
   Command { id: :touch(:remove_pin), label: "Remove a pin", keys: "a" },
   Command { id: :touch(:add_pin), label: "Add a pin", keys: "d" },
+  Command { id: :pause, label: "Pause", keys: "p" },
 ]
 
 var listener = shortcuts.Listener()
@@ -29,5 +30,6 @@ pub fn press(event: KeyEvent) {
     :pull(distance) => game.pull(distance)
     :hang_next => game.hang_next(none)
     :touch(touch) => game.touch(touch)
+    :pause => game.pause()
   }
 }

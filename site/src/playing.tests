@@ -2,9 +2,10 @@
 import test_tabs { BrowserTab, css, open_tab, wait }
 
 // A low frame rate keeps a whole day quick to play.
-pub fn start() -> BrowserTab {
+pub fn start(weekday: Str = "monday") -> BrowserTab {
   tab = open_tab("/")
   tab.set_frame_rate(5)
+  tab.click(css("#play-{weekday}"))
   tab
 }
 

@@ -29,5 +29,6 @@ button.ready { background: #dcf3dc; box-shadow: inset 0 0 0 2px var(--good); }
   .basket { display: none; }
   .basket.open { display: flex; justify-content: space-between; align-items: center; gap: 8px; padding: 4px 10px; }
   header { display: block; margin: 0; }
-  .contents { grid-template-columns: repeat(5, minmax(0, 42px)); }
+  .contents { display: flex; }
+  button { width: 40px; }
 }

@@ -1,4 +1,5 @@
 // The title and the clock.
+import icons { Icon }
 import ../game
 import ../rules/sun
 
@@ -8,6 +9,17 @@ pub view Masthead() {
   <header class="paper masthead">
     <h1>"Lines Across the Courtyard"</h1>
     <p role="timer">"{game.weekday.title} " <strong>{sun.clock(@tick)}</strong></p>
+    <div>
+      <button
+        class="ghost icon small"
+        aria-label="Pause and help"
+        data-tip="Pause and help"
+        data-tip-keys="P"
+        on.click={game.pause()}
+      >
+        <Icon name={icons.pause}/>
+      </button>
+    </div>
     <progress
       aria-label="The day, until sunset at {sun.clock(sun.sunset)}"
       max={sun.sunset}

@@ -23,6 +23,13 @@ pub live is_dragging = @grab is some(held) and held.pulled is not none
 // The garment under a new press. It hears the press first, which then bubbles up to `press`.
 var touched: Int? = none
 
+// A dialog that opens in the middle of a drag may keep the release from being heard.
+task let_go {
+  restart on game.phase
+
+  @grab = none
+}
+
 pub fn touch_garment(id: Int) { @touched = id }
 
 pub fn press(event: PointerEvent) {

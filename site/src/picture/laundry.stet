@@ -40,7 +40,7 @@ pub view Hung(id: Int, item: Garment, hanging: Hanging) {
     // The two strands keep their labels on opposite sides, so that they don't cover each other.
     is_in_front = rope.is_in_front(hanging.position)
     <g transform="translate(0 {if is_in_front { height + 10.0 } else { -25.0 }})">
-      <Badge damp={item.percent_damp()} exposed={@exposed}/>
+      if game.phase != :morning { <Badge damp={item.percent_damp()} exposed={@exposed}/> }
       if @missing > 0 { <Warning missing={@missing}/> }
     </g>
   </g>

@@ -7,7 +7,7 @@ import ./sun { at }
 import ./wind { Gust }
 
 pub table Weekday | title: Str  | outlook: Str {
-  monday          | "Monday"    | "Three baskets, and hardly any wind."
+  monday          | "Monday"    | "A quiet day for learning the ropes."
   tuesday         | "Tuesday"   | "Bath day. Mind what hangs under the towels."
   wednesday       | "Wednesday" | "Everyone has stripped their beds, and sheets make good sails."
   thursday        | "Thursday"  | "A fickle wind that picks on one line at a time, and very few pins."

@@ -1,0 +1,50 @@
+import test_tabs { css, role, wait }
+import ../playing { choose, clock, drawn_x, start, wait_until }
+
+with test_tabs
+
+test "nothing moves during a break" {
+  tab = start()
+  wait_until(tab, "8:10")
+  tab.press("p")
+  tab.press("w")
+  wait(1m)
+  expect tab.is_visible(role(:dialog, "Tea break"))
+  tab.press("escape")
+  expect clock(tab) == "8:10"
+  for _ in 0..2 { tab.press("p") }
+  wait_until(tab, "8:20")
+  expect tab.count(css(".hung")) == 0
+}
+
+test "the gentle pace takes thirty seconds over an hour" {
+  tab = start()
+  for button in ["Pause and help", "Gentle", "Carry on"] { tab.click(button) }
+  wait(30500ms)
+  expect clock(tab) == "9:00"
+}
+
+test "starting over empties the lines and turns back the clock" {
+  tab = start(weekday: "thursday")
+  choose(tab, [0, 1])
+  wait(3s)
+  for button in ["Pause and help", "Start over"] { tab.click(button) }
+  expect tab.texts(role(:timer)) == ["Thursday 8:00"] and tab.is_visible("6 spare pins")
+  wait_until(tab, "8:02")
+  expect tab.count(css(".hung")) == 0
+  for button in ["Pause and help", "Give up the day"] { tab.click(button) }
+  expect tab.is_visible("Start Monday")
+}
+
+test "a break in the middle of a drag lets go of the line" {
+  tab = start()
+  choose(tab, [0])
+  tab.point_at(role(:img, "The courtyard"), 330.0, 320.0)
+  tab.pointer_down()
+  tab.point_at(role(:img, "The courtyard"), 440.0, 320.0)
+  tab.press("p")
+  tab.pointer_up()
+  tab.click("Carry on")
+  tab.point_at(role(:img, "The courtyard"), 600.0, 320.0)
+  expect drawn_x(tab, 0) == 330
+}

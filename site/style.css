@@ -11,11 +11,12 @@
   --water: #2f7fd1;
   --good: #27794a;
   --alarm: #cf2f2a;
+  --night: #262145;
   --wood: #f0c078;
 }
 
 /* Each neighbor's laundry, card and portrait share these colors. */
-.owner-okafor { --dye: #fb9a1e; --skin: #7c4a2d; --hair: #fb9a1e; }
+.owner-okafor { --dye: #fb9a1e; --skin: #915a38; --hair: #fb9a1e; }
 .owner-lindqvist { --dye: #3d8fe0; --skin: #f5c9ab; --hair: #f1eee8; }
 .owner-pia { --dye: #e8483f; --skin: #e9b48c; --hair: #c9c6cf; }
 .owner-rao { --dye: #2fae7d; --skin: #b0754a; --hair: #241c24; }
@@ -28,7 +29,12 @@
 .force-squall { --force: #7a3bb0; }
 .force-gale { --force: #b0184a; }
 
-body { margin: 0; }
+body { margin: 0; background: var(--night); }
+main.light { background: none; color: var(--ink); outline: none; }
+
+.evening { display: flex; flex-direction: column; min-height: 100dvh; overflow: clip; animation: nightfall 1s; }
+
+@keyframes nightfall { from { opacity: 0; } }
 
 /* The courtyard is as tall as the window allows, with a column of cards on each of its walls. */
 .game {
@@ -37,8 +43,6 @@ body { margin: 0; }
   grid-template: "yours stage theirs" 100dvh / var(--column) auto var(--column);
   justify-content: center;
   overflow: clip;
-  color: var(--ink);
-  outline: none;
 }
 
 .stage {

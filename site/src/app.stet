@@ -7,12 +7,21 @@ import ./game
 import ./keys
 import ./picture/cloth { Fabrics }
 import ./picture/courtyard { Courtyard }
+import ./screens/evening { Evening }
 import ./screens/morning { Week, Welcome }
 import ./screens/pause { Pause }
 
 view Page() {
-  <main class="game light" on.keydown={keys.press(event)}>
+  <main class="light" on.keydown={if game.phase != :evening { keys.press(event) }}>
     <Fabrics/>
+    if game.phase == :evening { <div class="evening"><Evening/></div> } else { <Daytime/> }
+    if game.phase == :paused { <Pause/> }
+    <tooltips.Tooltips/>
+  </main>
+}
+
+view Daytime() {
+  <div class="game">
     <div class="yours">
       if game.phase == :morning {
         <Welcome/>
@@ -24,7 +33,5 @@ view Page() {
     </div>
     <Courtyard/>
     if game.phase == :morning { <Week/> } else { <Baskets/> }
-    if game.phase == :paused { <Pause/> }
-    <tooltips.Tooltips/>
-  </main>
+  </div>
 }

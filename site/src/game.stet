@@ -13,9 +13,12 @@ const reeling_speed = 900.0
 // A hidden tab gets no frames, so any longer gap between two of them counts as this many seconds.
 const longest_frame = 0.25
 
+// The courtyard stays up this long after the day is over, so that its last moment is seen.
+const lingering_ticks = 20.0
+
 const morning_view = showcase.full_lines()
 
-pub type Phase = morning | working | paused
+pub type Phase = morning | working | paused | evening
 
 pub table Pace | label: Str | ticks_a_second: F64 {
   gentle       | "Gentle"   | 6.0
@@ -60,7 +63,7 @@ pub fn leave() {
 }
 
 pub fn pause() {
-  if @phase == :working { @phase = :paused }
+  if @phase == :working and not @today.is_over() { @phase = :paused }
 }
 
 pub fn resume() {
@@ -112,4 +115,5 @@ task keep_time {
 fn pass(seconds: F64) {
   @now += seconds * @pace.ticks_a_second
   for _ in @today.yard.tick..@now.floor().to_int_clamped() { @today.advance() }
+  if @today.is_over() and @now >= F64(@today.yard.tick) + lingering_ticks { @phase = :evening }
 }

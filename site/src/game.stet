@@ -4,8 +4,10 @@ import ./rules/drying { Exposure }
 import ./rules/garment { Garment, Hanging }
 import ./rules/neighbor { Neighbor }
 import ./rules/rope { Line }
+import ./rules/score { Score }
 import ./rules/showcase
 import ./rules/week { Weekday }
+import ./saved
 
 // A garment that you choose is reeled this far in a second.
 const reeling_speed = 900.0
@@ -20,14 +22,7 @@ const morning_view = showcase.full_lines()
 
 pub type Phase = morning | working | paused | evening
 
-pub table Pace | label: Str | ticks_a_second: F64 {
-  gentle       | "Gentle"   | 6.0
-  steady       | "Steady"   | 10.0
-  brisk        | "Brisk"    | 15.0
-}
-
 pub var phase = Phase.morning
-pub var pace = Pace.steady
 pub var weekday = Weekday.monday
 pub var today = morning_view
 
@@ -47,7 +42,7 @@ pub fn exposure(item: Garment, hanging: Hanging) -> Exposure {
 }
 
 pub fn seconds_until(tick: Int) -> Int {
-  (F64(tick - @today.yard.tick) / @pace.ticks_a_second).ceil().to_int_clamped()
+  (F64(tick - @today.yard.tick) / saved.pace.ticks_a_second).ceil().to_int_clamped()
 }
 
 pub fn begin(chosen: Weekday) {
@@ -69,8 +64,6 @@ pub fn pause() {
 pub fn resume() {
   if @phase == :paused { @phase = :working }
 }
-
-pub fn set_pace(chosen: Pace) { @pace = chosen }
 
 pub fn choose(id: Int) {
   if @can_work { @today.choose(id) }
@@ -113,7 +106,10 @@ task keep_time {
 }
 
 fn pass(seconds: F64) {
-  @now += seconds * @pace.ticks_a_second
+  @now += seconds * saved.pace.ticks_a_second
   for _ in @today.yard.tick..@now.floor().to_int_clamped() { @today.advance() }
-  if @today.is_over() and @now >= F64(@today.yard.tick) + lingering_ticks { @phase = :evening }
+  if @today.is_over() and @now >= F64(@today.yard.tick) + lingering_ticks {
+    @phase = :evening
+    saved.record(@weekday, Score.of(@today).stars())
+  }
 }

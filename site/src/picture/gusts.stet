@@ -3,6 +3,7 @@ import ../game
 import ../rules/garment { Garment, Hanging }
 import ../rules/rope { Line }
 import ../rules/wind { Gust }
+import ../saved
 import ./cloth { Cloth }
 import ./layout { x_of, y_of }
 
@@ -55,7 +56,7 @@ fn ripple(streak: Int, now: F64) -> Text {
 }
 
 pub view Flight(item: Garment, from: Hanging, tick: Int) {
-  live seconds = min((game.now - F64(tick)) / game.pace.ticks_a_second, flight_seconds)
+  live seconds = min((game.now - F64(tick)) / saved.pace.ticks_a_second, flight_seconds)
 
   if @seconds < flight_seconds {
     x = x_of(rope.across(from.position)) - 110.0 * @seconds - 30.0 * (3.0 * @seconds).sin()

@@ -49,6 +49,8 @@ test "the evening tells of a basket on time, a late one, and one that blew away"
 
   tab.click("On to Tuesday")
   expect tab.texts(role(:timer)) == ["Tuesday 8:00"]
+  tab.reload()
+  expect tab.count(css(".earned")) == 1 and tab.count(css("#play-monday .earned")) == 1
 }
 
 test "at sunset, laundry that's dry but still outside doesn't count" {

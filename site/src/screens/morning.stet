@@ -2,6 +2,8 @@
 import icons { Icon }
 import ../game
 import ../rules/week { Weekday }
+import ../saved
+import ./stars { StarRow }
 
 pub view Welcome() {
   <header class="paper welcome">
@@ -12,7 +14,9 @@ pub view Welcome() {
     <p class="try">
       <Icon name={icons.move_horizontal}/>"Drag a line, and everything on it goes round."
     </p>
-    <button class="primary" autofocus on.click={game.begin(:monday)}>"Start Monday"</button>
+    <button class="primary" autofocus on.click={game.begin(saved.suggested_day)}>
+      "Start {saved.suggested_day.title}"
+    </button>
   </header>
 }
 
@@ -22,6 +26,7 @@ pub view Week() {
       plan = weekday.plan()
       <button class="plain paper weekday" id="play-{weekday.name}" on.click={game.begin(weekday)}>
         <strong>{weekday.title}</strong>
+        <StarRow earned={saved.stars(weekday)}/>
         <span class="outlook">{weekday.outlook}</span>
         <small>"{plan.baskets.size} baskets, {plan.pins} pins"</small>
       </button>

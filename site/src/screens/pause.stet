@@ -1,8 +1,9 @@
 // The break that you can take in a day, with how to play and the settings.
 import widgets/dialog
 import widgets/shortcuts
-import ../game { Pace }
+import ../game
 import ../keys
+import ../saved { Pace }
 
 pub view Pause() {
   <dialog.Dialog
@@ -28,7 +29,7 @@ pub view Pause() {
       <span id="pace">"Pace"</span>
       <div class="segmented" role="group" aria-labelledby="pace">
         for pace in Pace.all {
-          <button aria-pressed={game.pace == pace} on.click={game.set_pace(pace)}>
+          <button aria-pressed={saved.pace == pace} on.click={saved.set_pace(pace)}>
             {pace.label}
           </button>
         }

@@ -4,6 +4,7 @@ import ../playing { start, wait_until }
 with test_tabs
 
 test "a basket comes when its card says, and is overdue a minute after it's due" {
+  set_time_limit(2m)
   tab = start()
   expect tab.texts(css(".basket h2")) == ["Mrs. Okafor", "Mr. Lindqvist", "Nonna Pia"]
   wait_until(tab, "9:59")

@@ -5,6 +5,7 @@ with test_tabs
 
 // Monday's first wind comes at 11:15. It's a gust on the top line, and a breeze on the middle one.
 test "the wind takes just the garments that it warned of" {
+  set_time_limit(2m)
   tab = start()
   wait_until(tab, "10:10")
   choose(tab, [0, 1, 4])

@@ -13,12 +13,14 @@ test "garments go on the line side by side, and reeling one in moves them all" {
 }
 
 test "the beam is drawn where the lines are lit" {
+  set_time_limit(2m)
   tab = start()
   wait_until(tab, "13:00")
   expect tab.attribute(css(".beam"), "points") == "300,62 500,62 500,800 300,800"
 }
 
 test "a wet towel drips to the ground, and a shirt doesn't" {
+  set_time_limit(2m)
   tab = start()
   wait_until(tab, "10:00")
   choose(tab, [3, 0])

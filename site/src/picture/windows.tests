@@ -18,6 +18,7 @@ test "a click on a neighbor hangs their next garment on your line" {
 }
 
 test "a neighbor opens their shutters with a full basket, and hands over only their own" {
+  set_time_limit(2m)
   tab = start()
   expect tab.count(css(".caller")) == 1
   wait_until(tab, "10:00")

@@ -2,6 +2,7 @@ import widgets/tooltips
 import ./cards/baskets { Baskets }
 import ./cards/forecast { Forecast }
 import ./cards/hands { Hands }
+import ./cards/hint { Hint }
 import ./cards/masthead { Masthead }
 import ./game
 import ./keys
@@ -29,6 +30,7 @@ view Daytime() {
         <Masthead/>
         <Forecast/>
         <Hands/>
+        <Hint/>
       }
     </div>
     <Courtyard/>

@@ -1,0 +1,42 @@
+import test_tabs { BrowserTab, css }
+import ../playing { choose, start, wait_until }
+
+with test_tabs
+
+fn advises(tab: BrowserTab, expected: Advice) -> Bool { tab.has_text(css(".hint"), expected.words) }
+
+test "doing what each hint says leads to the next" {
+  set_time_limit(2m)
+  tab = start()
+  expect advises(tab, :hang)
+  choose(tab, [0, 1, 2])
+  expect advises(tab, :find_sun)
+  for _ in 0..10 { tab.press("right") }
+  expect advises(tab, :watch)
+  wait_until(tab, "9:20")
+  expect advises(tab, :take_in) and tab.count(css(".hung .dry")) == 3
+  choose(tab, [0, 1, 2])
+  expect advises(tab, :rest) and tab.is_visible("8 spare pins")
+
+  wait_until(tab, "10:00")
+  choose(tab, [3])
+  tab.click("Middle")
+  choose(tab, [5])
+  expect advises(tab, :dodge) and tab.count(css("#hung-5.exposed-drip")) == 1
+  tab.press("right")
+  expect advises(tab, :hang)
+}
+
+test "with a squall in sight, the hints are about pins" {
+  tab = start(weekday: "thursday")
+  choose(tab, [0, 1, 2, 3])
+  wait_until(tab, "8:10")
+  expect advises(tab, :fetch)
+  choose(tab, [0])
+  expect advises(tab, :pin)
+  for _ in 0..2 { tab.click("Add a pin") }
+  expect advises(tab, :borrow)
+  choose(tab, [1])
+  tab.click("Take in")
+  expect tab.is_visible("All secure")
+}

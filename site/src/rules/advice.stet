@@ -1,0 +1,44 @@
+// The most useful thing that could be done next.
+import ./day { Day }
+import ./drying { Exposure }
+import ./rope { Line }
+import ./yard { Yard }
+
+pub table Advice | words: Str {
+  pin | "It’s at your window now. Press “+ Pin” until its red tag goes."
+  fetch | "Wind is coming! Click a garment that has a red tag, to reel it in for more pins."
+  borrow | "No pins left! Free one from another garment, or take the tagged ones in."
+  take_in | "A green check means dry. Click the garment to take it in and free its pins."
+  hang | "Click a wet garment in a basket, and it’s hung on the red line."
+  dodge | "Something is being dripped on. Drag its line, or the one above it."
+  find_sun | "Drag a line sideways to carry its laundry into the sun."
+  watch | "It’s drying. The sun is creeping toward you, so keep up with it."
+  rest | "There’s nothing to hang. Enjoy the quiet."
+}
+
+pub fn Advice.is_urgent(self) -> Bool { self is :pin | :fetch | :borrow }
+
+pub fn Advice.of(today: Day) -> Advice {
+  laundry = today.yard
+  if laundry.garments.any(it => laundry.missing_pins(it) > 0) { return about_pins(today) }
+  if laundry.garments.any(it => it.place is :hung(_) and it.is_dry()) { return :take_in }
+
+  lines = Line.all.map(line => exposures(laundry, line)).filter(it => not it.is_empty())
+  if lines.any(it => it.has(:drip)) { return :dodge }
+  if laundry.garments.any(it => it.place == :basket) { return :hang }
+  if lines.any(it => not it.has(:sun)) { return :find_sun }
+  if lines.is_empty() { :rest } else { :watch }
+}
+
+fn about_pins(today: Day) -> Advice {
+  if today.yard.spare_pins == 0 { return :borrow }
+  id = today.at_hand() else return :fetch
+  if today.yard.missing_pins(today.yard.garments[id]) > 0 { :pin } else { :fetch }
+}
+
+fn exposures(laundry: Yard, line: Line) -> List<Exposure> {
+  falling = drying.drips(laundry.garments)
+  laundry.garments
+    .filter(it => it.hanging()?.line == line)
+    .filter_map(it => drying.exposure(it.kind, try it.hanging(), falling, laundry.tick))
+}

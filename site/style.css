@@ -71,6 +71,10 @@ main.light { background: none; color: var(--ink); outline: none; }
 .yours { grid-area: yours; }
 .theirs { grid-area: theirs; }
 
+/* Notices go in the sky, where they hide no laundry. */
+.toasts { --toasts-inset: 4px auto auto 50%; translate: -50%; }
+.toast { background: var(--paper); }
+
 .paper {
   position: relative;
   padding: 10px 12px;

@@ -1,4 +1,5 @@
 import widgets/tooltips
+import ./announcer { Announcer }
 import ./cards/baskets { Baskets }
 import ./cards/forecast { Forecast }
 import ./cards/hands { Hands }
@@ -17,6 +18,7 @@ view Page() {
     <Fabrics/>
     if game.phase == :evening { <div class="evening"><Evening/></div> } else { <Daytime/> }
     if game.phase == :paused { <Pause/> }
+    <Announcer/>
     <tooltips.Tooltips/>
   </main>
 }

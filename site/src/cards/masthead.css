@@ -2,6 +2,7 @@
 h1 { width: 100%; margin: 0; font-size: 1.45rem; line-height: 1.05; color: var(--primary-text); }
 p { margin: 0; font-variant-numeric: tabular-nums; }
 strong { font-size: 1.15rem; }
+button[aria-pressed]:not(:hover) { background: none; }
 progress { width: 100%; height: 5px; }
 
 @media (max-height: 700px), (max-width: 700px), (max-width: 1000px) and (min-height: 900px) {

@@ -5,15 +5,15 @@ import ./rope { Line }
 import ./yard { Yard }
 
 pub table Advice | words: Str {
-  pin | "It’s at your window now. Press “+ Pin” until its red tag goes."
-  fetch | "Wind is coming! Click a garment that has a red tag, to reel it in for more pins."
-  borrow | "No pins left! Free one from another garment, or take the tagged ones in."
-  take_in | "A green check means dry. Click the garment to take it in and free its pins."
-  hang | "Click a wet garment in a basket, and it’s hung on the red line."
-  dodge | "Something is being dripped on. Drag its line, or the one above it."
-  find_sun | "Drag a line sideways to carry its laundry into the sun."
-  watch | "It’s drying. The sun is creeping toward you, so keep up with it."
-  rest | "There’s nothing to hang. Enjoy the quiet."
+  pin            | "It’s at your window now. Press “+ Pin” until its red tag goes."
+  fetch          | "Wind is coming! Click a garment that has a red tag, to reel it in for more pins."
+  borrow         | "No pins left! Free one from another garment, or take the tagged ones in."
+  take_in        | "A green check means dry. Click the garment to take it in and free its pins."
+  hang           | "Click a wet garment in a basket, and it’s hung on the red line."
+  dodge          | "Something is being dripped on. Drag its line, or the one above it."
+  find_sun       | "Drag a line sideways to carry its laundry into the sun."
+  watch          | "It’s drying. The sun is creeping toward you, so keep up with it."
+  rest           | "There’s nothing to hang. Enjoy the quiet."
 }
 
 pub fn Advice.is_urgent(self) -> Bool { self is :pin | :fetch | :borrow }

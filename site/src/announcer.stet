@@ -1,0 +1,30 @@
+// Tells of what happens, by a sound and sometimes a notice.
+import widgets/toasts
+import ./game
+import ./rules/news { News }
+import ./saved
+import ./sound
+
+pub view Announcer() {
+  task listen {
+    run while game.phase == :working
+
+    var before = copy game.today
+    loop {
+      _ = await Window.next_frame()
+      for happening in news.between(before, game.today) { announce(happening) }
+      before = game.today
+    }
+  }
+
+  <toasts.ToastList/>
+}
+
+fn announce(happening: News) {
+  if saved.has_sound { sound.play(happening) }
+  match happening {
+    :arrived(owner) => toasts.show("{owner.title} has a basket for you.", duration: 3s)
+    :returned(owner) => toasts.show("{owner.title}’s basket is done!", kind: :success, duration: 3s)
+    else => return
+  }
+}

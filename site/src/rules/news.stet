@@ -1,0 +1,51 @@
+// What has happened between two moments of a day.
+import ./basket { Basket }
+import ./day { Day }
+import ./neighbor { Neighbor }
+import ./rope { Line }
+
+// A pulley clicks each time that this much rope has run through it.
+const rope_per_click = 40
+
+pub type News =
+  | arrived(Neighbor)
+  | returned(Neighbor)
+  | gust_seen
+  | gust_struck
+  | flew
+  | dried
+  | pinned
+  | reeled
+
+pub fn between(before: Day, after: Day) -> List<News> {
+  (was, now) = (before.yard, after.yard)
+  var found = after.baskets.filter_map(it => of_basket(it, before, after))
+  if now.gust() is some(gust) {
+    if was.gust() != gust { found.push(:gust_seen) }
+    if was.tick < gust.arrives <= now.tick { found.push(:gust_struck) }
+  }
+
+  if now.garments.count(it => it.is_lost()) > was.garments.count(it => it.is_lost()) {
+    found.push(:flew)
+  }
+
+  if now.garments.count(it => it.is_dry()) > was.garments.count(it => it.is_dry()) {
+    found.push(:dried)
+  }
+
+  if now.spare_pins != was.spare_pins { found.push(:pinned) }
+  if clicks(after) != clicks(before) { found.push(:reeled) }
+  found
+}
+
+fn of_basket(load: Basket, before: Day, after: Day) -> News? {
+  match (load.status(before.yard), load.status(after.yard)) {
+    (:expected, :open) => News.arrived(load.owner)
+    (:open, :complete(_)) => News.returned(load.owner)
+    else => none
+  }
+}
+
+fn clicks(today: Day) -> List<Int> {
+  Line.all.map(line => today.distance_reeled(line).floor_div(rope_per_click))
+}

@@ -1,5 +1,5 @@
-import test_tabs { css }
-import ./playing { start, wait_until }
+import test_tabs { css, wait }
+import ./playing { choose, start, wait_until }
 
 with test_tabs
 
@@ -13,8 +13,23 @@ test "a new basket is announced, and starting over announces nothing" {
   expect tab.count(css(".toast")) == 0
 }
 
+test "every sound plays without a fault, and a finished basket is announced" {
+  set_time_limit(3m)
+  tab = start(weekday: "thursday", has_sound: true)
+  tab.click("Bottom")
+  choose(tab, [0, 1, 2, 3])
+  for _ in 0..11 { tab.press("right") }
+  wait(10s)
+  tab.click("Top")
+  choose(tab, [4])
+  wait(15s)
+  choose(tab, [0, 1, 2, 3])
+  expect tab.is_disabled("Mrs. Okafor’s dress, blown away")
+  expect tab.is_visible("Juno’s basket is done!")
+}
+
 test "sound stays off after a reload" {
-  tab = start()
+  tab = start(has_sound: true)
   expect tab.attribute("Sound", "aria-pressed") == "true"
   tab.click("Sound")
   tab.reload()

@@ -1,10 +1,18 @@
 // Steps and questions that the page tests share.
-import test_tabs { BrowserTab, css, open_tab, wait }
+import test_tabs { BrowserTab, css, open_blank_tab, wait }
 
 // A low frame rate keeps a whole day quick to play.
-pub fn start(weekday: Str = "monday") -> BrowserTab {
-  tab = open_tab("/")
+pub fn open_with(saved_text: Str) -> BrowserTab {
+  tab = open_blank_tab()
+  tab.store(:local, "lines-across-the-courtyard", saved_text)
+  tab.visit("/")
   tab.set_frame_rate(5)
+  tab
+}
+
+// Sound would move a test from the simulated browser to Chromium, which is much slower.
+pub fn start(weekday: Str = "monday", has_sound: Bool = false) -> BrowserTab {
+  tab = open_with("\{\"has_sound\": {has_sound}}")
   tab.click(css("#play-{weekday}"))
   tab
 }

@@ -1,14 +1,7 @@
-import test_tabs { BrowserTab, css, open_blank_tab, role, wait }
+import test_tabs { BrowserTab, css, role, wait }
+import ./playing { open_with }
 
 with test_tabs
-
-fn open_with(text: Str) -> BrowserTab {
-  tab = open_blank_tab()
-  tab.store(:local, "lines-across-the-courtyard", text)
-  tab.visit("/")
-  tab.set_frame_rate(4)
-  tab
-}
 
 fn stars_shown(tab: BrowserTab) -> List<Int> {
   Weekday.all.map(weekday => tab.count(css("#play-{weekday.name} .earned")))
@@ -16,7 +9,7 @@ fn stars_shown(tab: BrowserTab) -> List<Int> {
 
 test "a bad day doesn't take away the stars of a good one" {
   set_time_limit(2m)
-  tab = open_with(`{"best": {"monday": 2, "tuesday": 3}, "pace": "brisk"}`)
+  tab = open_with(`{"best": {"monday": 2, "tuesday": 3}, "pace": "brisk", "has_sound": false}`)
   expect stars_shown(tab) == [2, 3, 0, 0, 0] and tab.is_visible("Start Wednesday")
   tab.click(css("#play-monday"))
   wait(125s)

@@ -1,5 +1,6 @@
 // The day that's being played, and the clock that drives it.
-import ./rules/day { Day, Touch }
+import widgets/toasts
+import ./rules/day { Day, LineIsFull, Touch }
 import ./rules/drying { Exposure }
 import ./rules/garment { Garment, Hanging }
 import ./rules/neighbor { Neighbor }
@@ -66,11 +67,19 @@ pub fn resume() {
 }
 
 pub fn choose(id: Int) {
-  if @can_work { @today.choose(id) }
+  if @can_work {
+    @today.choose(id) catch full { explain(full) }
+  }
 }
 
 pub fn hang_next(owner: Neighbor?) {
-  if @can_work { @today.hang_next(owner) }
+  if @can_work {
+    @today.hang_next(owner) catch full { explain(full) }
+  }
+}
+
+fn explain(full: LineIsFull) {
+  toasts.show("The {full.line.name} line has no room for the {full.kind.name}.", duration: 3s)
 }
 
 pub fn go_to(line: Line) {

@@ -1,5 +1,5 @@
 import test_tabs { css }
-import ../playing { start, wait_until }
+import ../playing { choose, start, wait_until }
 
 with test_tabs
 
@@ -16,4 +16,17 @@ test "a basket comes when its card says, and is overdue a minute after it's due"
   expect tab.texts(css(".basket p")) == ["Due by 12:00", "Due by 15:00", "Due by 17:00"]
   wait_until(tab, "12:01")
   expect tab.texts(css(".overdue p")) == ["Was due 12:00"]
+}
+
+test "a garment that won't fit stays in its basket, and the page says why" {
+  set_time_limit(3m)
+  tab = start(weekday: "wednesday")
+  wait_until(tab, "13:00")
+
+  // The first three baskets take up 900 of the loop's 960.
+  choose(tab, List.filled_by(14, id => id))
+  expect tab.is_visible("The top line has no room for the sheet.") and tab.count(css(".hung")) == 13
+  tab.click("Middle")
+  choose(tab, [13])
+  expect tab.count(css("#line-middle .hung")) == 1
 }

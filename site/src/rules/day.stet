@@ -9,6 +9,8 @@ import ./yard { Yard, at_window }
 
 pub data Plan { pins: Size, baskets: List<Basket>, gusts: List<Gust> }
 
+pub data LineIsFull { line: Line, kind: Kind }
+
 type Purpose = hang | take_in | look
 
 // A line that's being reeled for you, with the distance still to go and what to do on arrival.
@@ -57,7 +59,7 @@ pub fn Day.choose(edit self, id: Int) {
   item = @yard.garments[id]
   match item.place {
     :basket => {
-      distance = @way_to_room(item.kind) else return
+      distance = @way_to_room(item.kind) else fail LineIsFull { line: @line, kind: item.kind }
       @errand = Errand { line: @line, distance, id, purpose: :hang }
     }
     :hung(hanging) => {
@@ -78,7 +80,7 @@ pub fn Day.hang_next(edit self, owner: Neighbor?) {
 }
 
 // The least reeling that brings a wide enough gap to your window.
-pub fn Day.way_to_room(self, kind: Kind) -> Int? {
+fn Day.way_to_room(self, kind: Kind) -> Int? {
   for outward in 0..=rope.span {
     for distance in [outward, -outward] {
       if @yard.has_room(kind, @line, rope.moved(at_window, -distance)) { return distance }

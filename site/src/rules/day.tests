@@ -27,8 +27,11 @@ test "garments that are chosen one after another hang side by side" {
 
 test "a full line leaves a garment in its basket" {
   var day = day_with(List.filled(9, Kind.sheet) + [Kind.sock])
-  choose_all(edit day)
-  expect day.yard.garments[8].place == :basket and day.way_to_room(:sheet) is none
+  for id in 0..8 { day.choose(id) }
+  expect day.choose(8) fails LineIsFull { line: :top, kind: :sheet }
+  day.choose(9)
+  day.finish_errand()
+  expect day.yard.garments[8].place == :basket
   expect day.yard.garments[9].place is :hung(_)
 }
 

@@ -83,6 +83,11 @@ main.light { background: none; color: var(--ink); outline: none; }
   box-shadow: 0 2px 0 #0002, 0 6px 16px #2a102022;
 }
 
+@media (max-height: 520px) {
+  .yours, .theirs { gap: 5px; }
+  .paper { padding: 6px 10px; }
+}
+
 /* On an upright phone or tablet, the cards go above and below the courtyard. */
 @media (max-width: 700px), (max-width: 1000px) and (min-height: 900px) {
   .game { display: flex; flex-direction: column; justify-content: start; align-items: center; gap: 6px; min-height: 100dvh; padding-block: 6px; }
@@ -90,6 +95,7 @@ main.light { background: none; color: var(--ink); outline: none; }
   .yours { display: contents; }
   .yours > *, .theirs { z-index: 1; width: min(100% - 12px, 640px); }
   .paper { padding: 6px 10px; }
+  .toasts { --toasts-inset: 86px auto auto 50%; }
   .hands, .theirs { order: 1; }
   .theirs { padding: 0; overflow: visible; }
 }

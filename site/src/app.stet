@@ -13,8 +13,15 @@ import ./screens/evening { Evening }
 import ./screens/morning { Week, Welcome }
 import ./screens/pause { Pause }
 
+// On a phone, the button that leads to another screen may be a long way down.
+task scroll_to_top {
+  restart on game.phase
+
+  Window.scroll_to("top")
+}
+
 view Page() {
-  <main class="light" on.keydown={if game.phase != :evening { keys.press(event) }}>
+  <main id="top" class="light" on.keydown={if game.phase != :evening { keys.press(event) }}>
     <Fabrics/>
     if game.phase == :evening { <div class="evening"><Evening/></div> } else { <Daytime/> }
     if game.phase == :paused { <Pause/> }

@@ -15,15 +15,22 @@ button:enabled { cursor: pointer; }
 button:enabled:hover { translate: 0 -2px; }
 button.waiting { background: #dcecfa; box-shadow: inset 0 0 0 2px var(--water); }
 button.ready { background: #dcf3dc; box-shadow: inset 0 0 0 2px var(--good); }
+button.at-risk { box-shadow: inset 0 0 0 2px var(--alarm); }
 
 .picture { position: absolute; inset: 4px; opacity: 0.45; }
 .waiting .picture, .ready .picture, button:has(.folded) .picture { opacity: 1; }
 
 .mark { position: absolute; right: -1px; bottom: -3px; display: flex; padding: 2px 3px; border-radius: 9px; background: var(--faded-ink); color: #fff; font-size: 0.66rem; font-weight: 700; line-height: 1; }
 .ready .mark, .folded { background: var(--good); }
-.flown { background: var(--alarm); }
+.wanted { inset: -5px auto auto -3px; }
+.flown, .wanted { background: var(--alarm); }
 
 @keyframes arrive { 30% { translate: -8px; } }
+
+@media (max-height: 640px) {
+  .basket { padding-block: 4px 6px; }
+  .contents { grid-template-columns: repeat(5, minmax(0, 40px)); }
+}
 
 @media (max-width: 700px), (max-width: 1000px) and (min-height: 900px) {
   .basket { display: none; }

@@ -56,18 +56,23 @@ fn label(item: Garment) -> Text {
 }
 
 view GarmentButton(id: Int, item: Garment) {
+  live missing = game.today.yard.missing_pins(item)
+  live warning = if @missing > 0 { ", {@missing.with_noun("pin", "pins")} short" } else { "" }
+
   <button
     id="garment-{id}"
     class="plain"
     class.waiting={item.place == :basket}
     class.ready={item.place is :hung(_) and item.is_dry()}
-    aria-label={label(item)}
+    class.at-risk={@missing > 0}
+    aria-label="{label(item)}{@warning}"
     disabled={item.place is not (:basket | :hung(_))}
     on.click={game.choose(id)}
   >
     <span class="picture">
       <Swatch kind={item.kind} owner={item.owner} damp={item.percent_damp()}/>
     </span>
+    if @missing > 0 { <span class="mark wanted">"+{@missing}"</span> }
     match item.place {
       :folded(_) => <span class="mark folded"><Icon name={icons.check}/></span>
       :flown(_, _) => <span class="mark flown"><Icon name={icons.wind}/></span>

@@ -17,6 +17,8 @@ test "the wind takes just the garments that it warned of" {
   expect tab.texts(css(".forecast dd")) == ["Gust", "Breeze", "Calm"]
   expect tab.texts(css(".wind-tag")) == ["‹ Gust", "‹ Breeze"] and tab.count(css(".ripples")) == 2
   expect [0, 1, 4].map(id => tab.texts(css("#hung-{id} .warning")).join("")) == ["+1", "", "+1"]
+  expect tab.name_of(css("#garment-0")) == "Reel in Mrs. Okafor’s shirt, 1 pin short"
+  expect tab.texts(css(".basket .wanted")) == ["+1", "+1"]
 
   tab.click("Add a pin")
   expect tab.is_visible("1 pin short") and tab.count(css("#hung-4 .warning")) == 0

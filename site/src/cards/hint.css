@@ -2,6 +2,10 @@
 .hint { flex: none; display: flex; align-items: center; height: 5.2rem; margin: 0; background: var(--ink); color: var(--paper); line-height: 1.3; transition: background 0.3s; }
 .urgent { background: #8f1420; }
 
+@media (max-height: 520px) {
+  .hint { height: 3.6rem; font-size: 0.8rem; line-height: 1.15; }
+}
+
 @media (max-width: 700px), (max-width: 1000px) and (min-height: 900px) {
   .hint { order: 1; height: 2.6rem; font-size: 0.82rem; line-height: 1.2; }
   .familiar { display: none; }

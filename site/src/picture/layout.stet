@@ -8,7 +8,7 @@ pub const pulley_radius = 19.0
 
 const near_pulley = 160.0
 const top_line = 190.0
-pub const storey = 205.0
+const storey = 205.0
 
 pub fn x_of(across: Int) -> F64 { near_pulley + F64(across) }
 

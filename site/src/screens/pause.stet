@@ -36,7 +36,7 @@ pub view Pause() {
       </div>
     </div>
     <footer>
-      <button class="ghost" on.click={game.leave()}>"Give up the day"</button>
+      <button class="ghost" on.click={game.leave()}>"Give up"</button>
       <button on.click={game.begin(game.weekday)}>"Start over"</button>
       <button class="primary" autofocus on.click={game.resume()}>"Carry on"</button>
     </footer>

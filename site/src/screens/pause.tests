@@ -32,7 +32,7 @@ test "starting over empties the lines and turns back the clock" {
   expect tab.texts(role(:timer)) == ["Thursday 8:00"] and tab.is_visible("6 spare pins")
   wait_until(tab, "8:02")
   expect tab.count(css(".hung")) == 0
-  for button in ["Pause and help", "Give up the day"] { tab.click(button) }
+  for button in ["Pause and help", "Give up"] { tab.click(button) }
   expect tab.is_visible("Start Monday")
 }
 

@@ -81,3 +81,29 @@ test "time stops at sunset" {
   pass(edit day, 5)
   expect day.is_over() and day.yard.tick == 1800
 }
+
+type Id = Int where 0 <= it < 6
+type Order = choose(Id) | go_to(Line) | pull(i16) | touch(Touch) | reel_on(u8) | pass(u8)
+
+fn obey(edit day: Day, order: Order) {
+  match order {
+    :choose(id) => day.choose(id)
+    :go_to(line) => day.go_to(line)
+    :pull(distance) => day.pull(distance)
+    :touch(touch) => day.touch(touch)
+    :reel_on(most) => day.continue_errand(most)
+    :pass(ticks) => pass(edit day, ticks)
+  }
+}
+
+test "whatever was interrupted before, a chosen garment ends up at hand or folded" (
+  orders: List<Order>,
+  id: Id,
+) {
+  var day = day_with(Kind.all)
+  for order in orders { obey(edit day, order) }
+  day.choose(id)
+  day.finish_errand()
+  item = day.yard.garments[id]
+  expect if item.is_dry() { item.place is :folded(_) } else { day.at_hand() == id }
+}

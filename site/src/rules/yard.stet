@@ -67,7 +67,7 @@ pub fn Yard.within_reach(self, id: Int) -> Hanging? {
 }
 
 pub fn Yard.add_pin(edit self, id: Int) {
-  claim changes_only(old self, self, id) and hangs_still(old @garments[id], @garments[id])
+  claim changes_only(old self, self, id)
 
   hanging = @within_reach(id) else return
   if @spare_pins == 0 or hanging.pins == most_pins { return }
@@ -77,7 +77,7 @@ pub fn Yard.add_pin(edit self, id: Int) {
 
 // Without its last pin a garment stays draped over the line, until there's any wind at all.
 pub fn Yard.remove_pin(edit self, id: Int) {
-  claim changes_only(old self, self, id) and hangs_still(old @garments[id], @garments[id])
+  claim changes_only(old self, self, id)
 
   hanging = @within_reach(id) else return
   if hanging.pins == 0 { return }
@@ -87,9 +87,10 @@ pub fn Yard.remove_pin(edit self, id: Int) {
 
 // A dry garment is folded for good. A damp one goes back to its basket, to be hung again.
 pub fn Yard.take_in(edit self, id: Int) {
-  claim changes_only(old self, self, id) and @garments[id].owner == old @garments[id].owner
-  claim @garments[id] == old @garments[id] or @garments[id].place is :basket | :folded(_)
-  claim @garments[id].water == old @garments[id].water
+  claim changes_only(old self, self, id)
+  claim if (old self).within_reach(id) is not none {
+    @garments[id].place == if @garments[id].is_dry() { Place.folded(@tick) } else { Place.basket }
+  }
 
   hanging = @within_reach(id) else return
   @garments[id].place = if @garments[id].is_dry() { :folded(@tick) } else { :basket }
@@ -129,6 +130,10 @@ pub fn Yard.advance(edit self) {
     if @garments[id].is_lost() and not was.is_lost() { (old self).missing_pins(was) > 0 }
   }
 
+  claim every id, was in old @garments {
+    @garments[id].owner == was.owner and @garments[id].kind == was.kind
+  }
+
   // What's folded or lost stays so.
   claim every id, was in old @garments {
     if was.place is :folded(_) | :flown(_, _) { @garments[id] == was }
@@ -154,15 +159,18 @@ fn Yard.after_tick(self, item: Garment, falling: [Drip]) -> Garment {
   Garment { ..item, water: drying.water_after(item, exposed, force) }
 }
 
-// Your hands touch one garment at a time, and never make one fly.
+// Your hands change one garment's place and no more. They never make it fly, bring it back once it
+// has flown, or slide it along its line.
 spec fn changes_only(before: Yard, after: Yard, id: Int) -> Bool {
   after.garments.size == before.garments.size and every i, was in before.garments {
     now = after.garments[i]
-    (i == id or now == was) and now.is_lost() == was.is_lost()
+    now == Garment { ..was, place: if i == id { now.place } else { was.place } }
+      and now.is_lost() == was.is_lost()
+      and not has_slid(was, now)
   }
 }
 
-spec fn hangs_still(before: Garment, after: Garment) -> Bool {
-  after.hanging()?.line == before.hanging()?.line
-    and after.hanging()?.position == before.hanging()?.position
+spec fn has_slid(before: Garment, after: Garment) -> Bool {
+  (:hung(was), :hung(now)) = (before.place, after.place) else return false
+  now.line != was.line or now.position != was.position
 }

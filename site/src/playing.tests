@@ -34,9 +34,12 @@ pub fn choose(tab: BrowserTab, ids: [Int]) {
   wait(800ms)
 }
 
-// Where a garment is drawn, across the picture. Your window's spot on a line is at 220.
-pub fn drawn_x(tab: BrowserTab, id: Int) -> Int {
-  transform = tab.attribute(css("#hung-{id}"), "transform") else panic("it has no transform")
+// How far across the picture an element has been moved.
+pub fn translation(tab: BrowserTab, selector: Str) -> F64 {
+  transform = tab.attribute(css(selector), "transform") else panic("it has no transform")
   (x, _) = (transform.strip_prefix("translate(") else "").cut(' ')
-  x.to_int() else panic("its transform is {transform}")
+  x.to_float() else panic("its transform is {transform}")
 }
+
+// Where a garment is drawn. Your window's spot on a line is at 220.
+pub fn drawn_x(tab: BrowserTab, id: Int) -> Int { translation(tab, "#hung-{id}").to_int_clamped() }

@@ -1,5 +1,5 @@
 import test_tabs { css, wait }
-import ../playing { choose, start, wait_until }
+import ../playing { choose, start, translation, wait_until }
 
 with test_tabs
 
@@ -17,6 +17,7 @@ test "the wind takes just the garments that it warned of" {
   expect tab.texts(css(".forecast dd")) == ["Gust", "Breeze", "Calm"]
   expect tab.texts(css(".wind-tag")) == ["‹ Gust", "‹ Breeze"] and tab.count(css(".ripples")) == 2
   expect [0, 1, 4].map(id => tab.texts(css("#hung-{id} .warning")).join("")) == ["+1", "", "+1"]
+  expect 710.0 < translation(tab, "#ripples-top") < 713.0
   expect tab.name_of(css("#garment-0")) == "Reel in Mrs. Okafor’s shirt, 1 pin short"
   expect tab.texts(css(".basket .wanted")) == ["+1", "+1"]
 
@@ -25,6 +26,8 @@ test "the wind takes just the garments that it warned of" {
 
   wait_until(tab, "11:32")
   expect tab.texts(css(".forecast header")) == ["Here it comes! All secure"]
+  expect 110.0 <= translation(tab, "#ripples-top") <= 130.0
+  expect tab.count(css("#window-okafor .mood-sorry, #window-lindqvist .mood-hopeful")) == 2
   expect tab.count(css(".flight")) == 1 and tab.is_disabled("Mrs. Okafor’s shirt, blown away")
   wait(5s)
   expect [0, 1, 4].map(id => tab.count(css("#hung-{id}"))) == [0, 1, 1]

@@ -27,6 +27,11 @@ test "a damp sock can be taken in, and is just as damp when it's hung on another
   wait(12100ms)
   expect tab.texts(css(".at-hand")) == ["Mrs. Okafor’s sock 26% dry, in the shade, 1 pin"]
   expect tab.texts(css("#garment-1")) == ["26%"]
+  expect tab.attribute(css("#hung-1 .progress"), "stroke-dasharray") == "26 100"
+
+  // The sock is 46 long, and the lower 74% of it is dark.
+  expect tab.attribute(css("#hung-1 .damp"), "y") == "11.96"
+  expect tab.attribute(css("#hung-1 .damp"), "height") == "34.04"
   tab.click("Take in")
   wait(5s)
   tab.click("Middle")

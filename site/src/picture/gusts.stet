@@ -32,7 +32,11 @@ pub view Ripples(gust: Gust, line: Line) {
   live force = gust.force_on(line)
 
   if @force == :calm { return }
-  <g class="ripples" transform="translate({front_x(gust, game.now).round_to(1)} {y_of(line)})">
+  <g
+    id="ripples-{line.name}"
+    class="ripples"
+    transform="translate({front_x(gust, game.now).round_to(1)} {y_of(line)})"
+  >
     for streak in 0..=Int(@force) {
       <path d={ripple(streak, game.now)}/>
     }

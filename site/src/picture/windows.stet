@@ -46,11 +46,17 @@ view Shutter(x: Int, width: Int) {
   <path class="slats" d="M{x + width / 2} -77v72" stroke-width={width - 8}/>
 }
 
-// A click on a neighbor takes the next wet garment from them. It mustn't also grab a line.
+// A click on a neighbor takes the next wet garment from them, as its button in their card
+// would. It mustn't also grab a line.
 view Caller(load: Basket) {
   live layers = load.garments(game.today.yard).count(it => it.place is :basket | :folded(_))
 
-  <g class="caller" on.pointerdown={event.stop_propagation()} on.click={game.hang_next(load.owner)}>
+  <g
+    class="caller"
+    role="presentation"
+    on.pointerdown={event.stop_propagation()}
+    on.click={game.hang_next(load.owner)}
+  >
     <g transform="translate(9 0)">
       <Portrait owner={load.owner} mood={mood(load, game.today.yard)}/>
     </g>

@@ -34,6 +34,8 @@ test "the evening tells of a basket on time, a late one, and one that blew away"
   choose(tab, [9, 10, 3, 4, 5])
   wait_until(tab, "15:01")
   tab.click("Take in")
+  expect tab.texts(css(".basket p")) == ["Returned", "Returned late", "Incomplete"]
+  expect tab.count(css(".mood-delighted")) == 2
   wait(4s)
 
   expect tab.texts(css(".dusk p"))

@@ -46,6 +46,10 @@ pub fn exposure(kind: Kind, hanging: Hanging, falling: [Drip], tick: Int) -> Exp
 
 // The water that's left after a tick on the line. Wind dries whatever stays on through it.
 pub fn water_after(item: Garment, exposed: Exposure, force: Force) -> Int {
+  // Only a drip can keep a garment from drying, or make a dry one damp again.
+  claim if exposed != :drip { result < item.water or result == 0 }
+  claim 0 <= result <= max(item.water, Int(item.kind.soaked))
+
   most = max(item.water, min(Int(item.kind.soaked), drip_level))
   (item.water - exposed.drying - 2 * Int(force)).clamp(0, most)
 }

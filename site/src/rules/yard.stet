@@ -22,8 +22,13 @@ pub type Yard {
   claim every i, a in @garments {
     every j, b in @garments { i == j or not a.overlaps(b) }
   }
+  // What's folded is dry, and what's waiting to be hung is not.
   claim every item in @garments {
-    if item.place is :folded(_) { item.is_dry() }
+    match item.place {
+      :folded(_) => item.is_dry()
+      :indoors(_) | :basket => not item.is_dry()
+      else => true
+    }
   }
 
 pub fn Yard.new(pin_count: Size, gusts: [Gust] = []) -> Yard {
@@ -32,6 +37,11 @@ pub fn Yard.new(pin_count: Size, gusts: [Gust] = []) -> Yard {
 
 // Adds a soaking garment, which its owner will hand over at the tick `arrives`.
 pub fn Yard.add(edit self, kind: Kind, owner: Neighbor, arrives: Int) {
+  spec first_place = if arrives > old @tick { Place.indoors(arrives) } else { Place.basket }
+  claim @garments
+    == old @garments + [Garment { kind, owner, water: kind.soaked, place: first_place }]
+  claim identical(self, Yard { ..old self, garments: @garments })
+
   place: Place = if arrives <= @tick { :basket } else { :indoors(arrives) }
   @garments.push(Garment { kind, owner, water: kind.soaked, place })
 }
@@ -116,6 +126,7 @@ pub fn Yard.wind_on(self, hanging: Hanging) -> Force {
 // Lets one tick go by.
 pub fn Yard.advance(edit self) {
   claim @tick == old @tick + 1 and @garments.size == old @garments.size
+  claim identical(self, Yard { ..old self, garments: @garments, tick: @tick })
 
   // A hanging garment tears loose just when the pull exceeds the grip, and otherwise stays put.
   claim every id, was in old @garments {
@@ -134,9 +145,25 @@ pub fn Yard.advance(edit self) {
     @garments[id].owner == was.owner and @garments[id].kind == was.kind
   }
 
-  // What's folded or lost stays so.
+  // Off the lines, all that time does is to hand a garment over when its tick comes.
   claim every id, was in old @garments {
-    if was.place is :folded(_) | :flown(_, _) { @garments[id] == was }
+    match was.place {
+      :hung(_) => true
+      :indoors(until) if until <= @tick => @garments[id] == Garment { ..was, place: :basket }
+      else => @garments[id] == was
+    }
+  }
+
+  // What stays on a line dries by the sun, the drips and the wind where it hangs. Nothing else
+  // does.
+  claim every id, was in old @garments {
+    @garments[id].water
+      == if @garments[id].place is :hung(hanging) {
+        exposed = drying.exposure(was.kind, hanging, drying.drips(old @garments), old @tick)
+        drying.water_after(was, exposed, (old self).wind_on(hanging))
+      } else {
+        was.water
+      }
   }
 
   falling = drying.drips(@garments)

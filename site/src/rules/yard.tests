@@ -110,3 +110,14 @@ test "a garment is handed over on its tick" {
   yard.advance()
   expect yard.garments[0].place == :basket
 }
+
+test "a garment dries on the line, and not indoors or in its basket" {
+  var yard = yard_with([:shirt, :shirt, :shirt])
+  yard.add(:shirt, :rao, 150)
+  yard.hang(0, :top)
+  yard.hang(1, :middle)
+  pass(edit yard, 100)
+  yard.take_in(1)
+  pass(edit yard, 100)
+  expect yard.garments.map(it => it.water) == [600, 700, 800, 800]
+}

@@ -61,7 +61,16 @@ pub fn Yard.has_room(self, kind: Kind, line: Line, position: Position) -> Bool {
 // Hangs a garment from its basket at a line's window, with a pin if there's one to spare. It does
 // nothing if there's no room there.
 pub fn Yard.hang(edit self, id: Int, line: Line) {
+  spec was = old @garments[id]
+  spec can_hang = was.place == :basket and (old self).has_room(was.kind, line, at_window)
+  spec first_pins = if old @spare_pins > 0 { 1 } else { 0 }
   claim changes_only(old self, self, id)
+  claim if can_hang {
+    @garments[id].place is :hung(now)
+      and (now.line, now.position, now.pins) == (line, at_window, first_pins)
+  } else {
+    @garments[id] == was
+  }
 
   if @garments[id].place != :basket { return }
   if not @has_room(@garments[id].kind, line, at_window) { return }
@@ -78,6 +87,13 @@ pub fn Yard.within_reach(self, id: Int) -> Hanging? {
 
 pub fn Yard.add_pin(edit self, id: Int) {
   claim changes_only(old self, self, id)
+  claim if (old self).within_reach(id) is some(was)
+      and was.pins < most_pins
+      and old @spare_pins > 0 {
+    @garments[id].place is :hung(now) and now.pins == was.pins + 1
+  } else {
+    @garments[id] == old @garments[id]
+  }
 
   hanging = @within_reach(id) else return
   if @spare_pins == 0 or hanging.pins == most_pins { return }
@@ -88,6 +104,11 @@ pub fn Yard.add_pin(edit self, id: Int) {
 // Without its last pin a garment stays draped over the line, until there's any wind at all.
 pub fn Yard.remove_pin(edit self, id: Int) {
   claim changes_only(old self, self, id)
+  claim if (old self).within_reach(id) is some(was) and was.pins > 0 {
+    @garments[id].place is :hung(now) and now.pins == was.pins - 1
+  } else {
+    @garments[id] == old @garments[id]
+  }
 
   hanging = @within_reach(id) else return
   if hanging.pins == 0 { return }
@@ -100,6 +121,8 @@ pub fn Yard.take_in(edit self, id: Int) {
   claim changes_only(old self, self, id)
   claim if (old self).within_reach(id) is not none {
     @garments[id].place == if @garments[id].is_dry() { Place.folded(@tick) } else { Place.basket }
+  } else {
+    @garments[id] == old @garments[id]
   }
 
   hanging = @within_reach(id) else return
@@ -187,14 +210,16 @@ fn Yard.after_tick(self, item: Garment, falling: [Drip]) -> Garment {
 }
 
 // Your hands change one garment's place and no more. They never make it fly, bring it back once it
-// has flown, or slide it along its line.
+// has flown, or slide it along its line, and they leave the clock and the weather alone.
 spec fn changes_only(before: Yard, after: Yard, id: Int) -> Bool {
-  after.garments.size == before.garments.size and every i, was in before.garments {
-    now = after.garments[i]
-    now == Garment { ..was, place: if i == id { now.place } else { was.place } }
-      and now.is_lost() == was.is_lost()
-      and not has_slid(was, now)
-  }
+  identical(after, Yard { ..before, garments: after.garments, spare_pins: after.spare_pins })
+    and after.garments.size == before.garments.size
+    and every i, was in before.garments {
+      now = after.garments[i]
+      now == Garment { ..was, place: if i == id { now.place } else { was.place } }
+        and now.is_lost() == was.is_lost()
+        and not has_slid(was, now)
+    }
 }
 
 spec fn has_slid(before: Garment, after: Garment) -> Bool {

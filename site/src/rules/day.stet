@@ -4,10 +4,10 @@ import ./garment { Kind }
 import ./neighbor { Neighbor }
 import ./rope { Line }
 import ./sun
-import ./wind { Gust }
+import ./wind { Gusts }
 import ./yard { Yard, at_window }
 
-pub data Plan { pins: Size, baskets: List<Basket>, gusts: List<Gust> }
+pub data Plan { pins: Size, baskets: List<Basket>, gusts: Gusts }
 
 pub data LineIsFull { line: Line, kind: Kind }
 

@@ -1,6 +1,6 @@
 // Gusts, which cross the courtyard from the far side toward you, and what it takes to resist them.
 import ./garment { Kind }
-import ./rope { Line }
+import ./rope { Line, Position }
 
 pub table Force | label: Str {
   calm          | "Calm"
@@ -19,6 +19,9 @@ pub const warning = 160
 pub const speed = 10
 pub const length = 200
 
+// This many ticks after it arrives, its tail is at your pulleys.
+const crossing = (rope.span + length) / speed
+
 pub fn pull(kind: Kind, force: Force) -> Int { Int(force) * kind.sail }
 
 pub fn grip(pins: Int) -> Int { pins * grip_per_pin }
@@ -34,7 +37,15 @@ pub fn pins_needed(kind: Kind, force: Force) -> Int {
 // A gust has its own force on each line. Its front is at the far pulleys at the tick `arrives`.
 pub data Gust { arrives: Int, top: Force = :calm, middle: Force = :calm, bottom: Force = :calm }
 
+// A day's gusts. Each has passed before the next one is seen, so none can hide another's warning.
+pub type Gusts = List<Gust>
+  where every later in 0..it.size {
+    every earlier in 0..later { it[earlier].arrives + crossing < it[later].arrives - warning }
+  }
+
 pub fn Gust.force_on(self, line: Line) -> Force {
+  claim result == [@top, @middle, @bottom][Int(line)]
+
   match line {
     :top => @top
     :middle => @middle
@@ -46,6 +57,13 @@ pub fn Gust.front(self, tick: Int) -> Int { rope.span - (tick - @arrives) * spee
 
 pub fn Gust.force_at(self, line: Line, x: Int, tick: Int) -> Force {
   if @front(tick) <= x <= @front(tick) + length { @force_on(line) } else { :calm }
+}
+
+// Whether a gust is blowing on a spot of a loop. Both strands are out in the open, so all that
+// counts is how far that spot is from the far pulley.
+pub spec fn blows_on(gust: Gust, position: Position, tick: Int) -> Bool {
+  traveled = (tick - gust.arrives) * speed
+  traveled - length <= max(rope.span - position, position - rope.span) <= traveled
 }
 
 // The gust that's on its way or blowing through. There's no other wind.

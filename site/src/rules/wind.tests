@@ -22,3 +22,9 @@ test "a gust is in sight from its warning until its tail has passed you" {
   expect [39, 40, 268, 269, 440].map(tick => in_sight(gusts, tick)?.arrives else 0)
     == [0, 200, 200, 0, 600]
 }
+
+test "gusts are refused if they're out of order, or if one would hide the next one's warning" {
+  expect [-100, 200, 428, 429].map(arrives => {
+    Gusts.of([Gust { arrives: 200 }, Gust { arrives }]) is not none
+  }) == [false, false, false, true]
+}

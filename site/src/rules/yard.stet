@@ -3,7 +3,7 @@ import ./drying { Drip }
 import ./garment { Garment, Hanging, Kind, Place, most_pins }
 import ./neighbor { Neighbor }
 import ./rope { Line, Position }
-import ./wind { Force, Gust }
+import ./wind { Force, Gust, Gusts }
 
 // This is the position in front of your window, and how far to either side of it you can reach.
 pub const at_window: Position = 60
@@ -13,7 +13,7 @@ pub type Yard {
   pub readonly garments: List<Garment>,
   pub readonly pin_count: Size,
   pub readonly spare_pins: Int,
-  pub readonly gusts: List<Gust>,
+  pub readonly gusts: Gusts,
   pub readonly tick: Int = 0,
 }
   // Every pin is in the bag or on a garment, and the bag is never overdrawn.
@@ -31,7 +31,7 @@ pub type Yard {
     }
   }
 
-pub fn Yard.new(pin_count: Size, gusts: [Gust] = []) -> Yard {
+pub fn Yard.new(pin_count: Size, gusts: Gusts = []) -> Yard {
   Yard { garments: [], pin_count, spare_pins: pin_count, gusts }
 }
 
@@ -142,6 +142,13 @@ pub fn Yard.missing_pins(self, item: Garment) -> Int {
 }
 
 pub fn Yard.wind_on(self, hanging: Hanging) -> Force {
+  // Every gust is felt in full wherever it's blowing, and there's no wind anywhere else.
+  claim every gust in @gusts {
+    if wind.blows_on(gust, hanging.position, @tick) { result == gust.force_on(hanging.line) }
+  }
+
+  claim result == :calm or any gust in @gusts { wind.blows_on(gust, hanging.position, @tick) }
+
   gust = @gust() else return :calm
   gust.force_at(hanging.line, rope.across(hanging.position), @tick)
 }

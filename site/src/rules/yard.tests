@@ -102,6 +102,20 @@ test "a draped sock flies in a breeze, but not on a line that stays calm" {
   expect yard.garments.map(it => it.is_lost()) == [false, true]
 }
 
+test "a gust takes from both strands alike, beginning at the far end" {
+  var yard = yard_with(List.filled(4, Kind.sock), gusts: [Gust { arrives: 10, top: :gale }])
+  for id, distance in [380, 100, 100, 800] {
+    yard.hang(id, :top)
+    yard.reel(:top, distance)
+  }
+
+  expect positions(yard) == [480, 100, 0, 860]
+  pass(edit yard, 100)
+  for id, tick in [10, 48, 58, 48] {
+    expect yard.garments[id].place is :flown(_, flew_at) and flew_at == tick
+  }
+}
+
 test "a garment is handed over on its tick" {
   var yard = Yard(1)
   yard.add(:shirt, :rao, 10)

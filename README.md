@@ -30,6 +30,7 @@ They're in site/src/rules, which has no vars or views. These are **proved**:
 
 - **Everything on one line moves the same distance and keeps its order.** Reeling moves each garment on that line by the distance reeled, keeps any three in their order round the loop, and changes no other garment. Hanging, pinning, taking in and the passing of time never slide one along its line, and no two overlap on the rope.
 - **A garment tears loose only when the wind's pull exceeds the grip of its pins,** and then it always does. Nothing that your hands do makes one fly. One that has all the pins that the forecast asks for stays on.
+- **A red tag comes at least 160 ticks before a loss,** which is 16 seconds at the steady pace, if the garment hung on that line all the while and you took no pin off it. The promise stops there. Nothing keeps you from hanging a garment in a gust or unpinning one, and then it can fly on the next tick, with pins still in the bag. Mrs. Okafor's shirt does, if it's hung on the top line at 11:30 on Monday.
 - **A basket is complete only when all its own garments are back and dry.** It's complete exactly when every garment of its owner's is folded, and a folded garment is always dry.
 - Every pin is in the bag or on a garment, counting those that flew, and you can't use one that you haven't got.
 

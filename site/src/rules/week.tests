@@ -114,6 +114,40 @@ test "no gust hides the warning of the next" {
     gusts = weekday.plan().gusts
     for gust in gusts {
       expect wind.in_sight(gusts, gust.arrives - wind.warning) == gust
+      expect gust.arrives >= wind.warning
     }
   }
+}
+
+// Mrs. Okafor's shirt needs two pins on the top line in Monday's first gust, and is hung with one.
+fn shirt_hung_at(tick: Int) -> Day {
+  var today = Day(monday)
+  for _ in 0..tick { today.advance() }
+  today.choose(0)
+  today.finish_errand()
+  today
+}
+
+// This counts the tick on which it flies too.
+fn ticks_with_a_tag(edit today: Day) -> Int {
+  var tagged = 0
+  while today.yard.tick < at(12, 0) {
+    if today.yard.missing_pins(today.yard.garments[0]) > 0 { tagged += 1 }
+    today.advance()
+  }
+
+  tagged
+}
+
+test "a shirt that's left out gets the whole warning, even where the wind comes first" {
+  var today = shirt_hung_at(at(8, 0))
+  today.pull(420)
+  tagged = ticks_with_a_tag(edit today)
+  expect tagged == 160 + 1 and today.yard.garments[0].is_lost()
+}
+
+test "a shirt that's hung in a gust flies at once, though there are pins in the bag" {
+  var today = shirt_hung_at(at(11, 30))
+  tagged = ticks_with_a_tag(edit today)
+  expect tagged == 1 and today.yard.garments[0].is_lost() and today.yard.spare_pins == 7
 }

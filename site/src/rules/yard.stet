@@ -137,6 +137,15 @@ pub fn Yard.forecast(self, line: Line) -> Force { @gust()?.force_on(line) else :
 
 // How many more pins a garment needs, to stay where it hangs through the gust in sight.
 pub fn Yard.missing_pins(self, item: Garment) -> Int {
+  // A tag asks for enough pins, and never for one that could be spared.
+  claim if item.place is :hung(hanging) {
+    pull = wind.pull(item.kind, @forecast(hanging.line))
+    grip = (hanging.pins + result) * wind.grip_per_pin
+    result >= 0 and grip >= pull and (result == 0 or grip - wind.grip_per_pin < pull)
+  } else {
+    result == 0
+  }
+
   hanging = item.hanging() else return 0
   max(wind.pins_needed(item.kind, @forecast(hanging.line)) - hanging.pins, 0)
 }
@@ -166,7 +175,7 @@ pub fn Yard.advance(edit self) {
     }
   }
 
-  // Nothing is lost without a warning that it needed more pins.
+  // Whatever is lost was short of pins by the forecast. `warning_comes_early` says for how long.
   claim every id, was in old @garments {
     if @garments[id].is_lost() and not was.is_lost() { (old self).missing_pins(was) > 0 }
   }
@@ -214,6 +223,16 @@ fn Yard.after_tick(self, item: Garment, falling: [Drip]) -> Garment {
 
   exposed = drying.exposure(item.kind, hanging, falling, @tick)
   Garment { ..item, water: drying.water_after(item, exposed, force) }
+}
+
+// If the wind tears a garment loose, then at any time in the 160 ticks before, it had a red tag if
+// it hung anywhere on that line with no more pins. One that's hung or unpinned late gets less
+// notice.
+pub proof fn warning_comes_early(earlier: Yard, was: Garment, later: Yard, torn: Hanging) {
+  require earlier.gusts == later.gusts and later.tick - 160 <= earlier.tick <= later.tick
+  require wind.pull(was.kind, later.wind_on(torn)) > wind.grip(torn.pins)
+  require was.place is :hung(hanging) and hanging.line == torn.line and hanging.pins <= torn.pins
+  claim earlier.missing_pins(was) > 0
 }
 
 // Your hands change one garment's place and no more. They never make it fly, bring it back once it

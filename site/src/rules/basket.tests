@@ -46,4 +46,11 @@ test "a basket that has lost a sock stays open until the other is in, and is the
   expect socks.status(yard) == :short
 }
 
+test "an empty basket is refused, and so is a second one for the same neighbor" {
+  expect Contents.of([]) is none and Contents.of([:sock]) is not none
+  junos = Basket { ..socks, owner: :juno }
+  expect Baskets.of([socks, junos]) is not none
+  expect Baskets.of([socks, junos, Basket { ..socks, arrives: 600, kinds: [:sheet] }]) is none
+}
+
 expect not socks.is_late_at(902) and socks.is_late_at(903)

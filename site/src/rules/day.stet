@@ -1,5 +1,5 @@
 // A day's work: which window you're at, and the reeling that it takes to get at a garment.
-import ./basket { Basket }
+import ./basket { Basket, Baskets, kinds_of, kinds_are_kept }
 import ./garment { Kind }
 import ./neighbor { Neighbor }
 import ./rope { Line }
@@ -7,7 +7,7 @@ import ./sun
 import ./wind { Gusts }
 import ./yard { Yard, at_window }
 
-pub data Plan { pins: Size, baskets: List<Basket>, gusts: Gusts }
+pub data Plan { pins: Size, baskets: Baskets, gusts: Gusts }
 
 pub data LineIsFull { line: Line, kind: Kind }
 
@@ -17,15 +17,23 @@ type Purpose = hang | take_in | look
 type Errand { line: Line, distance: Int, id: Int, purpose: Purpose }
 
 pub type Day {
-  pub readonly baskets: List<Basket>,
+  pub readonly baskets: Baskets,
   pub readonly yard: Yard,
   pub readonly line: Line = :top,
   // How far each line has been reeled in all, which is what turns its pulleys.
   reeled: [Int; 3] = [0; 3],
   errand: Errand? = none,
 }
+  // A neighbor's garments are just those that their basket lists, whatever has become of them.
+  claim every load in @baskets { kinds_of(@yard.garments, load.owner) == load.kinds }
 
 pub fn Day.new(plan: Plan) -> Day {
+  claim result.baskets == plan.baskets and result.yard.gusts == plan.gusts
+  claim result.yard.spare_pins == plan.pins and result.yard.tick == 0
+  claim every item in result.yard.garments {
+    item.water == item.kind.soaked and item.place is :indoors(_) | :basket
+  }
+
   var laundry = Yard(plan.pins, gusts: plan.gusts)
   for load in plan.baskets {
     for kind in load.kinds { laundry.add(kind, load.owner, load.arrives) }
@@ -40,6 +48,7 @@ pub fn Day.is_over(self) -> Bool {
 
 pub fn Day.advance(edit self) {
   if not @is_over() { @yard.advance() }
+  proof kinds_are_kept(old @yard.garments, @yard.garments)
 }
 
 pub fn Day.distance_reeled(self, line: Line) -> Int { @reeled[Int(line)] }
@@ -113,6 +122,8 @@ pub fn Day.touch(edit self, touch: Touch) {
     :remove_pin => @yard.remove_pin(id)
     :take_in => @yard.take_in(id)
   }
+
+  proof kinds_are_kept(old @yard.garments, @yard.garments)
 }
 
 // Reels for the errand, by no more than `most`.
@@ -127,6 +138,8 @@ pub fn Day.continue_errand(edit self, most: Size) {
   } else if errand.purpose == :take_in and @yard.garments[errand.id].is_dry() {
     @yard.take_in(errand.id)
   }
+
+  proof kinds_are_kept(old @yard.garments, @yard.garments)
 }
 
 // A new order hurries the last one to its end, so that quick clicks are never lost.
@@ -135,4 +148,16 @@ pub fn Day.finish_errand(edit self) { @continue_errand(rope.length) }
 fn Day.reel(edit self, line: Line, distance: Int) {
   @yard.reel(line, distance)
   @reeled[Int(line)] += distance
+  proof kinds_are_kept(old @yard.garments, @yard.garments)
+}
+
+// A basket is complete just when everything on its own list is folded and dry.
+pub proof fn complete_means_all_back(today: Day, load: Basket) {
+  require today.baskets.has(load)
+
+  spec back = kinds_of(today.yard.garments.filter(basket.is_back_and_dry), load.owner)
+  claim (load.status(today.yard) is :complete(_)) == (back == load.kinds)
+  claim if load.status(today.yard) is :complete(_) { back.size > 0 }
+
+  basket.all_back_or_fewer(today.yard.garments, load.owner)
 }

@@ -1,7 +1,6 @@
 // The five washdays. week.tests plays each of them, to show that it can be won.
-import ./basket { Basket }
+import ./basket { Basket, Contents }
 import ./day { Plan }
-import ./garment { Kind }
 import ./neighbor { Neighbor }
 import ./sun { at }
 import ./wind { Gust }
@@ -26,7 +25,7 @@ pub fn Weekday.plan(self) -> Plan {
   }
 }
 
-fn load(owner: Neighbor, arrives: Int, wanted_by: Int, kinds: [Kind]) -> Basket {
+fn load(owner: Neighbor, arrives: Int, wanted_by: Int, kinds: Contents) -> Basket {
   Basket { owner, arrives, wanted_by, kinds }
 }
 

@@ -1,6 +1,6 @@
 // A day's work: which window you're at, and the reeling that it takes to get at a garment.
 import ./basket { Basket, Baskets, kinds_of, kinds_are_kept }
-import ./garment { Kind }
+import ./garment { Garment, Kind }
 import ./neighbor { Neighbor }
 import ./rope { Line }
 import ./sun
@@ -26,6 +26,8 @@ pub type Day {
 }
   // A neighbor's garments are just those that their basket lists, whatever has become of them.
   claim every load in @baskets { kinds_of(@yard.garments, load.owner) == load.kinds }
+  // An errand goes the short way round, so it can always be finished in one pull.
+  claim if @errand is some(errand) { -rope.span <= errand.distance <= rope.span }
 
 pub fn Day.new(plan: Plan) -> Day {
   claim result.baskets == plan.baskets and result.yard.gusts == plan.gusts
@@ -53,10 +55,20 @@ pub fn Day.advance(edit self) {
 
 pub fn Day.distance_reeled(self, line: Line) -> Int { @reeled[Int(line)] }
 
-pub fn Day.go_to(edit self, line: Line) { @line = line }
+pub fn Day.go_to(edit self, line: Line) {
+  claim identical(self, Day { ..old self, line })
+
+  @line = line
+}
 
 // Reels your line by hand.
 pub fn Day.pull(edit self, distance: Int) {
+  claim is_handiwork(old self, self)
+  claim every line: Line {
+    turned(old self, self, line)
+      == to_go(old self, line) + if line == old @line { distance } else { 0 }
+  }
+
   @finish_errand()
   @reel(@line, distance)
 }
@@ -64,6 +76,9 @@ pub fn Day.pull(edit self, distance: Int) {
 // Does the obvious thing with a garment. One that's in a basket is hung on your line. One that's
 // hanging is reeled to its window, and taken in if it's dry.
 pub fn Day.choose(edit self, id: Int) {
+  claim is_handiwork(old self, self)
+  claim every line: Line { turned(old self, self, line) == to_go(old self, line) }
+
   @finish_errand()
   item = @yard.garments[id]
   match item.place {
@@ -83,6 +98,9 @@ pub fn Day.choose(edit self, id: Int) {
 
 // Hangs the first garment that's waiting in this owner's basket, or with none, in anyone's.
 pub fn Day.hang_next(edit self, owner: Neighbor?) {
+  claim is_handiwork(old self, self)
+  claim every line: Line { turned(old self, self, line) == to_go(old self, line) }
+
   @finish_errand()
   next = @yard.garments.find_where(it => it.place == :basket and it.owner == (owner else it.owner))
   if next is some(id) { @choose(id) }
@@ -115,6 +133,11 @@ pub fn Day.at_hand(self) -> Int? {
 pub type Touch = add_pin | remove_pin | take_in
 
 pub fn Day.touch(edit self, touch: Touch) {
+  claim is_handiwork(old self, self)
+  claim every line: Line {
+    turned(old self, self, line) == to_go(old self, line) - to_go(self, line)
+  }
+
   id = @at_hand() else return
   @finish_errand()
   match touch {
@@ -128,6 +151,13 @@ pub fn Day.touch(edit self, touch: Touch) {
 
 // Reels for the errand, by no more than `most`.
 pub fn Day.continue_errand(edit self, most: Size) {
+  claim is_handiwork(old self, self)
+  claim every line: Line {
+    due = to_go(old self, line)
+    turned(old self, self, line) == max(-most, min(due, most))
+      and to_go(self, line) == due - turned(old self, self, line)
+  }
+
   errand = @errand.take() else return
   step = errand.distance.clamp(-most, most)
   @reel(errand.line, step)
@@ -143,12 +173,52 @@ pub fn Day.continue_errand(edit self, most: Size) {
 }
 
 // A new order hurries the last one to its end, so that quick clicks are never lost.
-pub fn Day.finish_errand(edit self) { @continue_errand(rope.length) }
+pub fn Day.finish_errand(edit self) {
+  claim is_handiwork(old self, self) and @errand is none
+  claim every line: Line { turned(old self, self, line) == to_go(old self, line) }
+
+  @continue_errand(rope.length)
+}
 
 fn Day.reel(edit self, line: Line, distance: Int) {
+  claim @yard.garments == (old @yard.garments).map(it => it.reeled(line, distance))
+  claim every other: Line {
+    turned(old self, self, other) == if other == line { distance } else { 0 }
+  }
+
   @yard.reel(line, distance)
   @reeled[Int(line)] += distance
   proof kinds_are_kept(old @yard.garments, @yard.garments)
+}
+
+// How far a line's pulleys have turned between two moments.
+spec fn turned(before: Day, after: Day, line: Line) -> Int {
+  after.distance_reeled(line) - before.distance_reeled(line)
+}
+
+// How far a line has still to be reeled for an errand.
+spec fn to_go(today: Day, line: Line) -> Int {
+  if today.errand is some(errand) and errand.line == line { errand.distance } else { 0 }
+}
+
+// This is all that any order of yours can do. It takes no time, dries nothing and loses nothing.
+spec fn is_handiwork(before: Day, after: Day) -> Bool {
+  after.baskets == before.baskets
+    and after.yard.tick == before.yard.tick
+    and after.yard.gusts == before.yard.gusts
+    and after.yard.pin_count == before.yard.pin_count
+    and after.yard.garments.size == before.yard.garments.size
+    and every id, was in before.yard.garments {
+      now = after.yard.garments[id]
+      now == Garment { ..was, place: now.place } and match (was.place, now.place) {
+        // Whatever stays out goes just as far as its own line's pulleys have turned.
+        (:hung(from), :hung(to)) => to.line == from.line
+          and to.position
+            == (from.position + turned(before, after, from.line)).floor_mod(rope.length)
+        (:basket | :hung(_), _) => now.place is :basket | :hung(_) | :folded(_)
+        else => now.place == was.place
+      }
+    }
 }
 
 // A basket is complete just when everything on its own list is folded and dry.

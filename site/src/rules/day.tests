@@ -48,6 +48,36 @@ test "choosing a damp garment takes you to its line, and reels it in a step at a
   expect positions(day) == [60, 7]
 }
 
+fn sock_on_each_line() -> Day {
+  var day = day_with([:sock, :sock, :sock])
+  for id, line in Line.all {
+    day.go_to(line)
+    day.choose(id)
+  }
+
+  day.finish_errand()
+  day
+}
+
+test "pulling any line leaves the other two alone" {
+  var day = sock_on_each_line()
+  pulled = each(Line.top, Line.middle, Line.bottom)
+  day.go_to(pulled)
+  day.pull(-100)
+  expect positions(day) == Line.all.map(line => if line == pulled { 920 } else { 60 })
+}
+
+test "an errand stays on its own line when you go and pull another" {
+  var day = sock_on_each_line()
+  day.pull(300)
+  day.choose(2)
+  day.go_to(:top)
+  day.continue_errand(100)
+  expect positions(day) == [60, 60, 260]
+  day.pull(10)
+  expect positions(day) == [70, 60, 60]
+}
+
 test "a pin that's added in mid-reel goes on the garment that was chosen" {
   var day = day_with([:shirt, :sock])
   choose_all(edit day)

@@ -34,6 +34,12 @@ pub fn Basket.status(self, yard: Yard) -> Status {
     }
   }
 
+  // It goes back at the moment when the last of it is folded.
+  claim if result is :complete(tick) and not @garments(yard).is_empty() {
+    @garments(yard).any(it => it.folded_at() == tick)
+      and @garments(yard).all(it => it.place is :folded(at) and at <= tick)
+  }
+
   // A basket is given up only when something of its own is lost, and none of the rest needs work.
   claim (result == :short)
     == (yard.garments.any(it => it.owner == @owner and it.is_lost())

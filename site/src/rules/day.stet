@@ -26,6 +26,9 @@ pub type Day {
 }
   // A neighbor's garments are just those that their basket lists, whatever has become of them.
   claim every load in @baskets { kinds_of(@yard.garments, load.owner) == load.kinds }
+  claim every item in @yard.garments {
+    any load in @baskets { load.owner == item.owner }
+  }
   // An errand goes the short way round, so it can always be finished in one pull.
   claim if @errand is some(errand) { -rope.span <= errand.distance <= rope.span }
 
@@ -45,10 +48,33 @@ pub fn Day.new(plan: Plan) -> Day {
 }
 
 pub fn Day.is_over(self) -> Bool {
+  // Before sunset, the day goes on for just as long as any garment still needs you.
+  claim result
+    == (@yard.tick >= sun.sunset
+      or every item in @yard.garments { item.place is :folded(_) | :flown(_, _) })
+
   @yard.tick >= sun.sunset or @baskets.all(it => it.status(@yard) is :short | :complete(_))
 }
 
 pub fn Day.advance(edit self) {
+  spec before = old @yard
+  claim identical(self, Day { ..old self, yard: @yard }) and @yard.gusts == before.gusts
+  claim if (old self).is_over() { identical(@yard, before) } else { @yard.tick == before.tick + 1 }
+  claim @yard.garments.size == before.garments.size
+
+  // While the clock runs, what's hanging stays put unless the pull exceeds the grip. All that
+  // happens to the rest is that it's handed over.
+  claim (old self).is_over() or every id, was in before.garments {
+    now = @yard.garments[id]
+    match was.place {
+      :hung(hanging) if wind.pull(was.kind, before.wind_on(hanging)) > wind.grip(hanging.pins) =>
+        now.place == :flown(hanging, before.tick)
+      :hung(_) => now.place == was.place
+      :indoors(until) if until <= @yard.tick => now == Garment { ..was, place: :basket }
+      else => now == was
+    }
+  }
+
   if not @is_over() { @yard.advance() }
   proof kinds_are_kept(old @yard.garments, @yard.garments)
 }

@@ -6,6 +6,12 @@ pub type Stars = Int where 0 <= it <= 3
 pub data Score { baskets: Int, returned: Int = 0, late: Int = 0, lost_garments: Int = 0 }
 
 pub fn Score.of(today: Day) -> Score {
+  claim result.baskets == today.baskets.size
+  claim result.returned == today.baskets.count(it => it.status(today.yard) is :complete(_))
+  claim result.late == today.baskets.count(it => {
+    it.status(today.yard) is :complete(tick) and it.is_late_at(tick)
+  })
+
   lost_garments = today.yard.garments.count(it => it.is_lost())
   var score = Score { baskets: today.baskets.size, lost_garments }
   for load in today.baskets {

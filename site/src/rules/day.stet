@@ -89,7 +89,7 @@ pub fn Day.go_to(edit self, line: Line) {
 
 // Reels your line by hand.
 pub fn Day.pull(edit self, distance: Int) {
-  claim is_handiwork(old self, self)
+  claim is_handiwork(old self, self, none)
   claim every line: Line {
     turned(old self, self, line)
       == to_go(old self, line) + if line == old @line { distance } else { 0 }
@@ -102,7 +102,7 @@ pub fn Day.pull(edit self, distance: Int) {
 // Does the obvious thing with a garment. One that's in a basket is hung on your line. One that's
 // hanging is reeled to its window, and taken in if it's dry.
 pub fn Day.choose(edit self, id: Int) {
-  claim is_handiwork(old self, self)
+  claim is_handiwork(old self, self, none)
   claim every line: Line { turned(old self, self, line) == to_go(old self, line) }
 
   @finish_errand()
@@ -124,7 +124,7 @@ pub fn Day.choose(edit self, id: Int) {
 
 // Hangs the first garment that's waiting in this owner's basket, or with none, in anyone's.
 pub fn Day.hang_next(edit self, owner: Neighbor?) {
-  claim is_handiwork(old self, self)
+  claim is_handiwork(old self, self, none)
   claim every line: Line { turned(old self, self, line) == to_go(old self, line) }
 
   @finish_errand()
@@ -145,6 +145,14 @@ fn Day.way_to_room(self, kind: Kind) -> Int? {
 
 // The garment that your hands would work on: the one that's on its way, or else the nearest.
 pub fn Day.at_hand(self) -> Int? {
+  claim if @errand is some(errand) and errand.line == @line {
+    result == errand.id
+  } else if result is some(id) {
+    @yard.within_reach(id)?.line == @line
+  } else {
+    every id in 0..@yard.garments.size { @yard.within_reach(id)?.line != @line }
+  }
+
   if @errand is some(errand) and errand.line == @line { return errand.id }
 
   var near = List<(Int, Int)>()
@@ -159,7 +167,7 @@ pub fn Day.at_hand(self) -> Int? {
 pub type Touch = add_pin | remove_pin | take_in
 
 pub fn Day.touch(edit self, touch: Touch) {
-  claim is_handiwork(old self, self)
+  claim is_handiwork(old self, self, (old self).at_hand())
   claim every line: Line {
     turned(old self, self, line) == to_go(old self, line) - to_go(self, line)
   }
@@ -177,7 +185,7 @@ pub fn Day.touch(edit self, touch: Touch) {
 
 // Reels for the errand, by no more than `most`.
 pub fn Day.continue_errand(edit self, most: Size) {
-  claim is_handiwork(old self, self)
+  claim is_handiwork(old self, self, none)
   claim every line: Line {
     due = to_go(old self, line)
     turned(old self, self, line) == max(-most, min(due, most))
@@ -200,7 +208,7 @@ pub fn Day.continue_errand(edit self, most: Size) {
 
 // A new order hurries the last one to its end, so that quick clicks are never lost.
 pub fn Day.finish_errand(edit self) {
-  claim is_handiwork(old self, self) and @errand is none
+  claim is_handiwork(old self, self, none) and @errand is none
   claim every line: Line { turned(old self, self, line) == to_go(old self, line) }
 
   @continue_errand(rope.length)
@@ -228,7 +236,8 @@ spec fn to_go(today: Day, line: Line) -> Int {
 }
 
 // This is all that any order of yours can do. It takes no time, dries nothing and loses nothing.
-spec fn is_handiwork(before: Day, after: Day) -> Bool {
+// It handles just the garment that's `touched`, and the one that an errand was fetching.
+spec fn is_handiwork(before: Day, after: Day, touched: Int?) -> Bool {
   after.baskets == before.baskets
     and after.yard.tick == before.yard.tick
     and after.yard.gusts == before.yard.gusts
@@ -239,9 +248,11 @@ spec fn is_handiwork(before: Day, after: Day) -> Bool {
       now == Garment { ..was, place: now.place } and match (was.place, now.place) {
         // Whatever stays out goes just as far as its own line's pulleys have turned.
         (:hung(from), :hung(to)) => to.line == from.line
+          and (to.pins == from.pins or touched == id)
           and to.position
             == (from.position + turned(before, after, from.line)).floor_mod(rope.length)
-        (:basket | :hung(_), _) => now.place is :basket | :hung(_) | :folded(_)
+        (:basket | :hung(_), _) if touched == id or before.errand?.id == id =>
+          now.place is :basket | :hung(_) | :folded(_)
         else => now.place == was.place
       }
     }

@@ -78,6 +78,41 @@ test "an errand stays on its own line when you go and pull another" {
   expect positions(day) == [70, 60, 60]
 }
 
+test "your hands work at your own window, even while another line is being reeled" {
+  var day = sock_on_each_line()
+  day.pull(300)
+  day.choose(2)
+  day.go_to(:middle)
+  day.touch(:add_pin)
+  day.go_to(:top)
+  day.touch(:remove_pin)
+  expect day.yard.garments.map(it => it.pins()) == [0, 2, 1]
+}
+
+test "of two garments within reach, the nearer is at hand" {
+  var day = day_with([:sock, :sock])
+  choose_all(edit day)
+  day.pull(-14)
+  expect positions(day) == [76, 46] and day.at_hand() == 1
+  day.pull(-2)
+  expect day.at_hand() == 0
+}
+
+test "a dry sock that's dripped on while it's being fetched stays on the line" {
+  var day = day_with([:sock, :towel])
+  day.go_to(:middle)
+  day.choose(0)
+  day.finish_errand()
+  pass(edit day, 456)
+  day.go_to(:top)
+  day.choose(1)
+  day.choose(0)
+  expect day.yard.garments[0].is_dry()
+  day.advance()
+  day.finish_errand()
+  expect not day.yard.garments[0].is_dry() and positions(day) == [60, 60]
+}
+
 test "a pin that's added in mid-reel goes on the garment that was chosen" {
   var day = day_with([:shirt, :sock])
   choose_all(edit day)

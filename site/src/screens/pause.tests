@@ -1,7 +1,15 @@
-import test_tabs { css, role, wait }
-import ../playing { choose, clock, drawn_x, start, wait_until }
+import test_tabs { BrowserTab, css, role, wait }
+import ../playing { choose, clock, drawn_x, open_with, start, wait_until }
 
 with test_tabs
+
+// A hidden tab has no frames, so it's the wait afterward that would show a clock still running.
+fn look_away(tab: BrowserTab) {
+  tab.hide()
+  wait(1m)
+  tab.show()
+  wait(2s)
+}
 
 test "nothing moves during a break" {
   tab = start()
@@ -15,6 +23,23 @@ test "nothing moves during a break" {
   for _ in 0..2 { tab.press("p") }
   wait_until(tab, "8:20")
   expect tab.count(css(".hung")) == 0
+}
+
+test "the day pauses each time that the window loses the focus, and waits for you to carry on" {
+  tab = start()
+  for time in ["8:05", "8:10"] {
+    wait_until(tab, time)
+    expect not tab.is_visible(role(:dialog, "Tea break"))
+    look_away(tab)
+    expect tab.is_visible(role(:dialog, "Tea break")) and clock(tab) == time
+    tab.click("Carry on")
+  }
+}
+
+test "losing the focus before a day has begun pauses nothing" {
+  tab = open_with(`{"has_sound": false}`)
+  look_away(tab)
+  expect not tab.is_visible(role(:dialog, "Tea break")) and tab.is_enabled("Start Monday")
 }
 
 test "the gentle pace takes thirty seconds over an hour" {

@@ -33,3 +33,22 @@ test "the wind takes just the garments that it warned of" {
   expect [0, 1, 4].map(id => tab.count(css("#hung-{id}"))) == [0, 1, 1]
   expect tab.count(css(".flight, .ripples")) == 0 and tab.is_visible("4 spare pins")
 }
+
+// Thursday's first wind is a squall on the top line at 9:00, and is seen 16 seconds earlier.
+test "a shirt on the back strand is tagged as soon as the wind is seen, and then flies" {
+  set_time_limit(2m)
+  tab = start(weekday: "thursday")
+  choose(tab, [0])
+  for _ in 0..10 { tab.press("left") }
+  wait_until(tab, "8:05")
+  expect tab.count(css(".warning")) == 0
+  wait_until(tab, "8:07")
+  expect tab.texts(css(".forecast header")) == ["Wind in 16 s 1 pin short"]
+  expect tab.texts(css("#hung-0 .warning")) == ["+1"]
+
+  // It hangs 300 from the far pulley, which takes the squall ten minutes.
+  wait_until(tab, "9:09")
+  expect tab.count(css("#hung-0")) == 1 and tab.count(css(".flight")) == 0
+  wait_until(tab, "9:11")
+  expect tab.count(css("#hung-0")) == 0 and tab.count(css(".flight")) == 1
+}

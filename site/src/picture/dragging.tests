@@ -14,6 +14,12 @@ fn drag(tab: BrowserTab, y: F64, from: F64, to: F64) {
   wait(800ms)
 }
 
+fn expect_only_moved(tab: BrowserTab, moved: Int, to: Int) {
+  for id in 0..3 {
+    expect drawn_x(tab, id) == if id == moved { to } else { 220 }
+  }
+}
+
 test "a drag carries a whole line into the sun, and leaves the other lines alone" {
   tab = start()
   choose(tab, [0, 1])
@@ -25,6 +31,23 @@ test "a drag carries a whole line into the sun, and leaves the other lines alone
 
   tab.point_at(courtyard(), 300.0, 260.0)
   expect drawn_x(tab, 0) == 493
+}
+
+test "each line moves alone, whether it's dragged, reeled by a key or fetched from" {
+  tab = start()
+  for id, line in ["Top", "Middle", "Bottom"] {
+    tab.click(line)
+    choose(tab, [id])
+  }
+
+  for id, y in [320.0, 525.0, 730.0] {
+    drag(tab, y, 330.0, 440.0)
+    expect_only_moved(tab, id, 330)
+    tab.press("right")
+    expect_only_moved(tab, id, 354)
+    choose(tab, [id])
+    expect_only_moved(tab, id, 220)
+  }
 }
 
 test "a garment on the back strand follows the pointer too, and a click reels it in" {

@@ -45,6 +45,8 @@ pub fn Basket.status(self, yard: Yard) -> Status {
     == (yard.garments.any(it => it.owner == @owner and it.is_lost())
       and yard.garments.all(it => it.owner != @owner or it.place is :folded(_) | :flown(_, _)))
 
+  claim if result is :expected | :open { (result == :open) == (yard.tick >= @arrives) }
+
   own = @garments(yard)
   if own.all(it => it.folded_at() is not none) {
     return :complete(own.filter_map(it => it.folded_at()).max() else @arrives)

@@ -133,7 +133,16 @@ pub fn Yard.take_in(edit self, id: Int) {
 pub fn Yard.gust(self) -> Gust? { wind.in_sight(@gusts, @tick) }
 
 // The force that the gust in sight brings to a line.
-pub fn Yard.forecast(self, line: Line) -> Force { @gust()?.force_on(line) else :calm }
+pub fn Yard.forecast(self, line: Line) -> Force {
+  // There are no false alarms: any wind that's forecast is on its way, or hasn't yet passed you.
+  claim result == :calm or any gust in @gusts {
+    result == gust.force_on(line)
+      and @tick >= gust.arrives - wind.warning
+      and (@tick - gust.arrives) * wind.speed <= rope.span + wind.length
+  }
+
+  @gust()?.force_on(line) else :calm
+}
 
 // How many more pins a garment needs, to stay where it hangs through the gust in sight.
 pub fn Yard.missing_pins(self, item: Garment) -> Int {

@@ -26,23 +26,35 @@ A day earns one star if half the baskets go back, two if all do, and three if no
 
 ## The rules that it keeps
 
-They're in site/src/rules, which has no vars or views. These are **proved**:
+They're in site/src/rules, which has no vars or views. The page can change the laundry only through a `Day`, and each of the ways to do that has claims.
 
-- **Everything on one line moves the same distance and keeps its order.** Reeling moves each garment on that line by the distance reeled, keeps any three in their order round the loop, and changes no other garment. Hanging, pinning, taking in and the passing of time never slide one along its line, and no two overlap on the rope.
-- **A garment tears loose only when the wind's pull exceeds the grip of its pins,** and then it always does. Nothing that your hands do makes one fly. One that has all the pins that the forecast asks for stays on.
-- **A red tag comes at least 160 ticks before a loss,** which is 16 seconds at the steady pace, if the garment hung on that line all the while and you took no pin off it. The promise stops there. Nothing keeps you from hanging a garment in a gust or unpinning one, and then it can fly on the next tick, with pins still in the bag. Mrs. Okafor's shirt does, if it's hung on the top line at 11:30 on Monday.
-- **A basket is complete only when all its own garments are back and dry.** It's complete exactly when every garment of its owner's is folded, and a folded garment is always dry.
-- Every pin is in the bag or on a garment, counting those that flew, and you can't use one that you haven't got.
+### Proved
 
-These are **only tested**:
+- **Everything on one line moves the same distance and keeps its order.** Whatever you do, each garment that stays out goes just as far as its own line's pulleys turn. A line turns only by what you pull it, and to bring a chosen garment or a gap to your window. Reeling keeps any three garments in their order round the loop, time never slides one along, and no two overlap on the rope. How far a drag or a key pulls, and how far to reel for a chosen garment, are only tested.
+- **A garment tears loose only when the wind's pull exceeds the grip of its pins,** and until the day is over, it then always does. A gust is felt in full between its front and its tail, on both strands, and there's no other wind. Nothing that your hands do makes a garment fly by itself. How hard each force pulls on each kind, and how much a pin grips, are only tested.
+- **A red tag comes at least 160 ticks before a loss,** which is 16 seconds at the steady pace, if the garment hung on that line all the while and you took no pin off it. A tag asks for the fewest pins that hold in the forecast wind, a garment with no tag stays on, and only a planned gust is ever forecast. **The promise stops there.** Nothing keeps you from hanging a garment in a gust or unpinning one, and then it can fly on the next tick, with pins still in the bag. Mrs. Okafor's shirt does, if it's hung on the top line at 11:30 on Monday.
+- **A basket is complete only when all its own garments are back and dry.** In any day that could be planned, it's complete exactly when everything on its own list is folded and dry. The evening counts just those baskets as returned, each at the time when its last garment was folded. How little water counts as dry, and which minute counts as late, are only tested.
+- **Laundry dries only on a line.** A garment that's indoors, in its basket, folded or lost stays as it is while time passes, except that one that's indoors is handed over on its tick. That this is the time on its basket's card is only tested.
+- **The day ends** at sunset, or as soon as every garment is folded or lost, and the clock then stops.
+- **Every pin is in the bag or on a garment,** counting those that flew, and you can't use one that you haven't got. Hanging, pinning and taking in change only the garment that they're given, and do nothing if it's out of reach or there's no room. That a button or a key asks for the right one of them, and gets the nearest garment, is only tested.
 
-- where the sun, the drips and the wind are at each moment, and how fast things dry
-- that a day starts with the garments that its baskets list, and that hanging and pinning do what you ask
-- the stars, the hints and the saved progress
+A proof is about calls that return. It isn't proved that nothing panics, as a garment's id would if it were out of range.
+
+### Checked when a plan is made
+
+Its types refuse an empty basket, two baskets for one neighbor, and gusts that are out of order or so close that one would hide the next one's warning. The proofs rely on that.
+
+### Only tested
+
+Besides what's named above:
+
+- where the sun and the drips are at each moment, and how fast things dry
+- the stars, the hints, the notices and the saved progress
 - that every day can be won with three stars, by a simulated player who makes a move every second and a half
-- the controls, and the figures and drawings that the page shows
+- the controls, the pace, and pausing, including when the window loses the focus, which the test brings about by hiding the tab
+- the figures and drawings that the page shows, including the red tags
 
-The sounds are tested to play without a fault, but nobody has listened to them. Pausing when the window loses the focus has no test.
+The sounds are tested to play without a fault, but nobody has listened to them.
 
 ## The code
 

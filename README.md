@@ -30,13 +30,13 @@ They're in site/src/rules, which has no vars or views. The page can change the l
 
 ### Proved
 
-- **Everything on one line moves the same distance and keeps its order.** Whatever you do, each garment that stays out goes just as far as its own line's pulleys turn. A line turns only by what you pull it, and to bring a chosen garment or a gap to your window. Reeling keeps any three garments in their order round the loop, time never slides one along, and no two overlap on the rope. How far a drag or a key pulls, and how far to reel for a chosen garment, are only tested.
+- **Everything on one line moves the same distance and keeps its order.** Whatever you do, each garment that stays out goes just as far as its own line's pulleys turn. A line turns only by what you pull it, and by what's left of the reeling that a click began. Reeling keeps any three garments in their order round the loop, time never slides one along, and no two overlap on the rope. Which line a drag, a key or a click reels, and how far, is only tested, and so is how much rope a garment takes up.
 - **A garment tears loose only when the wind's pull exceeds the grip of its pins,** and until the day is over, it then always does. A gust is felt in full between its front and its tail, on both strands, and there's no other wind. Nothing that your hands do makes a garment fly by itself. How hard each force pulls on each kind, and how much a pin grips, are only tested.
 - **A red tag comes at least 160 ticks before a loss,** which is 16 seconds at the steady pace, if the garment hung on that line all the while and you took no pin off it. A tag asks for the fewest pins that hold in the forecast wind, a garment with no tag stays on, and only a planned gust is ever forecast. **The promise stops there.** Nothing keeps you from hanging a garment in a gust or unpinning one, and then it can fly on the next tick, with pins still in the bag. Mrs. Okafor's shirt does, if it's hung on the top line at 11:30 on Monday.
 - **A basket is complete only when all its own garments are back and dry.** In any day that could be planned, it's complete exactly when everything on its own list is folded and dry. The evening counts just those baskets as returned, each at the time when its last garment was folded. How little water counts as dry, and which minute counts as late, are only tested.
 - **Laundry dries only on a line.** A garment that's indoors, in its basket, folded or lost stays as it is while time passes, except that one that's indoors is handed over on its tick. That this is the time on its basket's card is only tested.
 - **The day ends** at sunset, or as soon as every garment is folded or lost, and the clock then stops.
-- **Every pin is in the bag or on a garment,** counting those that flew, and you can't use one that you haven't got. Hanging, pinning and taking in change only the garment that they're given, and do nothing if it's out of reach or there's no room. That a button or a key asks for the right one of them, and gets the nearest garment, is only tested.
+- **Every pin is in the bag or on a garment,** counting those that flew, and you can't use one that you haven't got. Hanging, pinning and taking in change only the garment that they're given, and do nothing if it's out of reach or there's no room. How far you can reach and where there's room are only tested, as is that a button or a key does the right one of these to the nearest garment.
 
 A proof is about calls that return. It isn't proved that nothing panics, as a garment's id would if it were out of range.
 

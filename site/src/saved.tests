@@ -1,10 +1,39 @@
 import test_tabs { BrowserTab, css, role, wait }
-import ./playing { open_with }
+import ./playing { choose, open_with }
 
 with test_tabs
 
 fn stars_shown(tab: BrowserTab) -> List<Int> {
   Weekday.all.map(weekday => tab.count(css("#play-{weekday.name} .earned")))
+}
+
+// On Monday, one pin holds anything on the bottom line.
+fn start_brisk_monday() -> BrowserTab {
+  tab = open_with(`{"pace": "brisk", "has_sound": false}`)
+  for button in ["Start Monday", "Bottom"] { tab.click(button) }
+  tab
+}
+
+// Hangs garments, reels them out into the sun and lets two hours go by.
+fn dry(tab: BrowserTab, ids: [Int], pulls: Int) {
+  choose(tab, ids)
+  for _ in 0..pulls { tab.press("right") }
+  wait(24s)
+}
+
+test "the stars are kept if you leave as soon as the last basket is back" {
+  set_time_limit(3m)
+  tab = start_brisk_monday()
+  dry(tab, [0, 1, 2], 14)
+  choose(tab, [0, 1, 2])
+  dry(tab, [3, 4, 5, 6], 6)
+  choose(tab, [3, 4, 5, 6])
+  dry(tab, [7, 8, 9, 10], 3)
+  choose(tab, [7, 8, 9])
+  tab.click("Take in")
+  expect tab.texts(css(".basket p")) == ["Returned", "Returned", "Returned"]
+  tab.reload()
+  expect stars_shown(tab) == [3, 0, 0, 0, 0]
 }
 
 test "a bad day doesn't take away the stars of a good one" {

@@ -38,6 +38,11 @@ pub live drips = drying.drips(@today.yard.garments)
 // The lines can be played with in the morning too, though the clock stands still.
 pub live can_work = @phase is :morning | :working and not @today.is_over()
 
+// The page can be closed at any moment, so a day that's over never has stars still to be saved.
+tested claim if @phase != :morning and @today.is_over() {
+  saved.stars(@weekday) >= Score.of(@today).stars()
+}
+
 pub fn exposure(item: Garment, hanging: Hanging) -> Exposure {
   drying.exposure(item.kind, hanging, @drips, @today.yard.tick)
 }

@@ -1,5 +1,5 @@
 import test_tabs { BrowserTab, css, role, wait }
-import ./playing { choose, open_with }
+import ./playing { choose, open_with, wait_until }
 
 with test_tabs
 
@@ -34,6 +34,24 @@ test "the stars are kept if you leave as soon as the last basket is back" {
   expect tab.texts(css(".basket p")) == ["Returned", "Returned", "Returned"]
   tab.reload()
   expect stars_shown(tab) == [3, 0, 0, 0, 0]
+}
+
+test "a star is kept if the sock that earns it is still being reeled in at sunset" {
+  set_time_limit(3m)
+  tab = start_brisk_monday()
+  dry(tab, [0, 1, 2], 14)
+  choose(tab, [0, 1, 2, 3, 4, 5, 6])
+  wait(90s)
+  choose(tab, [3, 4, 5])
+  for _ in 0..20 { tab.press("right") }
+  wait_until(tab, "17:59")
+  tab.click(css("#garment-6"))
+  wait_until(tab, "18:00")
+  expect tab.count(css("#hung-6")) == 1
+  wait(600ms)
+  expect tab.texts(css(".basket.complete p")) == ["Returned", "Returned late"]
+  tab.reload()
+  expect stars_shown(tab) == [1, 0, 0, 0, 0]
 }
 
 test "a bad day doesn't take away the stars of a good one" {

@@ -122,8 +122,13 @@ task keep_time {
 fn pass(seconds: F64) {
   @now += seconds * saved.pace.ticks_a_second
   for _ in @today.yard.tick..@now.floor().to_int_clamped() { @today.advance() }
-  if @today.is_over() and @now >= F64(@today.yard.tick) + lingering_ticks {
-    @phase = :evening
-    saved.record(@weekday, Score.of(@today).stars())
-  }
+  if @today.is_over() and @now >= F64(@today.yard.tick) + lingering_ticks { @phase = :evening }
+}
+
+// A garment that's still being reeled in at sunset can earn another star.
+task save_stars {
+  run while @phase == :working and @today.is_over()
+  restart on Score.of(@today).stars()
+
+  saved.record(@weekday, Score.of(@today).stars())
 }

@@ -11,13 +11,21 @@ fn look_away(tab: BrowserTab) {
   wait(2s)
 }
 
+fn is_paused(tab: BrowserTab) -> Bool { tab.is_visible(role(:dialog, "Tea break")) }
+
+fn hold(tab: BrowserTab, key: Str, repeats: Int = 0) {
+  tab.key_down(key)
+  for _ in 0..repeats { tab.key_repeat(key) }
+  tab.key_up(key)
+}
+
 test "nothing moves during a break" {
   tab = start()
   wait_until(tab, "8:10")
   tab.press("p")
   tab.press("w")
   wait(1m)
-  expect tab.is_visible(role(:dialog, "Tea break"))
+  expect is_paused(tab)
   tab.press("escape")
   expect clock(tab) == "8:10"
   for _ in 0..2 { tab.press("p") }
@@ -25,13 +33,33 @@ test "nothing moves during a break" {
   expect tab.count(css(".hung")) == 0
 }
 
+test "P ends a break even if it's held a moment too long" {
+  tab = start()
+  tab.press("p")
+  hold(tab, "p", repeats: 1)
+  expect not is_paused(tab)
+}
+
+test "P ends a break with Caps Lock on" {
+  tab = start()
+  tab.press("p")
+  hold(tab, "P")
+  expect not is_paused(tab)
+}
+
+test "the browser's shortcut for printing doesn't end a break" {
+  tab = start()
+  for key in ["p", "ctrl+p"] { tab.press(key) }
+  expect is_paused(tab)
+}
+
 test "the day pauses each time that the window loses the focus, and waits for you to carry on" {
   tab = start()
   for time in ["8:05", "8:10"] {
     wait_until(tab, time)
-    expect not tab.is_visible(role(:dialog, "Tea break"))
+    expect not is_paused(tab)
     look_away(tab)
-    expect tab.is_visible(role(:dialog, "Tea break")) and clock(tab) == time
+    expect is_paused(tab) and clock(tab) == time
     tab.click("Carry on")
   }
 }
@@ -39,7 +67,7 @@ test "the day pauses each time that the window loses the focus, and waits for yo
 test "losing the focus before a day has begun pauses nothing" {
   tab = open_with(`{"has_sound": false}`)
   look_away(tab)
-  expect not tab.is_visible(role(:dialog, "Tea break")) and tab.is_enabled("Start Monday")
+  expect not is_paused(tab) and tab.is_enabled("Start Monday")
 }
 
 test "the gentle pace takes thirty seconds over an hour" {

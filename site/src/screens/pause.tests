@@ -53,6 +53,23 @@ test "the browser's shortcut for printing doesn't end a break" {
   expect is_paused(tab)
 }
 
+test "a key ends a break just if it would begin one, however long it's held" {
+  tab = start()
+  modifier = each("", "ctrl", "alt", "meta", "shift")
+  if modifier != "" { tab.key_down(modifier) }
+  for key in ["p", "P", "w", "up"] {
+    for repeats in 0..3 {
+      hold(tab, key, repeats: repeats)
+      begins_one = is_paused(tab)
+      expect begins_one == (modifier == "" and key is "p" | "P")
+      if not begins_one { tab.click("Pause and help") }
+      hold(tab, key, repeats: repeats)
+      expect is_paused(tab) != begins_one
+      if not begins_one { tab.click("Carry on") }
+    }
+  }
+}
+
 test "the day pauses each time that the window loses the focus, and waits for you to carry on" {
   tab = start()
   for time in ["8:05", "8:10"] {

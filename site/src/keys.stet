@@ -23,13 +23,17 @@ pub const commands: List<Command<Move>> = [
 
 var listener = shortcuts.Listener()
 
+// During a break, the other keys are left to the browser, which scrolls the help with them.
+live offered = commands.filter(it => game.phase != :paused or it.id == :pause)
+
 pub fn press(event: KeyEvent) {
-  move = @listener.press(event, commands) else return
+  move = @listener.press(event, @offered) else return
   match move {
     :climb(step) => if Line.all.get(Int(game.today.line) + step) is some(line) { game.go_to(line) }
     :pull(distance) => game.pull(distance)
     :hang_next => game.hang_next(none)
     :touch(touch) => game.touch(touch)
-    :pause => game.pause()
+    :pause if event.repeat => return
+    :pause => if game.phase == :paused { game.resume() } else { game.pause() }
   }
 }

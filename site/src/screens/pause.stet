@@ -10,7 +10,7 @@ pub view Pause() {
     class="pause"
     aria-label="Tea break"
     on.close={game.resume()}
-    on.keydown={if event.key == "p" and not event.repeat { game.resume() }}
+    on.keydown={keys.press(event)}
   >
     <h2>"Tea break"</h2>
     <div class="help">

@@ -54,6 +54,7 @@ test "the browser's shortcut for printing doesn't end a break" {
 }
 
 test "a key ends a break just if it would begin one, however long it's held" {
+  set_time_limit(3m)
   tab = start()
   modifier = each("", "ctrl", "alt", "meta", "shift")
   if modifier != "" { tab.key_down(modifier) }

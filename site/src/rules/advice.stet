@@ -1,8 +1,10 @@
 // The most useful thing that could be done next.
 import ./day { Day }
 import ./drying { Exposure }
+import ./garment { Kind }
 import ./rope { Line }
-import ./yard { Yard }
+import ./wind
+import ./yard { Yard, at_window }
 
 pub table Advice | words: Str {
   pin            | "It’s at your window now. Press “+ Pin” until its red tag goes."
@@ -19,6 +21,12 @@ pub table Advice | words: Str {
 pub fn Advice.is_urgent(self) -> Bool { self is :pin | :fetch | :borrow }
 
 pub fn Advice.of(today: Day) -> Advice {
+  // You're told to hang only if you could keep whichever garment you chose. The bag has enough pins
+  // for the forecast, and the pin that it's hung with holds for 40 ticks, while you add the rest.
+  claim result != :hang or every item in today.yard.garments {
+    item.place != :basket or could_be_kept(today.yard, item.kind, today.line)
+  }
+
   laundry = today.yard
   if laundry.garments.any(it => laundry.missing_pins(it) > 0) { return about_pins(today) }
   if laundry.garments.any(it => it.place is :hung(_) and it.is_dry()) { return :take_in }
@@ -41,4 +49,14 @@ fn exposures(laundry: Yard, line: Line) -> List<Exposure> {
   laundry.garments
     .filter(it => it.hanging()?.line == line)
     .filter_map(it => drying.exposure(it.kind, try it.hanging(), falling, laundry.tick))
+}
+
+spec fn could_be_kept(laundry: Yard, kind: Kind, line: Line) -> Bool {
+  wind.pull(kind, laundry.forecast(line)) <= laundry.spare_pins * wind.grip_per_pin
+    and every gust in laundry.gusts {
+      wind.pull(kind, gust.force_on(line)) <= min(laundry.spare_pins, 1) * wind.grip_per_pin
+        or every tick in laundry.tick..=laundry.tick + 40 {
+          not wind.blows_on(gust, at_window, tick)
+        }
+    }
 }

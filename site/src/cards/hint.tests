@@ -41,7 +41,7 @@ test "with a squall in sight, the hints are about pins" {
   expect tab.is_visible("All secure")
 
   // That shirt came in for want of a pin, and there's still none for it.
-  expect not advises(tab, :hang)
+  expect advises(tab, :hold_off)
 }
 
 // Thursday's first squall is at your top window from 9:14, and takes a shirt that has one pin.
@@ -49,7 +49,7 @@ test "the hint doesn't tell you to hang a shirt in a squall" {
   set_time_limit(2m)
   tab = start(weekday: "thursday")
   wait_until(tab, "9:15")
-  expect not advises(tab, :hang)
+  expect advises(tab, :hold_off)
   tab.click("Middle")
   expect advises(tab, :hang)
   tab.click("Top")

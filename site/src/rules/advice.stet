@@ -12,6 +12,7 @@ pub table Advice | words: Str {
   borrow         | "No pins left! Free one from another garment, or take the tagged ones in."
   take_in        | "A green check means dry. Click the garment to take it in and free its pins."
   hang           | "Click a wet garment in a basket, and it’s hung on the red line."
+  hold_off       | "The red line is too windy for some of the wash. Try another, or wait."
   dodge          | "Something is being dripped on. Drag its line, or the one above it."
   find_sun       | "Drag a line sideways to carry its laundry into the sun."
   watch          | "It’s drying. The sun is creeping toward you, so keep up with it."
@@ -33,7 +34,7 @@ pub fn Advice.of(today: Day) -> Advice {
 
   lines = Line.all.map(line => exposures(laundry, line)).filter(it => not it.is_empty())
   if lines.any(it => it.has(:drip)) { return :dodge }
-  if laundry.garments.any(it => it.place == :basket) { return :hang }
+  if laundry.garments.any(it => it.place == :basket) { return about_hanging(today) }
   if lines.any(it => not it.has(:sun)) { return :find_sun }
   if lines.is_empty() { :rest } else { :watch }
 }
@@ -42,6 +43,17 @@ fn about_pins(today: Day) -> Advice {
   if today.yard.spare_pins == 0 { return :borrow }
   id = today.at_hand() else return :fetch
   if today.yard.missing_pins(today.yard.garments[id]) > 0 { :pin } else { :fetch }
+}
+
+// Once a gust is on the lines, there may be no time to add to the pin that a garment is hung with.
+fn about_hanging(today: Day) -> Advice {
+  laundry = today.yard
+  gust = laundry.gust() else return :hang
+  pins = if laundry.tick < gust.arrives { laundry.spare_pins } else { min(laundry.spare_pins, 1) }
+  force = gust.force_on(today.line)
+  would_fly =
+    laundry.garments.any(it => it.place == :basket and wind.pins_needed(it.kind, force) > pins)
+  if would_fly { :hold_off } else { :hang }
 }
 
 fn exposures(laundry: Yard, line: Line) -> List<Exposure> {

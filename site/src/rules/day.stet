@@ -60,7 +60,7 @@ pub fn Day.advance(edit self) {
   spec before = old @yard
   claim identical(self, Day { ..old self, yard: @yard }) and @yard.gusts == before.gusts
   claim if (old self).is_over() { identical(@yard, before) } else { @yard.tick == before.tick + 1 }
-  claim @yard.garments.size == before.garments.size
+  claim @yard.garments.size == before.garments.size and @yard.spare_pins == before.spare_pins
 
   // While the clock runs, what's hanging stays put unless the pull exceeds the grip. All that
   // happens to the rest is that it's handed over.
@@ -89,7 +89,7 @@ pub fn Day.go_to(edit self, line: Line) {
 
 // Reels your line by hand.
 pub fn Day.pull(edit self, distance: Int) {
-  claim is_handiwork(old self, self, none)
+  claim is_handiwork(old self, self, none) and @errand is none
   claim every line: Line {
     turned(old self, self, line)
       == to_go(old self, line) + if line == old @line { distance } else { 0 }
@@ -104,6 +104,13 @@ pub fn Day.pull(edit self, distance: Int) {
 pub fn Day.choose(edit self, id: Int) {
   claim is_handiwork(old self, self, none)
   claim every line: Line { turned(old self, self, line) == to_go(old self, line) }
+
+  // All that's left to reel is for this garment. If it's hanging, that brings it to your window.
+  claim if @errand is some(errand) { errand.id == id and errand.line == @line }
+  claim if @yard.garments[id].place is :hung(hanging) {
+    @line == hanging.line
+      and (hanging.position + to_go(self, @line)).floor_mod(rope.length) == at_window
+  }
 
   @finish_errand()
   item = @yard.garments[id]
@@ -126,6 +133,9 @@ pub fn Day.choose(edit self, id: Int) {
 pub fn Day.hang_next(edit self, owner: Neighbor?) {
   claim is_handiwork(old self, self, none)
   claim every line: Line { turned(old self, self, line) == to_go(old self, line) }
+  claim if @errand is some(errand) {
+    errand.line == @line and @yard.garments[errand.id].place == :basket
+  }
 
   @finish_errand()
   next = @yard.garments.find_where(it => it.place == :basket and it.owner == (owner else it.owner))
@@ -168,6 +178,7 @@ pub type Touch = add_pin | remove_pin | take_in
 
 pub fn Day.touch(edit self, touch: Touch) {
   claim is_handiwork(old self, self, (old self).at_hand())
+  claim if (old self).at_hand() is none { identical(self, old self) } else { @errand is none }
   claim every line: Line {
     turned(old self, self, line) == to_go(old self, line) - to_go(self, line)
   }

@@ -24,8 +24,9 @@ pub fn Advice.is_urgent(self) -> Bool { self is :pin | :fetch | :borrow }
 pub fn Advice.of(today: Day) -> Advice {
   // You're told to hang only if you could keep whichever garment you chose. The bag has enough pins
   // for the forecast, and the pin that it's hung with holds for 40 ticks, while you add the rest.
-  claim result != :hang or every item in today.yard.garments {
-    item.place != :basket or could_be_kept(today.yard, item.kind, today.line)
+  spec found = after_errand(today)
+  claim result != :hang or every item in found.yard.garments {
+    item.place != :basket or could_be_kept(found.yard, item.kind, found.line)
   }
 
   laundry = today.yard
@@ -37,6 +38,12 @@ pub fn Advice.of(today: Day) -> Advice {
   if laundry.garments.any(it => it.place == :basket) { return about_hanging(today) }
   if lines.any(it => not it.has(:sun)) { return :find_sun }
   if lines.is_empty() { :rest } else { :watch }
+}
+
+// The day as your next order will find it.
+fn after_errand(take today: Day) -> Day {
+  today.finish_errand()
+  today
 }
 
 fn about_pins(today: Day) -> Advice {

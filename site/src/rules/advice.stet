@@ -29,6 +29,10 @@ pub fn Advice.of(today: Day) -> Advice {
     item.place != :basket or could_be_kept(found.yard, item.kind, found.line)
   }
 
+  next_step(after_errand(today))
+}
+
+fn next_step(today: Day) -> Advice {
   laundry = today.yard
   if laundry.garments.any(it => laundry.missing_pins(it) > 0) { return about_pins(today) }
   if laundry.garments.any(it => it.place is :hung(_) and it.is_dry()) { return :take_in }

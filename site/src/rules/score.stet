@@ -7,6 +7,7 @@ pub data Score { baskets: Int, returned: Int = 0, late: Int = 0, lost_garments: 
 
 pub fn Score.of(today: Day) -> Score {
   claim result.baskets == today.baskets.size
+  claim result.lost_garments == today.yard.garments.count(it => it.place is :flown(_, _))
   claim result.returned == today.baskets.count(it => it.status(today.yard) is :complete(_))
   claim result.late == today.baskets.count(it => {
     it.status(today.yard) is :complete(tick) and it.is_late_at(tick)

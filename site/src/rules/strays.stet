@@ -17,13 +17,32 @@ pub data Stray { key id: Int, item: Garment, perch: Perch }
 
 // Each perch takes one garment, in the order that they flew, and the wire takes all the rest.
 pub fn strays(laundry: Yard) -> List<Stray> {
+  // The neighborhood has all that blew away, and nothing else.
+  claim result.size == laundry.garments.count(it => it.place is :flown(_, _))
+  claim every stray in result {
+    laundry.garments.get(stray.id) == stray.item and stray.item.place is :flown(_, _)
+  }
+
+  claim every id, item in laundry.garments {
+    if item.place is :flown(_, _) { result.any(it => it.id == id) }
+  }
+
   var flights = List<(Int, Int)>()
   for id, item in laundry.garments {
+    invariant flights.size == laundry.garments[..id].count(it => it.place is :flown(_, _))
+    invariant flights.all(it => 0 <= it.1 < id and laundry.garments[it.1].is_lost())
+    invariant every seen in 0..id {
+      if laundry.garments[seen].is_lost() { flights.any(it => it.1 == seen) }
+    }
+
     if item.place is :flown(_, tick) { flights.push((tick, id)) }
   }
 
+  in_order = flights.sorted()
   var found = List<Stray>()
-  for (_, id) in flights.sorted() {
+  for place, (_, id) in in_order {
+    invariant found.size == place and every done in 0..place { found[done].id == in_order[done].1 }
+
     found.push(Stray {
       id,
       item: laundry.garments[id],

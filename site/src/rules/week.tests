@@ -151,3 +151,10 @@ test "a shirt that's hung in a gust flies at once, though there are pins in the 
   tagged = ticks_with_a_tag(edit today)
   expect tagged == 1 and today.yard.garments[0].is_lost() and today.yard.spare_pins == 7
 }
+
+test "a shirt that's pulled through a gust within one tick escapes it, and keeps its tag" {
+  var today = shirt_hung_at(at(11, 28))
+  today.pull(260)
+  tagged = ticks_with_a_tag(edit today)
+  expect tagged == 30 and not today.yard.garments[0].is_lost()
+}

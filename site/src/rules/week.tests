@@ -119,7 +119,7 @@ test "no gust hides the warning of the next" {
   }
 }
 
-// Mrs. Okafor's shirt needs two pins on the top line in Monday's first gust, and is hung with one.
+// Mrs. Okafor's shirt needs two pins on the top line in Monday's first gust.
 fn shirt_hung_at(tick: Int) -> Day {
   var today = Day(monday)
   for _ in 0..tick { today.advance() }
@@ -146,14 +146,15 @@ test "a shirt that's left out gets the whole warning, even where the wind comes 
   expect tagged == 160 + 1 and today.yard.garments[0].is_lost()
 }
 
-test "a shirt that's hung in a gust flies at once, though there are pins in the bag" {
+test "a shirt that's hung in a gust never has a tag, and stays on" {
   var today = shirt_hung_at(at(11, 30))
   tagged = ticks_with_a_tag(edit today)
-  expect tagged == 1 and today.yard.garments[0].is_lost() and today.yard.spare_pins == 7
+  expect tagged == 0 and not today.yard.garments[0].is_lost() and today.yard.spare_pins == 6
 }
 
 test "a shirt that's pulled through a gust within one tick escapes it, and keeps its tag" {
-  var today = shirt_hung_at(at(11, 28))
+  var today = shirt_hung_at(at(11, 0))
+  while today.yard.tick < at(11, 28) { today.advance() }
   today.pull(260)
   tagged = ticks_with_a_tag(edit today)
   expect tagged == 30 and not today.yard.garments[0].is_lost()

@@ -254,6 +254,7 @@ spec fn is_handiwork(before: Day, after: Day, touched: Int?) -> Bool {
     and after.yard.gusts == before.yard.gusts
     and after.yard.pin_count == before.yard.pin_count
     and after.yard.garments.size == before.yard.garments.size
+    and yard.leaves_none_short(before.yard, after.yard)
     and every id, was in before.yard.garments {
       now = after.yard.garments[id]
       now == Garment { ..was, place: now.place } and match (was.place, now.place) {

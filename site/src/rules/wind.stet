@@ -66,6 +66,11 @@ pub spec fn blows_on(gust: Gust, position: Position, tick: Int) -> Bool {
   traveled - length <= max(rope.span - position, position - rope.span) <= traveled
 }
 
+// Whether a gust's front has come to the far pulleys, and its tail hasn't yet passed yours.
+pub spec fn is_on_the_lines(gust: Gust, tick: Int) -> Bool {
+  0 <= (tick - gust.arrives) * speed <= rope.span + length
+}
+
 // The gust that's on its way or blowing through. There's no other wind.
 pub fn in_sight(gusts: [Gust], tick: Int) -> Gust? {
   gusts.first_where(gust => tick >= gust.arrives - warning and gust.front(tick) + length >= 0)

@@ -244,11 +244,31 @@ pub proof fn warning_comes_early(earlier: Yard, was: Garment, later: Yard, torn:
   claim earlier.missing_pins(was) > 0
 }
 
+// Whether so many pins hold a garment anywhere on a line, in any gust that's on the lines.
+pub spec fn would_hold(laundry: Yard, kind: Kind, line: Line, pins: Int) -> Bool {
+  every gust in laundry.gusts {
+    if wind.is_on_the_lines(gust, laundry.tick) {
+      wind.pull(kind, gust.force_on(line)) <= pins * wind.grip_per_pin
+    }
+  }
+}
+
+// Whatever has just been hung, or has just lost a pin, holds in any gust that's on the lines.
+pub spec fn leaves_none_short(before: Yard, after: Yard) -> Bool {
+  every id, item in after.garments {
+    if item.place is :hung(now) {
+      (before.garments[id].place is :hung(was) and was.pins <= now.pins)
+        or would_hold(before, item.kind, now.line, now.pins)
+    }
+  }
+}
+
 // Your hands change one garment's place and no more. They never make it fly, bring it back once it
 // has flown, or slide it along its line, and they leave the clock and the weather alone.
 spec fn changes_only(before: Yard, after: Yard, id: Int) -> Bool {
   identical(after, Yard { ..before, garments: after.garments, spare_pins: after.spare_pins })
     and after.garments.size == before.garments.size
+    and leaves_none_short(before, after)
     and every i, was in before.garments {
       now = after.garments[i]
       now == Garment { ..was, place: if i == id { now.place } else { was.place } }

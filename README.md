@@ -8,14 +8,6 @@ It's a web page of HTML and SVG, written in Stet. Stet's pages are experimental,
     stet test           # runs the tests
     stet prove          # proves the claims
 
-## Questions for the owner
-
-The spec leaves these open, and each can cost a player something. Please settle them before a release.
-
-1. **Should the game stop you from hanging or unpinning a garment in a gust?** Today it can fly on the next tick with pins still in the bag, while the forecast says "All secure", and only the hint advises against hanging it. A phone shows hints on Monday alone. The game could refuse the move, or hang the garment with all the pins that it needs.
-2. **Should a garment escape a gust by being reeled through it?** The wind is judged once a tick, so a flick of the line can skip it, and so can reeling that a second order hurries. The garment then keeps its red tag, and the hint says to fetch it, which takes it back into the gust. The wind could instead be judged all along the way that it traveled.
-3. **Should a half-played day be kept?** Reloading or closing the page loses it without asking, and so do "Give up" and "Start over". The page could save it, or ask first.
-
 ## How to play
 
 | To | Do this | Or press |
@@ -30,7 +22,19 @@ The spec leaves these open, and each can cost a player something. Please settle 
 
 Sun dries four times as fast as shade. Towels, sheets and trousers drip at first, and wet what's under them. Hanging a garment uses a pin if you have one, and otherwise it's just draped. A gust has a force for each line, and while it's in sight a red tag says how many more pins a garment needs. Whatever flies takes its pins with it.
 
-A day earns one star if half the baskets go back, two if all do, and three if none is late. The browser remembers your settings, and your stars as soon as a day is over, but not a day that's half played. A dry garment that you click before sunset still counts, even if it reaches your window just after.
+A gust is *on the lines* for as long as the forecast says "Here it comes!". During that time:
+
+- A garment is hung with all the pins that it needs for that gust on that line. If it needs none, it's hung as at any other time.
+- If the bag has too few, it stays in its basket, and a notice says how many it needs and how many are spare. A click that's refused straight away reels nothing of its own, though like any click it first finishes the reeling of the one before.
+- What counts is the moment when it would go on the line, so a click just before the gust can be refused once the line has made room.
+- A pin that a garment needs can't be taken off it. "− Pin" is disabled and A does nothing, but "Take in" still works.
+- The hint calls the red line too windy only if the bag has too few pins for something that's waiting.
+
+Until then, even during the warning, sharing out the pins is your job.
+
+The wind is judged once a tick, so a quick flick of the line can carry a garment through a gust unharmed. That's a fair trick. It keeps its tag until the gust has gone.
+
+A day earns one star if half the baskets go back, two if all do, and three if none is late. The browser remembers your settings, and your stars as soon as a day is over, but not a day that's half played, and "Give up" and "Start over" drop one without asking. A dry garment that you click before sunset still counts, even if it reaches your window just after.
 
 ## The rules that it keeps
 
@@ -40,8 +44,10 @@ They're in site/src/rules, which has no vars or views. The page can change the l
 
 - **Everything on one line moves the same distance and keeps its order.** Whatever you do, each garment that stays out goes just as far as its own line's pulleys turn. A line turns only by what you pull it, and by what's left of the reeling that a click began. Reeling keeps any three garments in their order round the loop, time never slides one along, and no two overlap on the rope. The reeling that's begun by choosing a hanging garment is just enough to bring it to your window. Which line a drag or a key reels, and how far, is only tested, and so is how much rope a garment takes up.
 - **A garment tears loose only when the wind's pull exceeds the grip of its pins,** and until the day is over, it always does if it's there as a tick passes. A gust is felt in full between its front and its tail, on both strands, and there's no other wind. What's reeled right through a gust between two ticks feels none of it. Nothing that your hands do makes a garment fly by itself. How hard each force pulls on each kind, and how much a pin grips, are only tested.
-- **A red tag comes at least 160 ticks before a loss,** which is 16 seconds at the steady pace, if the garment hung on that line all the while and you took no pin off it. A tag asks for the fewest pins that hold in the forecast wind, a garment with no tag stays on, and only a planned gust is ever forecast. **The promise stops there.** Nothing keeps you from hanging a garment in a gust or unpinning one, and then it can fly on the next tick, with pins still in the bag. Mrs. Okafor's shirt does, if it's hung on the top line at 11:30 on Monday.
-- **The hint tells you to hang only what you could keep.** When it does, the bag has enough pins for any one waiting garment in the red line's forecast, and if that's hung at once, the pin that it's hung with holds at your window for 40 ticks. That it ever tells you to hang, and all the other hints, are only tested.
+- **A red tag comes at least 160 ticks before a loss,** which is 16 seconds at the steady pace, if the garment hung on that line all the while and you took no pin off it. A tag asks for the fewest pins that hold in the forecast wind, a garment with no tag stays on, and only a planned gust is ever forecast. One that you hang or unpin during the warning gets less notice.
+- **While a gust is on the lines, neither hanging nor unpinning leaves a garment with fewer pins than it needs for that gust.** That holds for every order, including reeling that began before the gust. A garment that needs pins is hung with the fewest that hold, and a pin that isn't needed still comes off. That the forecast's words and the "− Pin" button follow this is only tested.
+- **A move that's refused uses no pin and loses no garment.** A click that's refused straight away does nothing but finish the order before it, and a refused unpinning does nothing at all. That a click is refused only for want of room or pins, and the notice that says so, are only tested.
+- **The hint tells you to hang only what you could keep.** When it does, the bag has enough pins for any one waiting garment in the red line's forecast, and if that's hung at once, the pins that it's hung with hold at your window for 40 ticks. It calls the line too windy only if the bag has too few for one of them. That it ever tells you to hang, and all the other hints, are only tested.
 - **A basket is complete only when all its own garments are back and dry.** In any day that could be planned, it's complete exactly when everything on its own list is folded and dry. The evening counts just those baskets as returned, each at the time when its last garment was folded, and it counts and lists as strays just the garments that blew away. How little water counts as dry, and which minute counts as late, are only tested.
 - **Laundry dries only on a line.** A garment that's indoors, in its basket, folded or lost stays as it is while time passes, except that one that's indoors is handed over on its tick. That this is the time on its basket's card is only tested.
 - **The day ends** at sunset, or as soon as every garment is folded or lost, and the clock then stops.

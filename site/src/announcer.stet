@@ -25,6 +25,7 @@ fn announce(happening: News) {
   match happening {
     :arrived(owner) => toasts.show("{owner.title} has a basket for you.", duration: 3s)
     :returned(owner) => toasts.show("{owner.title}’s basket is done!", kind: :success, duration: 3s)
+    :refused(shortage) => game.explain(:too_few_pins(shortage))
     else => return
   }
 }

@@ -1,6 +1,6 @@
 // The day that's being played, and the clock that drives it.
 import widgets/toasts
-import ./rules/day { Day, LineIsFull, Touch }
+import ./rules/day { Day, Refusal, Touch }
 import ./rules/drying { Exposure }
 import ./rules/garment { Garment, Hanging }
 import ./rules/neighbor { Neighbor }
@@ -8,6 +8,7 @@ import ./rules/rope { Line }
 import ./rules/score { Score }
 import ./rules/showcase
 import ./rules/week { Weekday }
+import ./rules/yard { TooFewPins }
 import ./saved
 
 // A garment that you choose is reeled this far in a second.
@@ -73,18 +74,27 @@ pub fn resume() {
 
 pub fn choose(id: Int) {
   if @can_work {
-    @today.choose(id) catch full { explain(full) }
+    @today.choose(id) catch refusal { explain(refusal) }
   }
 }
 
 pub fn hang_next(owner: Neighbor?) {
   if @can_work {
-    @today.hang_next(owner) catch full { explain(full) }
+    @today.hang_next(owner) catch refusal { explain(refusal) }
   }
 }
 
-fn explain(full: LineIsFull) {
-  toasts.show("The {full.line.name} line has no room for the {full.kind.name}.", duration: 3s)
+pub fn explain(refusal: Refusal) { toasts.show(reason(refusal), duration: 3s) }
+
+fn reason(refusal: Refusal) -> Text {
+  match refusal {
+    :no_room(line, kind) => "The {line.name} line has no room for the {kind.name}."
+    :too_few_pins(TooFewPins { kind, needed, spare }) => {
+      needs = if kind == :trousers { "need" } else { "needs" }
+      are = if spare == 1 { "is" } else { "are" }
+      "The {kind.name} {needs} {needed.with_noun("pin", "pins")} in this wind, and {spare} {are} spare."
+    }
+  }
 }
 
 pub fn go_to(line: Line) {

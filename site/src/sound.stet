@@ -14,6 +14,7 @@ pub fn play(happening: News) {
   match happening {
     :arrived(_) => tune(context, [659.0, 523.0], 0.18)
     :returned(_) => tune(context, [523.0, 659.0, 784.0, 1047.0], 0.11)
+    :refused(_) => return
     :gust_seen => tune(context, [1568.0, 1319.0, 1760.0, 1175.0, 1568.0], 0.13, loudness: 0.04)
     :gust_struck => whoosh(context)
     :flew => tune(context, [440.0, 415.0, 349.0], 0.08)

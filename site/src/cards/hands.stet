@@ -10,6 +10,7 @@ pub view Hands() {
   live held = game.at_hand.map(id => game.today.yard.garments[id])
   live pins = @held?.pins() else 0
   live can_pin = @held is not none and @pins < most_pins and game.today.yard.spare_pins > 0
+  live can_unpin = @pins > 0 and not game.today.needs_every_pin()
 
   <section class="paper hands" aria-label="Your window">
     <div class="segmented" role="group" aria-label="Line">
@@ -23,7 +24,11 @@ pub view Hands() {
       if @held is some(item) { <AtHand item={item}/> } else { <p>"Nothing is within reach."</p> }
     </div>
     <div class="touches">
-      <button aria-label="Remove a pin" disabled={@pins == 0} on.click={game.touch(:remove_pin)}>
+      <button
+        aria-label="Remove a pin"
+        disabled={not @can_unpin}
+        on.click={game.touch(:remove_pin)}
+      >
         <Icon name={icons.minus}/>"Pin"
       </button>
       <button aria-label="Add a pin" disabled={not @can_pin} on.click={game.touch(:add_pin)}>

@@ -44,11 +44,15 @@ test "with a squall in sight, the hints are about pins" {
   expect advises(tab, :hold_off)
 }
 
-// Thursday's first squall is at your top window from 9:14, and takes a shirt that has one pin.
-test "the hint doesn't tell you to hang a shirt in a squall" {
+// Thursday's first squall blows until 9:22. A shirt needs two pins in it, and a dress three.
+test "in a squall, the hint says that the line is too windy just while pins are short" {
   set_time_limit(2m)
   tab = start(weekday: "thursday")
-  wait_until(tab, "9:15")
+  wait_until(tab, "9:10")
+  expect advises(tab, :hang)
+  choose(tab, [4])
+  expect advises(tab, :hang)
+  choose(tab, [2])
   expect advises(tab, :hold_off)
   tab.click("Middle")
   expect advises(tab, :hang)

@@ -22,14 +22,20 @@ pub table Advice | words: Str {
 pub fn Advice.is_urgent(self) -> Bool { self is :pin | :fetch | :borrow }
 
 pub fn Advice.of(today: Day) -> Advice {
-  // You're told to hang only if you could keep whichever garment you chose. The bag has enough pins
-  // for the forecast, and the pin that it's hung with holds for 40 ticks, while you add the rest.
-  spec found = after_errand(today)
-  claim result != :hang or every item in found.yard.garments {
-    item.place != :basket or could_be_kept(found.yard, item.kind, found.line)
+  spec found = today.after_errand()
+  spec waiting = found.yard.garments.filter(it => it.place == :basket)
+
+  // You're told to hang only if you could keep whichever garment you chose.
+  claim result != :hang
+    or every item in waiting { could_be_kept(found.yard, item.kind, found.line) }
+
+  // The line is called too windy only if the bag has too few pins for something that's waiting.
+  claim result != :hold_off or any item in waiting {
+    wind.pull(item.kind, found.yard.forecast(found.line))
+      > found.yard.spare_pins * wind.grip_per_pin
   }
 
-  next_step(after_errand(today))
+  next_step(today.after_errand())
 }
 
 fn next_step(today: Day) -> Advice {
@@ -44,26 +50,19 @@ fn next_step(today: Day) -> Advice {
   if lines.is_empty() { :rest } else { :watch }
 }
 
-// The day as your next order will find it.
-fn after_errand(take today: Day) -> Day {
-  today.finish_errand()
-  today
-}
-
 fn about_pins(today: Day) -> Advice {
   if today.yard.spare_pins == 0 { return :borrow }
   id = today.at_hand() else return :fetch
   if today.yard.missing_pins(today.yard.garments[id]) > 0 { :pin } else { :fetch }
 }
 
-// Once a gust is on the lines, there may be no time to add to the pin that a garment is hung with.
 fn about_hanging(today: Day) -> Advice {
   laundry = today.yard
-  gust = laundry.gust() else return :hang
-  pins = if laundry.tick < gust.arrives { laundry.spare_pins } else { min(laundry.spare_pins, 1) }
-  force = gust.force_on(today.line)
-  would_fly =
-    laundry.garments.any(it => it.place == :basket and wind.pins_needed(it.kind, force) > pins)
+  force = laundry.forecast(today.line)
+  would_fly = laundry.garments.any(it => {
+    it.place == :basket and wind.pins_needed(it.kind, force) > laundry.spare_pins
+  })
+
   if would_fly { :hold_off } else { :hang }
 }
 
@@ -74,10 +73,13 @@ fn exposures(laundry: Yard, line: Line) -> List<Exposure> {
     .filter_map(it => drying.exposure(it.kind, try it.hanging(), falling, laundry.tick))
 }
 
+// The bag has enough pins for the forecast, and those that a garment is hung with hold for 40
+// ticks, while you add the rest.
 spec fn could_be_kept(laundry: Yard, kind: Kind, line: Line) -> Bool {
+  first_pins = max(laundry.least_pins(kind, line), min(laundry.spare_pins, 1))
   wind.pull(kind, laundry.forecast(line)) <= laundry.spare_pins * wind.grip_per_pin
     and every gust in laundry.gusts {
-      wind.pull(kind, gust.force_on(line)) <= min(laundry.spare_pins, 1) * wind.grip_per_pin
+      wind.pull(kind, gust.force_on(line)) <= first_pins * wind.grip_per_pin
         or every tick in laundry.tick..=laundry.tick + 40 {
           not wind.blows_on(gust, at_window, tick)
         }

@@ -5,11 +5,12 @@ import ./neighbor { Neighbor }
 import ./rope { Line }
 import ./sun
 import ./wind { Gusts }
-import ./yard { Yard, at_window }
+import ./yard { TooFewPins, Yard, at_window }
 
 pub data Plan { pins: Size, baskets: Baskets, gusts: Gusts }
 
-pub data LineIsFull { line: Line, kind: Kind }
+// Why a garment that you chose stays in its basket.
+pub type Refusal = no_room(line: Line, kind: Kind) | too_few_pins(TooFewPins)
 
 type Purpose = hang | take_in | look
 
@@ -23,6 +24,8 @@ pub type Day {
   // How far each line has been reeled in all, which is what turns its pulleys.
   reeled: [Int; 3] = [0; 3],
   errand: Errand? = none,
+  // Each time that a gust came while room was being made for a garment, and kept it in its basket.
+  pub readonly late_refusals: List<TooFewPins> = [],
 }
   // A neighbor's garments are just those that their basket lists, whatever has become of them.
   claim every load in @baskets { kinds_of(@yard.garments, load.owner) == load.kinds }
@@ -112,11 +115,15 @@ pub fn Day.choose(edit self, id: Int) {
       and (hanging.position + to_go(self, @line)).floor_mod(rope.length) == at_window
   }
 
+  // A click that's refused leaves the day just as the last order would have.
+  claim if fails { identical(self, (old self).after_errand()) }
+
   @finish_errand()
   item = @yard.garments[id]
   match item.place {
     :basket => {
-      distance = @way_to_room(item.kind) else fail LineIsFull { line: @line, kind: item.kind }
+      if @yard.shortage(item.kind, @line) is some(shortage) { fail Refusal.too_few_pins(shortage) }
+      distance = @way_to_room(item.kind) else fail Refusal.no_room(@line, item.kind)
       @errand = Errand { line: @line, distance, id, purpose: :hang }
     }
     :hung(hanging) => {
@@ -136,6 +143,8 @@ pub fn Day.hang_next(edit self, owner: Neighbor?) {
   claim if @errand is some(errand) {
     errand.line == @line and @yard.garments[errand.id].place == :basket
   }
+
+  claim if fails { identical(self, (old self).after_errand()) }
 
   @finish_errand()
   next = @yard.garments.find_where(it => it.place == :basket and it.owner == (owner else it.owner))
@@ -174,16 +183,34 @@ pub fn Day.at_hand(self) -> Int? {
   near.min_by(it => it.0).map(it => it.1)
 }
 
+// Whether a gust on the lines needs every pin that the garment at hand has, or is about to get.
+pub fn Day.needs_every_pin(self) -> Bool {
+  claim result
+    == if @at_hand() is some(id) {
+      held = @yard.garments[id]
+      not yard.would_hold(@yard, held.kind, @line, max(held.pins() - 1, 0))
+    } else {
+      false
+    }
+
+  item = @yard.garments[@at_hand() else return false]
+  needed = @yard.least_pins(item.kind, @line)
+  needed > 0 and item.pins() <= needed
+}
+
 pub type Touch = add_pin | remove_pin | take_in
 
 pub fn Day.touch(edit self, touch: Touch) {
+  spec is_refused =
+    (old self).at_hand() is none or (touch == :remove_pin and (old self).needs_every_pin())
   claim is_handiwork(old self, self, (old self).at_hand())
-  claim if (old self).at_hand() is none { identical(self, old self) } else { @errand is none }
+  claim if is_refused { identical(self, old self) } else { @errand is none }
   claim every line: Line {
     turned(old self, self, line) == to_go(old self, line) - to_go(self, line)
   }
 
   id = @at_hand() else return
+  if touch == :remove_pin and @needs_every_pin() { return }
   @finish_errand()
   match touch {
     :add_pin => @yard.add_pin(id)
@@ -203,13 +230,27 @@ pub fn Day.continue_errand(edit self, most: Size) {
       and to_go(self, line) == due - turned(old self, self, line)
   }
 
+  // A garment that's refused when it gets to the window uses no pin, and the refusal is recorded.
+  claim if old @errand is some(errand)
+      and errand.purpose == :hang
+      and @errand is none
+      and (old @yard).shortage((old @yard).garments[errand.id].kind, errand.line)
+        is some(shortage) {
+    @late_refusals == old @late_refusals + [shortage] and @yard.spare_pins == old @yard.spare_pins
+  } else {
+    @late_refusals == old @late_refusals
+  }
+
   errand = @errand.take() else return
   step = errand.distance.clamp(-most, most)
   @reel(errand.line, step)
   if step != errand.distance {
     @errand = Errand { ..errand, distance: errand.distance - step }
   } else if errand.purpose == :hang {
-    @yard.hang(errand.id, errand.line)
+    match @yard.shortage(@yard.garments[errand.id].kind, errand.line) {
+      some(shortage) => @late_refusals.push(shortage)
+      none => @yard.hang(errand.id, errand.line)
+    }
   } else if errand.purpose == :take_in and @yard.garments[errand.id].is_dry() {
     @yard.take_in(errand.id)
   }
@@ -223,6 +264,12 @@ pub fn Day.finish_errand(edit self) {
   claim every line: Line { turned(old self, self, line) == to_go(old self, line) }
 
   @continue_errand(rope.length)
+}
+
+// The day as your next order will find it.
+pub fn Day.after_errand(take self) -> Day {
+  @finish_errand()
+  self
 }
 
 fn Day.reel(edit self, line: Line, distance: Int) {

@@ -28,7 +28,7 @@ test "garments that are chosen one after another hang side by side" {
 test "a full line leaves a garment in its basket" {
   var day = day_with(List.filled(9, Kind.sheet) + [Kind.sock])
   for id in 0..8 { day.choose(id) }
-  expect day.choose(8) fails LineIsFull { line: :top, kind: :sheet }
+  expect day.choose(8) fails Refusal.no_room(:top, :sheet)
   day.choose(9)
   day.finish_errand()
   expect day.yard.garments[8].place == :basket
@@ -128,6 +128,55 @@ test "taking in a dry sock that's already on its way in leaves its neighbor alon
   day.choose(0)
   day.touch(:take_in)
   expect day.yard.garments[0].place == :folded(480) and positions(day) == [30]
+}
+
+// A shirt needs two pins in this gust, which is on the lines from tick 10 to tick 78.
+fn gusty_day(kinds: [Kind], pins: Size) -> Day {
+  Day(Plan {
+    pins,
+    gusts: [wind.Gust { arrives: 10, top: :gust }],
+    baskets: [Basket { owner: :pia, arrives: 0, wanted_by: 900, kinds }],
+  })
+}
+
+test "a shirt gets a second pin from a gust's first tick to its last, and at no other time" {
+  var day = gusty_day([:shirt], 5)
+  (tick, pins) = each((9, 1), (10, 2), (78, 2), (79, 1))
+  pass(edit day, tick)
+  choose_all(edit day)
+  expect day.yard.garments[0].pins() == pins
+}
+
+test "a click in a gust doesn't count on the pins that the last click will take" {
+  var day = gusty_day([:shirt, :shirt], 3)
+  pass(edit day, 10)
+  day.choose(0)
+  expect day.choose(1) fails Refusal.too_few_pins(TooFewPins { kind: :shirt, needed: 2, spare: 1 })
+  day.finish_errand()
+  expect positions(day) == [60] and day.late_refusals == []
+}
+
+test "an order isn't lost when the one that it hurries is refused" {
+  var day = gusty_day([:sock, :shirt, :sock], 2)
+  for id in [0, 1] { day.choose(id) }
+  pass(edit day, 10)
+  day.choose(2)
+  day.finish_errand()
+  expect day.yard.garments.map(it => it.pins()) == [1, 0, 1]
+  expect day.late_refusals == [TooFewPins { kind: :shirt, needed: 2, spare: 1 }]
+}
+
+test "in a gust a pin too many comes off, and asking for another doesn't even hurry the line" {
+  var day = gusty_day([:shirt], 3)
+  pass(edit day, 10)
+  day.choose(0)
+  for touch in [Touch.add_pin, Touch.remove_pin] { day.touch(touch) }
+  day.pull(200)
+  day.choose(0)
+  day.touch(:remove_pin)
+  expect positions(day) == [260] and day.yard.spare_pins == 1
+  day.touch(:take_in)
+  expect day.yard.spare_pins == 3
 }
 
 test "the day ends when the last basket is done" {

@@ -3,6 +3,7 @@ import ./basket { Basket }
 import ./day { Day }
 import ./neighbor { Neighbor }
 import ./rope { Line }
+import ./yard { TooFewPins }
 
 // A pulley clicks each time that this much rope has run through it.
 const rope_per_click = 40
@@ -10,6 +11,7 @@ const rope_per_click = 40
 pub type News =
   | arrived(Neighbor)
   | returned(Neighbor)
+  | refused(TooFewPins)
   | gust_seen
   | gust_struck
   | flew
@@ -20,6 +22,10 @@ pub type News =
 pub fn between(before: Day, after: Day) -> List<News> {
   (was, now) = (before.yard, after.yard)
   var found = after.baskets.filter_map(it => of_basket(it, before, after))
+  for shortage in after.late_refusals[before.late_refusals.size..] {
+    found.push(:refused(shortage))
+  }
+
   if now.gust() is some(gust) {
     if was.gust() != gust { found.push(:gust_seen) }
     if was.tick < gust.arrives <= now.tick { found.push(:gust_struck) }

@@ -9,6 +9,9 @@ import ./wind { Force, Gust, Gusts }
 pub const at_window: Position = 60
 pub const reach = 45
 
+// Why a garment can't be hung in a gust.
+pub data TooFewPins { kind: Kind, needed: Int, spare: Int }
+
 pub type Yard {
   pub readonly garments: List<Garment>,
   pub readonly pin_count: Size,
@@ -58,23 +61,46 @@ pub fn Yard.has_room(self, kind: Kind, line: Line, position: Position) -> Bool {
   not @garments.any(it => it.blocks(kind, line, position))
 }
 
-// Hangs a garment from its basket at a line's window, with a pin if there's one to spare. It does
-// nothing if there's no room there.
+// The fewest pins that your hands will leave on a garment.
+pub fn Yard.least_pins(self, kind: Kind, line: Line) -> Int {
+  // It's just enough for a gust that's on the lines, and so it's none at any other time.
+  claim 0 <= result <= most_pins and would_hold(self, kind, line, result)
+  claim result == 0 or not would_hold(self, kind, line, result - 1)
+
+  gust = @gust() else return 0
+  if @tick < gust.arrives { 0 } else { wind.pins_needed(kind, gust.force_on(line)) }
+}
+
+pub fn Yard.shortage(self, kind: Kind, line: Line) -> TooFewPins? {
+  claim (result is none) == would_hold(self, kind, line, @spare_pins)
+  claim result is none
+    or result == TooFewPins { kind, needed: @least_pins(kind, line), spare: @spare_pins }
+
+  needed = @least_pins(kind, line)
+  if needed > @spare_pins { TooFewPins { kind, needed, spare: @spare_pins } } else { none }
+}
+
+// Hangs a garment from its basket at a line's window, with the pins that a gust on the lines calls
+// for, or else with one if there's one to spare. It does nothing without the room or the pins.
 pub fn Yard.hang(edit self, id: Int, line: Line) {
   spec was = old @garments[id]
-  spec can_hang = was.place == :basket and (old self).has_room(was.kind, line, at_window)
-  spec first_pins = if old @spare_pins > 0 { 1 } else { 0 }
+  spec needed = (old self).least_pins(was.kind, line)
+  spec can_hang = was.place == :basket
+    and (old self).has_room(was.kind, line, at_window)
+    and needed <= old @spare_pins
+  spec first_pins = if needed > 0 { needed } else if old @spare_pins > 0 { 1 } else { 0 }
   claim changes_only(old self, self, id)
   claim if can_hang {
     @garments[id].place is :hung(now)
       and (now.line, now.position, now.pins) == (line, at_window, first_pins)
   } else {
-    @garments[id] == was
+    identical(self, old self)
   }
 
+  kind = @garments[id].kind
   if @garments[id].place != :basket { return }
-  if not @has_room(@garments[id].kind, line, at_window) { return }
-  pins = min(@spare_pins, 1)
+  if not @has_room(kind, line, at_window) or @shortage(kind, line) is not none { return }
+  pins = max(@least_pins(kind, line), min(@spare_pins, 1))
   @garments[id].place = :hung(Hanging { line, position: at_window, pins })
   @spare_pins -= pins
 }
@@ -101,17 +127,20 @@ pub fn Yard.add_pin(edit self, id: Int) {
   @spare_pins -= 1
 }
 
-// Without its last pin a garment stays draped over the line, until there's any wind at all.
+// Without its last pin a garment stays draped over the line, until there's any wind at all. One
+// that's needed for a gust on the lines won't come off.
 pub fn Yard.remove_pin(edit self, id: Int) {
   claim changes_only(old self, self, id)
-  claim if (old self).within_reach(id) is some(was) and was.pins > 0 {
+  claim if (old self).within_reach(id) is some(was)
+      and was.pins > 0
+      and would_hold(old self, @garments[id].kind, was.line, was.pins - 1) {
     @garments[id].place is :hung(now) and now.pins == was.pins - 1
   } else {
-    @garments[id] == old @garments[id]
+    identical(self, old self)
   }
 
   hanging = @within_reach(id) else return
-  if hanging.pins == 0 { return }
+  if hanging.pins <= @least_pins(@garments[id].kind, hanging.line) { return }
   @garments[id].place = :hung(Hanging { ..hanging, pins: hanging.pins - 1 })
   @spare_pins += 1
 }

@@ -1,5 +1,5 @@
-import test_tabs { BrowserTab, css }
-import ../playing { choose, start, wait_until }
+import test_tabs { BrowserTab, css, wait }
+import ../playing { choose, clock, start, wait_until }
 
 with test_tabs
 
@@ -59,4 +59,21 @@ test "in a squall, the hint says that the line is too windy just while pins are 
   tab.click("Top")
   wait_until(tab, "9:24")
   expect advises(tab, :hang)
+}
+
+// At 11:28 Monday's first gust covers the top line from 90 to 290, and your window is at 60.
+test "the hint doesn't send you for a shirt that you've flicked through a gust" {
+  set_time_limit(2m)
+  tab = start()
+  wait_until(tab, "11:00")
+  choose(tab, [0])
+  wait_until(tab, "11:28")
+  for _ in 0..11 { tab.press("right") }
+  while tab.is_visible("Here it comes!") {
+    expect tab.texts(css("#hung-0 .warning")) == ["+1"] and not advises(tab, :fetch)
+    wait(200ms)
+  }
+
+  expect clock(tab) == "11:38" and tab.count(css("#hung-0")) == 1
+  expect tab.count(css(".warning")) == 0
 }

@@ -1,7 +1,7 @@
 // The most useful thing that could be done next.
 import ./day { Day }
 import ./drying { Exposure }
-import ./garment { Kind }
+import ./garment { Garment, Kind }
 import ./rope { Line }
 import ./wind
 import ./yard { Yard, at_window }
@@ -33,6 +33,14 @@ pub fn Advice.of(today: Day) -> Advice {
   claim result != :hold_off or any item in waiting {
     wind.pull(item.kind, found.yard.forecast(found.line))
       > found.yard.spare_pins * wind.grip_per_pin
+  }
+
+  // You're hurried just when the wind could still take something. And while a tagged garment is
+  // behind a gust, you're told nothing that would have you reel it back.
+  spec tagged = found.yard.garments.filter(it => found.yard.missing_pins(it) > 0)
+  claim result.is_urgent() == any item in tagged { not is_behind_a_gust(found.yard, item) }
+  claim if any item in tagged { is_behind_a_gust(found.yard, item) } {
+    result is not (:fetch | :borrow | :take_in | :hang | :dodge | :find_sun)
   }
 
   next_step(today.after_errand())
@@ -84,4 +92,13 @@ spec fn could_be_kept(laundry: Yard, kind: Kind, line: Line) -> Bool {
           not wind.blows_on(gust, at_window, tick)
         }
     }
+}
+
+// Whether a gust is on the lines, but its tail has passed the spot where a garment hangs.
+spec fn is_behind_a_gust(laundry: Yard, item: Garment) -> Bool {
+  item.place is :hung(hanging) and any gust in laundry.gusts {
+    wind.is_on_the_lines(gust, laundry.tick)
+      and max(rope.span - hanging.position, hanging.position - rope.span)
+        < (laundry.tick - gust.arrives) * wind.speed - wind.length
+  }
 }

@@ -32,7 +32,7 @@ A gust is *on the lines* for as long as the forecast says "Here it comes!". Duri
 
 Until then, even during the warning, sharing out the pins is your job.
 
-The wind is judged once a tick, so a quick flick of the line can carry a garment through a gust unharmed. That's a fair trick. It keeps its tag until the gust has gone.
+The wind is judged once a tick, so a quick flick of the line can carry a garment through a gust unharmed. That's a fair trick. It keeps its tag until the gust has gone, but the hint never asks you to fetch it back. A garment with no tag holds anywhere on its line, so the hint may still ask for that one when it's dry.
 
 A day earns one star if half the baskets go back, two if all do, and three if none is late. The browser remembers your settings, and your stars as soon as a day is over, but not a day that's half played, and "Give up" and "Start over" drop one without asking. A dry garment that you click before sunset still counts, even if it reaches your window just after.
 
@@ -47,7 +47,8 @@ They're in site/src/rules, which has no vars or views. The page can change the l
 - **A red tag comes at least 160 ticks before a loss,** which is 16 seconds at the steady pace, if the garment hung on that line all the while and you took no pin off it. A tag asks for the fewest pins that hold in the forecast wind, a garment with no tag stays on, and only a planned gust is ever forecast. One that you hang or unpin during the warning gets less notice.
 - **While a gust is on the lines, neither hanging nor unpinning leaves a garment with fewer pins than it needs for that gust.** That holds for every order, including reeling that began before the gust. A garment that needs pins is hung with the fewest that hold, and a pin that isn't needed still comes off. That the forecast's words and the "− Pin" button follow this is only tested.
 - **A move that's refused uses no pin and loses no garment.** A click that's refused straight away does nothing but finish the order before it, and a refused unpinning does nothing at all. That a click is refused only for want of room or pins, and the notice that says so, are only tested.
-- **The hint tells you to hang only what you could keep.** When it does, the bag has enough pins for any one waiting garment in the red line's forecast, and if that's hung at once, the pins that it's hung with hold at your window for 40 ticks. It calls the line too windy only if the bag has too few for one of them. That it ever tells you to hang, and all the other hints, are only tested.
+- **The hint tells you to hang only what you could keep.** When it does, the bag has enough pins for any one waiting garment in the red line's forecast, and if that's hung at once, the pins that it's hung with hold at your window for 40 ticks. It calls the line too windy only if the bag has too few for one of them. That it ever tells you to hang is only tested.
+- **The hint never sends you for a tagged garment that the gust's tail has passed.** While there's one, it says only to pin what's at your window, to see to those that the wind hasn't passed, or to leave the line alone. It's urgent just when some tagged garment hasn't been passed. The hints' words, and the rest of the choice among them, are only tested.
 - **A basket is complete only when all its own garments are back and dry.** In any day that could be planned, it's complete exactly when everything on its own list is folded and dry. The evening counts just those baskets as returned, each at the time when its last garment was folded, and it counts and lists as strays just the garments that blew away. How little water counts as dry, and which minute counts as late, are only tested.
 - **Laundry dries only on a line.** A garment that's indoors, in its basket, folded or lost stays as it is while time passes, except that one that's indoors is handed over on its tick. That this is the time on its basket's card is only tested.
 - **The day ends** at sunset, or as soon as every garment is folded or lost, and the clock then stops.

@@ -70,7 +70,7 @@ test "the hint doesn't send you for a shirt that you've flicked through a gust" 
   wait_until(tab, "11:28")
   for _ in 0..11 { tab.press("right") }
   while tab.is_visible("Here it comes!") {
-    expect tab.texts(css("#hung-0 .warning")) == ["+1"] and not advises(tab, :fetch)
+    expect tab.texts(css("#hung-0 .warning")) == ["+1"] and advises(tab, :leave_be)
     wait(200ms)
   }
 

@@ -10,6 +10,9 @@ pub table Advice | words: Str {
   pin            | "It’s at your window now. Press “+ Pin” until its red tag goes."
   fetch          | "Wind is coming! Click a garment that has a red tag, to reel it in for more pins."
   borrow         | "No pins left! Free one from another garment, or take the tagged ones in."
+  fetch_ahead    | "Wind is coming! Click a garment that has a red tag, unless the wind has passed it."
+  borrow_ahead   | "No pins left! Free one, or take in the tagged ones that the wind hasn’t passed."
+  leave_be       | "That was close! Leave that line as it is until the gust has gone."
   take_in        | "A green check means dry. Click the garment to take it in and free its pins."
   hang           | "Click a wet garment in a basket, and it’s hung on the red line."
   hold_off       | "The red line is too windy for some of the wash. Try another, or wait."
@@ -19,7 +22,9 @@ pub table Advice | words: Str {
   rest           | "There’s nothing to hang. Enjoy the quiet."
 }
 
-pub fn Advice.is_urgent(self) -> Bool { self is :pin | :fetch | :borrow }
+pub fn Advice.is_urgent(self) -> Bool {
+  self is :pin | :fetch | :borrow | :fetch_ahead | :borrow_ahead
+}
 
 pub fn Advice.of(today: Day) -> Advice {
   spec found = today.after_errand()
@@ -36,11 +41,11 @@ pub fn Advice.of(today: Day) -> Advice {
   }
 
   // You're hurried just when the wind could still take something. And while a tagged garment is
-  // behind a gust, you're told nothing that would have you reel it back.
+  // behind a gust, you're told nothing that would have you fetch it.
   spec tagged = found.yard.garments.filter(it => found.yard.missing_pins(it) > 0)
   claim result.is_urgent() == any item in tagged { not is_behind_a_gust(found.yard, item) }
   claim if any item in tagged { is_behind_a_gust(found.yard, item) } {
-    result is not (:fetch | :borrow | :take_in | :hang | :dodge | :find_sun)
+    result is :pin | :fetch_ahead | :borrow_ahead | :leave_be
   }
 
   next_step(today.after_errand())
@@ -58,10 +63,29 @@ fn next_step(today: Day) -> Advice {
   if lines.is_empty() { :rest } else { :watch }
 }
 
+// A garment that the gust has passed keeps its tag, but is safe for as long as it's left there.
 fn about_pins(today: Day) -> Advice {
-  if today.yard.spare_pins == 0 { return :borrow }
-  id = today.at_hand() else return :fetch
-  if today.yard.missing_pins(today.yard.garments[id]) > 0 { :pin } else { :fetch }
+  laundry = today.yard
+  if not laundry.garments.any(it => is_in_danger(laundry, it)) { return :leave_be }
+
+  has_escapee = laundry.garments.any(it => laundry.missing_pins(it) > 0 and is_passed(laundry, it))
+  if laundry.spare_pins == 0 {
+    return if has_escapee { :borrow_ahead } else { :borrow }
+  }
+
+  if today.at_hand() is some(id) and is_in_danger(laundry, laundry.garments[id]) { return :pin }
+  if has_escapee { :fetch_ahead } else { :fetch }
+}
+
+fn is_in_danger(laundry: Yard, item: Garment) -> Bool {
+  laundry.missing_pins(item) > 0 and not is_passed(laundry, item)
+}
+
+fn is_passed(laundry: Yard, item: Garment) -> Bool {
+  claim result == is_behind_a_gust(laundry, item)
+
+  (some(gust), some(hanging)) = (laundry.gust(), item.hanging()) else return false
+  rope.across(hanging.position) > gust.front(laundry.tick) + wind.length
 }
 
 fn about_hanging(today: Day) -> Advice {

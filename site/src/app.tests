@@ -50,6 +50,60 @@ test "a small sideways phone shows all that two tagged sheets call for, and a no
   }
 }
 
+// Friday has the most baskets, and here three notices at once. Only Monday has a hint on any phone.
+fn busy_moment(weekday: Str) -> BrowserTab {
+  tab = start(weekday: weekday)
+  if weekday == "monday" {
+    wait(36500ms)
+    choose(tab, [3])
+  } else {
+    wait(94s)
+    choose(tab, [4, 12, 6, 13, 13, 13])
+  }
+
+  expect tab.count(css(".toast")) == if weekday == "monday" { 1 } else { 3 }
+  tab
+}
+
+// All that the lines, their laundry and its tags can cover, wherever they've been reeled to.
+fn laundry_space(tab: BrowserTab) -> BoundingBox {
+  stage = tab.bounding_box(css(".stage"))
+  unit = stage.height / 880.0
+  BoundingBox { ..stage, y: stage.y + 105.0 * unit, height: 675.0 * unit }
+}
+
+test "a sideways phone of any size shows the whole game, and only its baskets scroll" {
+  set_time_limit(3m)
+  tab = busy_moment(each("monday", "friday"))
+  for (width, height) in [(640, 360), (667, 375), (740, 360), (844, 390), (932, 430)] {
+    tab.resize(width, height)
+    parts = tab.bounding_boxes(css(".masthead, .forecast, .hands, .hint, .stage, .theirs"))
+    expect parts.size == 6 and is_within(tab.bounding_box(css("body")), screen(width, height))
+    for i, part in parts {
+      expect is_within(part, screen(width, height)) and not parts[..i].any(it => it.overlaps(part))
+    }
+
+    expect tab.bounding_box(css(".stage")).height >= 0.85 * F64(height)
+    expect not tab.overflows_horizontally(css("html, .yours, .theirs, .paper, .touches"))
+  }
+}
+
+test "on a phone held either way, notices hide no laundry and nothing that you play with" {
+  set_time_limit(3m)
+  tab = busy_moment(each("monday", "friday"))
+  for (short, long) in [(360, 640), (375, 667), (360, 740), (390, 844), (430, 932)] {
+    for (width, height) in [(long, short), (short, long)] {
+      tab.resize(width, height)
+      for scroll in [1000.0, -1000.0] {
+        tab.scroll_by(css(".hands"), 0.0, scroll)
+        expect tab.bounding_boxes(css(".toast")).all(it => is_within(it, screen(width, height)))
+        expect is_clear_of_notices(tab, laundry_space(tab))
+        expect tab.bounding_boxes(css(".paper")).all(it => is_clear_of_notices(tab, it))
+      }
+    }
+  }
+}
+
 test "a small laptop shows all of Friday's baskets" {
   tab = start(weekday: "friday")
   tab.resize(1366, 600)

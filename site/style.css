@@ -83,21 +83,36 @@ main.light { background: none; color: var(--ink); outline: none; }
   box-shadow: 0 2px 0 #0002, 0 6px 16px #2a102022;
 }
 
-@media (max-height: 520px) {
-  .yours, .theirs { gap: 5px; }
-  .paper { padding: 6px 10px; }
+/* A phone's sky is too small for notices. They go below the bottom line, the newest on top. */
+@media (max-height: 520px), (max-width: 700px), (max-width: 1000px) and (min-height: 900px) {
+  .toasts { --toasts-inset: auto auto 2px 50%; display: grid; width: min(100vw - 12px, 400px); padding: 0; overflow: visible; }
+  .toast { grid-area: 1 / 1; gap: 2px; min-height: 0; margin: 0; padding: 2px 2px 2px 10px; font-size: 0.78rem; line-height: 1.15; }
+  .toast:first-child { z-index: 1; }
+  .toast button { width: 24px; height: 24px; min-height: 0; margin: 0; }
+}
+
+/* On a sideways phone, the columns give up what width they can to the courtyard. */
+@media (max-height: 520px) and (min-width: 521px) {
+  .game { --column: clamp(180px, (100vw - 100dvh * 800 / 880) / 2, 232px); }
+  .yours, .theirs { gap: 4px; padding: 4px; }
+  .paper { padding: 5px 7px; }
+  .toasts { width: min(100dvh * 800 / 880, 100vw - 2 * 180px); }
 }
 
 /* On an upright phone or tablet, the cards go above and below the courtyard. */
-@media (max-width: 700px), (max-width: 1000px) and (min-height: 900px) {
+@media (max-width: 520px), (max-width: 700px) and (min-height: 521px), (max-width: 1000px) and (min-height: 900px) {
   .game { display: flex; flex-direction: column; justify-content: start; align-items: center; gap: 6px; min-height: 100dvh; padding-block: 6px; }
-  .stage { width: min(100%, 60dvh); margin-block: -10px -30px; }
+  .stage { width: min(100%, 60dvh); margin-block: -10px -18px; anchor-name: --stage; }
   .yours { display: contents; }
   .yours > *, .theirs { z-index: 1; width: min(100% - 12px, 640px); }
   .paper { padding: 6px 10px; }
-  .toasts { --toasts-inset: 86px auto auto 50%; }
   .hands, .theirs { order: 1; }
   .theirs { padding: 0; overflow: visible; }
+
+  /* The baskets are at the foot of the window here, so notices keep to the cobbles as the page scrolls. */
+  @supports (anchor-name: --stage) {
+    :root:has(.stage) .toasts { --toasts-inset: anchor(89%) auto auto 50%; position-anchor: --stage; }
+  }
 }
 
 @media (prefers-reduced-motion: reduce) {

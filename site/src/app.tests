@@ -58,7 +58,7 @@ fn busy_moment(weekday: Str) -> BrowserTab {
     choose(tab, [3])
   } else {
     wait(94s)
-    choose(tab, [4, 12, 6, 13, 13, 13])
+    choose(tab, [4, 12, 6, 13, 13, 16])
   }
 
   expect tab.count(css(".toast")) == if weekday == "monday" { 1 } else { 3 }
@@ -102,6 +102,13 @@ test "on a phone held either way, notices hide no laundry and nothing that you p
       }
     }
   }
+}
+
+test "on a phone, the newest notice is the one on top" {
+  set_time_limit(2m)
+  tab = busy_moment("friday")
+  tab.resize(667, 375)
+  tab.point_at(css(".toast", showing: "The towel needs 2 pins"), 100.0, 12.0)
 }
 
 test "a small laptop shows all of Friday's baskets" {

@@ -32,7 +32,15 @@ button.at-risk { box-shadow: inset 0 0 0 2px var(--alarm); }
   .contents { grid-template-columns: repeat(5, minmax(0, 40px)); }
 }
 
-@media (max-width: 700px), (max-width: 1000px) and (min-height: 900px) {
+@media (max-height: 520px) and (min-width: 521px) {
+  .basket { padding-inline: 7px; }
+  header { flex-wrap: wrap; gap: 0 4px; }
+  h2 { font-size: 0.9rem; }
+  p { font-size: 0.72rem; }
+  .contents { grid-template-columns: repeat(auto-fill, minmax(34px, 1fr)); gap: 3px; }
+}
+
+@media (max-width: 520px), (max-width: 700px) and (min-height: 521px), (max-width: 1000px) and (min-height: 900px) {
   .basket { display: none; }
   .basket.open { display: flex; justify-content: space-between; align-items: center; gap: 8px; padding: 4px 10px; }
   header { display: block; margin: 0; }

@@ -13,3 +13,8 @@ dd { margin: 0; border-radius: 1em; background: var(--force); color: #fff; font-
 @media (max-height: 520px), (max-width: 700px), (max-width: 1000px) and (min-height: 900px) {
   dl { display: none; }
 }
+
+@media (max-height: 520px) and (min-width: 521px) {
+  h2, p { font-size: 0.78rem; }
+  h2 :global(svg) { display: none; }
+}

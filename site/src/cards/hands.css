@@ -12,7 +12,15 @@ button { flex: 1 1 auto; gap: 2px; padding-inline: 6px; white-space: nowrap; tou
 .string { stroke: #cbbfae; stroke-width: 1.5; }
 .used-up { color: var(--alarm); }
 
-@media (max-width: 700px), (max-width: 1000px) and (min-height: 900px) {
+@media (max-height: 520px) and (min-width: 521px) {
+  .hands { gap: 4px; }
+  .touches { gap: 3px; }
+  .picture { display: none; }
+  .at-hand { font-size: 0.82rem; }
+  button { padding-inline: 3px; font-size: 0.8rem; }
+}
+
+@media (max-width: 520px), (max-width: 700px) and (min-height: 521px), (max-width: 1000px) and (min-height: 900px) {
   .hands { grid-template: "line bag" "hand touches" / minmax(0, 1fr) minmax(0, 1fr); gap: 2px 8px; align-items: center; }
   .pin-bag { grid-area: bag; }
   .picture { display: none; }

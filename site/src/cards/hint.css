@@ -3,10 +3,10 @@
 .urgent { background: #8f1420; }
 
 @media (max-height: 520px) {
-  .hint { height: 3.6rem; font-size: 0.8rem; line-height: 1.15; }
+  .hint { height: 4.4rem; font-size: 0.78rem; line-height: 1.15; }
 }
 
-@media (max-width: 700px), (max-width: 1000px) and (min-height: 900px) {
+@media (max-width: 520px), (max-width: 700px) and (min-height: 521px), (max-width: 1000px) and (min-height: 900px) {
   .hint { order: 1; height: 2.6rem; font-size: 0.82rem; line-height: 1.2; }
   .familiar { display: none; }
 }

@@ -8,3 +8,9 @@ progress { width: 100%; height: 5px; }
 @media (max-height: 700px), (max-width: 700px), (max-width: 1000px) and (min-height: 900px) {
   h1 { position: absolute; width: 1px; height: 1px; overflow: hidden; clip-path: inset(50%); }
 }
+
+@media (max-height: 520px) and (min-width: 521px) {
+  .masthead { gap: 0; }
+  p { font-size: 0.78rem; }
+  strong { font-size: 1rem; }
+}

@@ -3,7 +3,7 @@ import widgets/toasts
 import ./game
 import ./rules/news { News }
 import ./saved
-import ./sound
+import ./sound { Speakers }
 
 pub view Announcer() {
   task listen {
@@ -21,7 +21,7 @@ pub view Announcer() {
 }
 
 fn announce(happening: News) {
-  if saved.has_sound { sound.play(happening) }
+  if saved.has_sound { Speakers.play(happening) }
   match happening {
     :arrived(owner) => toasts.show("{owner.title} has a basket for you.", duration: 3s)
     :returned(owner) => toasts.show("{owner.title}’s basket is done!", kind: :success, duration: 3s)

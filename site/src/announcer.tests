@@ -1,5 +1,5 @@
 import test_tabs { css, wait }
-import ./playing { choose, start, wait_until }
+import ./playing { choose, clock, start, wait_until }
 
 with test_tabs
 
@@ -35,4 +35,30 @@ test "sound stays off after a reload" {
   tab.reload()
   tab.click("Start Monday")
   expect tab.attribute("Sound", "aria-pressed") == "false"
+}
+
+// Here a sound goes on until it's silenced.
+data FakeSpeakers { playing: List<News> = [] }
+
+FakeSpeakers is Speakers {
+  fn play(edit self, happening: News) { @playing.push(happening) }
+  fn silence(edit self) { @playing.clear() }
+}
+
+// Monday's first gust howls from 11:15 to 11:38.
+test "muting or pausing stops the howl for good, and the next sound still plays"
+    with Speakers = FakeSpeakers {} {
+  set_time_limit(2m)
+  (stop, go_on) = each(("Sound", "Sound"), ("Pause and help", "Carry on"))
+  tab = start(has_sound: true)
+  wait(60100ms)
+  expect clock(tab) == "11:20" and Speakers.playing.has(:gust_struck)
+  tab.click(stop)
+  expect Speakers.playing == []
+  wait(1500ms)
+  tab.click(go_on)
+  wait(400ms)
+  expect Speakers.playing == []
+  choose(tab, [1])
+  expect Speakers.playing == [:pinned]
 }

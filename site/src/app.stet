@@ -12,6 +12,9 @@ import ./picture/courtyard { Courtyard }
 import ./screens/evening { Evening }
 import ./screens/morning { Week, Welcome }
 import ./screens/pause { Pause }
+import ./sound { BrowserSpeakers, Speakers }
+
+with Speakers = BrowserSpeakers {}
 
 // On a phone, the button that leads to another screen may be a long way down.
 task scroll_to_top {

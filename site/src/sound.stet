@@ -8,7 +8,22 @@ const noise_rate = 8000
 // A browser allows sound only after a click or a key press, so this is made for the first sound.
 var audio: AudioContext? = none
 
-pub fn play(happening: News) {
+// A test can't hear, so it puts its own speakers in the place of the browser's.
+pub port Speakers {
+  play(happening: News)
+
+  // Cuts short whatever is playing, for good.
+  silence()
+}
+
+pub data BrowserSpeakers {}
+
+pub BrowserSpeakers is Speakers {
+  fn play(self, happening: News) { make_sound(happening) }
+  fn silence(self) {}
+}
+
+fn make_sound(happening: News) {
   if @audio is none and window.supports("AudioContext") { @audio = AudioContext() }
   context = @audio else return
   match happening {

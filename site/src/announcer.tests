@@ -1,4 +1,4 @@
-import test_tabs { css, wait }
+import test_tabs { BrowserTab, css, wait }
 import ./playing { choose, clock, start, wait_until }
 
 with test_tabs
@@ -61,4 +61,50 @@ test "muting or pausing stops the howl for good, and the next sound still plays"
   expect Speakers.playing == []
   choose(tab, [1])
   expect Speakers.playing == [:pinned]
+}
+
+type Doing = toggle_sound | toggle_pause | look_away | start_over | give_up | play_on
+
+fn carry_out(tab: BrowserTab, doing: Doing) {
+  if tab.is_visible("Start Monday") { tab.click("Start Monday") }
+  is_paused = tab.is_visible("Carry on")
+  match doing {
+    :toggle_sound => if not is_paused { tab.click("Sound") }
+    :toggle_pause => tab.press("p")
+    :look_away => {
+      tab.hide()
+      tab.show()
+    }
+    :start_over | :give_up => {
+      if not is_paused { tab.press("p") }
+      tab.click(if doing == :give_up { "Give up" } else { "Start over" })
+    }
+    :play_on => wait(400ms)
+  }
+}
+
+test "whatever you do, a sound goes on just if the day is being worked with the sound on" (
+  doings: [Doing; 4],
+) with Speakers = FakeSpeakers {} {
+  set_time_limit(3m)
+  tab = start(has_sound: true)
+  for doing in doings {
+    // Hanging a garment or taking it in makes a sound, if any can be made.
+    tab.press(if tab.count(css(".hung")) == 0 { "w" } else { "s" })
+    wait(600ms)
+    was_playing = not Speakers.playing.is_empty()
+    carry_out(tab, doing)
+    is_quiet = tab.count(css("dialog, .welcome, [aria-label=Sound][aria-pressed=false]")) > 0
+    goes_on = was_playing and not is_quiet and doing != :start_over
+    expect Speakers.playing.is_empty() != goes_on
+  }
+}
+
+test "the evening is quiet" with Speakers = FakeSpeakers {} {
+  set_time_limit(3m)
+  tab = start(has_sound: true)
+  wait(181s)
+  expect Speakers.playing.has(:gust_struck)
+  wait(2s)
+  expect tab.is_visible("Choose a day") and Speakers.playing == []
 }

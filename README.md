@@ -36,6 +36,8 @@ The wind is judged once a tick, so a quick flick of the line can carry a garment
 
 A day earns one star if half the baskets go back, two if all do, and three if none is late. The browser remembers your settings, and your stars as soon as a day is over, but not a day that's half played, and "Give up" and "Start over" drop one without asking. A dry garment that you click before sunset still counts, even if it reaches your window just after.
 
+Turning the sound off, pausing or leaving the day silences whatever is playing, and it doesn't come back.
+
 A sideways phone shows the clock, the forecast, the whole courtyard, your pins and the baskets together, and only the baskets scroll. On a phone held either way, a notice goes on the cobbles, where it covers no line, garment or tag. There's room there for one, so a new notice lies on top of the last.
 
 ## The rules that it keeps
@@ -73,7 +75,7 @@ Besides what's named above:
 - the figures and drawings that the page shows, including the red tags
 - the layout on phones from 360 to 430 pixels across, and what their notices cover
 
-The sounds are tested to play without a fault, but nobody has listened to them.
+The sounds are tested to play without a fault, and fake speakers show when they're silenced, but nobody has listened to them.
 
 ## The code
 

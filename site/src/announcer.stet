@@ -17,6 +17,12 @@ pub view Announcer() {
     }
   }
 
+  task hush {
+    run while game.phase != :working or not saved.has_sound
+
+    Speakers.silence()
+  }
+
   <toasts.ToastList/>
 }
 

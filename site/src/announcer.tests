@@ -1,4 +1,4 @@
-import test_tabs { BrowserTab, css, wait }
+import test_tabs { BrowserTab, css, role, wait }
 import ./playing { choose, clock, start, wait_until }
 
 with test_tabs
@@ -49,7 +49,8 @@ FakeSpeakers is Speakers {
 test "muting or pausing stops the howl for good, and the next sound still plays"
     with Speakers = FakeSpeakers {} {
   set_time_limit(2m)
-  (stop, go_on) = each(("Sound", "Sound"), ("Pause and help", "Carry on"))
+  (stop, go_on) =
+    each((role(:button, "Sound"), role(:button, "Sound")), ("Pause and help", "Carry on"))
   tab = start(has_sound: true)
   wait(60100ms)
   expect clock(tab) == "11:20" and Speakers.playing.has(:gust_struck)
@@ -69,7 +70,7 @@ fn carry_out(tab: BrowserTab, doing: Doing) {
   if tab.is_visible("Start Monday") { tab.click("Start Monday") }
   is_paused = tab.is_visible("Carry on")
   match doing {
-    :toggle_sound => if not is_paused { tab.click("Sound") }
+    :toggle_sound => if not is_paused { tab.click(role(:button, "Sound")) }
     :toggle_pause => tab.press("p")
     :look_away => {
       tab.hide()
@@ -83,12 +84,12 @@ fn carry_out(tab: BrowserTab, doing: Doing) {
   }
 }
 
-test "whatever you do, a sound goes on just if the day is being worked with the sound on" (
-  doings: [Doing; 4],
-) with Speakers = FakeSpeakers {} {
+test "whatever you do, a sound goes on just if the day is being worked with the sound on"
+    with Speakers = FakeSpeakers {} {
   set_time_limit(3m)
+  (first, second) = (Doing.all[each(0..Doing.all.size)], Doing.all[each(0..Doing.all.size)])
   tab = start(has_sound: true)
-  for doing in doings {
+  for doing in [first, second, first, second] {
     // Hanging a garment or taking it in makes a sound, if any can be made.
     tab.press(if tab.count(css(".hung")) == 0 { "w" } else { "s" })
     wait(600ms)

@@ -8,6 +8,9 @@ const noise_rate = 8000
 // A browser allows sound only after a click or a key press, so this is made for the first sound.
 var audio: AudioContext? = none
 
+// Every sound goes out through this, so unplugging it silences them all. The next gets a new one.
+var outlet: GainNode? = none
+
 // A test can't hear, so it puts its own speakers in the place of the browser's.
 pub port Speakers {
   play(happening: News)
@@ -20,7 +23,7 @@ pub data BrowserSpeakers {}
 
 pub BrowserSpeakers is Speakers {
   fn play(self, happening: News) { make_sound(happening) }
-  fn silence(self) {}
+  fn silence(self) { unplug() }
 }
 
 fn make_sound(happening: News) {
@@ -78,6 +81,18 @@ fn envelope(context: AudioContext, loudness: F64, start: F64, rise: F64, length:
   volume.gain.set_value_at_time(0.0, start)
   volume.gain.linear_ramp_to_value_at_time(loudness, start + rise)
   volume.gain.exponential_ramp_to_value_at_time(0.002, start + length)
-  volume.connect(context.destination)
+  volume.connect(plugged_in(context))
   volume
+}
+
+fn plugged_in(context: AudioContext) -> GainNode {
+  if @outlet is some(node) { return node }
+  node = GainNode(context)
+  node.connect(context.destination)
+  @outlet = node
+  node
+}
+
+fn unplug() {
+  if @outlet.take() is some(node) { node.disconnect() }
 }

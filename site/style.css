@@ -111,7 +111,7 @@ main.light { background: none; color: var(--ink); outline: none; }
 
   /* The baskets are at the foot of the window here, so notices keep to the cobbles as the page scrolls. */
   @supports (anchor-name: --stage) {
-    :root:has(.stage) .toasts { --toasts-inset: anchor(89%) auto auto 50%; position-anchor: --stage; }
+    .toasts { --toasts-inset: anchor(89%, calc(100dvh - 40px)) auto auto 50%; position-anchor: --stage; position-visibility: always; }
   }
 }
 

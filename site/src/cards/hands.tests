@@ -26,7 +26,7 @@ test "a damp sock can be taken in, and is just as damp when it's hung on another
   // In the shade a sock loses 10 of its 456 drops a second.
   wait(12100ms)
   expect tab.texts(css(".at-hand")) == ["Mrs. Okafor’s sock 26% dry, in the shade, 1 pin"]
-  expect tab.texts(css("#garment-1")) == ["26%"]
+  expect tab.texts(css("#garment-1")) == ["26% dry"]
   expect tab.attribute(css("#hung-1 .progress"), "stroke-dasharray") == "26 100"
 
   // The sock is 46 long, and the lower 74% of it is dark.
@@ -37,5 +37,5 @@ test "a damp sock can be taken in, and is just as damp when it's hung on another
   tab.click("Middle")
   tab.click(css("#garment-1"))
   wait(200ms)
-  expect tab.count(css("#line-middle .hung")) == 1 and tab.texts(css("#garment-1")) == ["26%"]
+  expect tab.count(css("#line-middle .hung")) == 1 and tab.texts(css("#garment-1")) == ["26% dry"]
 }

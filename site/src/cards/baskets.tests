@@ -1,4 +1,4 @@
-import test_tabs { css }
+import test_tabs { css, wait }
 import ../playing { choose, start, wait_until }
 
 with test_tabs
@@ -29,4 +29,21 @@ test "a garment that won't fit stays in its basket, and the page says why" {
   tab.click("Middle")
   choose(tab, [13])
   expect tab.count(css("#line-middle .hung")) == 1
+}
+
+test "every percentage says that it's dryness, and fits its own button on any screen" {
+  set_time_limit(2m)
+  tab = start(weekday: "wednesday")
+  choose(tab, [0, 1, 2, 3])
+  wait(15s)
+  figures = tab.screen().split('%').list()
+  expect figures[1..].all(after => after.starts_with(" dry"))
+  expect tab.count(css(".mark", showing: "% dry")) == 4
+  for (width, height) in [(1920, 1080), (1024, 600), (740, 360), (667, 375), (360, 740)] {
+    tab.resize(width, height)
+    buttons = tab.bounding_boxes(css(".basket button"))
+    for mark in tab.bounding_boxes(css(".mark:not(.wanted)")) {
+      expect buttons.count(it => it.overlaps(mark)) == 1 and mark.height < 20.0
+    }
+  }
 }

@@ -10,7 +10,7 @@ p { margin: 0; font-size: 0.78rem; color: var(--faded-ink); }
 
 .contents { display: grid; grid-template-columns: repeat(5, minmax(0, 48px)); gap: 4px; }
 
-button { position: relative; display: block; width: 100%; aspect-ratio: 1; min-height: 0; padding: 0; border-radius: 9px; opacity: 1; transition: translate 0.1s; }
+button { container-type: inline-size; position: relative; display: block; width: 100%; aspect-ratio: 1; min-height: 0; padding: 0; border-radius: 9px; opacity: 1; transition: translate 0.1s; }
 button:enabled { cursor: pointer; }
 button:enabled:hover { translate: 0 -2px; }
 button.waiting { background: #dcecfa; box-shadow: inset 0 0 0 2px var(--water); }
@@ -21,6 +21,7 @@ button.at-risk { box-shadow: inset 0 0 0 2px var(--alarm); }
 .waiting .picture, .ready .picture, button:has(.folded) .picture { opacity: 1; }
 
 .mark { position: absolute; right: -1px; bottom: -3px; display: flex; padding: 2px 3px; border-radius: 9px; background: var(--faded-ink); color: #fff; font-size: 0.66rem; font-weight: 700; line-height: 1; }
+.drying { left: -1px; justify-content: center; padding-inline: 0; border-radius: 5px; font-size: min(0.66rem, 26cqw); white-space: nowrap; }
 .ready .mark, .folded { background: var(--good); }
 .wanted { inset: -5px auto auto -3px; }
 .flown, .wanted { background: var(--alarm); }

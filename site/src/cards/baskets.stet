@@ -76,9 +76,8 @@ view GarmentButton(id: Int, item: Garment) {
     match item.place {
       :folded(_) => <span class="mark folded"><Icon name={icons.check}/></span>
       :flown(_, _) => <span class="mark flown"><Icon name={icons.wind}/></span>
-      :hung(_) => <span class="mark">
-        if item.is_dry() { "Dry" } else { "{100 - item.percent_damp()}%" }
-      </span>
+      :hung(_) if item.is_dry() => <span class="mark">"Dry"</span>
+      :hung(_) => <span class="mark drying">"{100 - item.percent_damp()}% dry"</span>
       else => {}
     }
   </button>

@@ -1,0 +1,25 @@
+import test_tabs { BrowserTab, css, wait }
+import ../playing { choose, start }
+
+with test_tabs
+
+// Wednesday's first wind has a label for every line, and is in sight from 8:37.
+fn wind_in_sight() -> BrowserTab {
+  tab = start(weekday: "wednesday")
+  wait(12s)
+  expect tab.count(css(".wind-tag")) == 3
+  tab
+}
+
+fn labels_are_clear(tab: BrowserTab) -> Bool {
+  labels = tab.bounding_boxes(css(".wind-tag"))
+  not tab.bounding_boxes(css(".hung")).any(item => labels.any(it => it.overlaps(item)))
+}
+
+test "the wind's label is clear of a sheet at the far end of its line" {
+  set_time_limit(2m)
+  tab = wind_in_sight()
+  choose(tab, [0])
+  for _ in 0..14 { tab.press("right") }
+  expect labels_are_clear(tab)
+}

@@ -1,5 +1,5 @@
 import test_tabs { BoundingBox, BrowserTab, css, open_tab, wait }
-import ./playing { choose, clock, start }
+import ./playing { choose, clock, is_within, laundry_space, start }
 
 with test_tabs
 
@@ -11,13 +11,6 @@ test "a phone shows the clock, the courtyard and the first baskets without scrol
   expect not tab.overflows_horizontally(css("html"))
   boxes = tab.bounding_boxes(css(".masthead, .stage, .hands, .basket.open"))
   expect boxes.size == 5 and boxes.all(box => box.y >= 0.0 and box.y + box.height <= 740.0)
-}
-
-fn is_within(box: BoundingBox, frame: BoundingBox) -> Bool {
-  frame.x <= box.x
-    and frame.y <= box.y
-    and box.x + box.width <= frame.x + frame.width
-    and box.y + box.height <= frame.y + frame.height
 }
 
 fn screen(width: Int, height: Int) -> BoundingBox {
@@ -63,13 +56,6 @@ fn busy_moment(weekday: Str) -> BrowserTab {
 
   expect tab.count(css(".toast")) == if weekday == "monday" { 1 } else { 3 }
   tab
-}
-
-// All that the lines, their laundry and its tags can cover, wherever they've been reeled to.
-fn laundry_space(tab: BrowserTab) -> BoundingBox {
-  stage = tab.bounding_box(css(".stage"))
-  unit = stage.height / 880.0
-  BoundingBox { ..stage, y: stage.y + 105.0 * unit, height: 675.0 * unit }
 }
 
 test "a sideways phone of any size shows the whole game, and only its baskets scroll" {

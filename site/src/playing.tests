@@ -1,5 +1,5 @@
 // Steps and questions that the page tests share.
-import test_tabs { BrowserTab, css, open_blank_tab, wait }
+import test_tabs { BoundingBox, BrowserTab, css, open_blank_tab, wait }
 
 // A low frame rate keeps a whole day quick to play.
 pub fn open_with(saved_text: Str) -> BrowserTab {
@@ -43,3 +43,17 @@ pub fn translation(tab: BrowserTab, selector: Str) -> F64 {
 
 // Where a garment is drawn. Your window's spot on a line is at 220.
 pub fn drawn_x(tab: BrowserTab, id: Int) -> Int { translation(tab, "#hung-{id}").to_int_clamped() }
+
+pub fn is_within(box: BoundingBox, frame: BoundingBox) -> Bool {
+  frame.x <= box.x
+    and frame.y <= box.y
+    and box.x + box.width <= frame.x + frame.width
+    and box.y + box.height <= frame.y + frame.height
+}
+
+// All that the lines, their laundry and its tags can cover, wherever they've been reeled to.
+pub fn laundry_space(tab: BrowserTab) -> BoundingBox {
+  stage = tab.bounding_box(css(".stage"))
+  unit = stage.height / 880.0
+  BoundingBox { ..stage, y: stage.y + 105.0 * unit, height: 675.0 * unit }
+}

@@ -1,5 +1,6 @@
 import test_tabs { BrowserTab, css, wait }
-import ../playing { choose, start }
+import ../playing { choose, is_within, laundry_space, start }
+import ../rules/rope
 
 with test_tabs
 
@@ -22,4 +23,23 @@ test "the wind's label is clear of a sheet at the far end of its line" {
   choose(tab, [0])
   for _ in 0..14 { tab.press("right") }
   expect labels_are_clear(tab)
+}
+
+// A sheet reaches furthest down, and a sock's tag furthest toward the wall.
+test "all the way round any line, laundry and its tags are clear of labels and of a phone's notices" {
+  set_time_limit(3m)
+  tab = wind_in_sight()
+  tab.click(each("Top", "Middle", "Bottom"))
+  for id in [0, 2] {
+    choose(tab, [id])
+    tab.press("a")
+  }
+
+  expect tab.count(css(".warning")) == 2
+  space = laundry_space(tab)
+  for _ in 0..rope.length / 24 {
+    tab.press("right")
+    expect labels_are_clear(tab)
+    expect tab.bounding_boxes(css(".hung")).all(it => is_within(it, space))
+  }
 }

@@ -41,11 +41,15 @@ pub view Ripples(gust: Gust, line: Line) {
       <path d={ripple(streak, game.now)}/>
     }
   </g>
-  <g class="wind-tag force-{@force.name}" transform="translate(612 {y_of(line) + 136.0})">
+  <g class="wind-tag force-{@force.name}" transform="translate(736 {label_y(line)})">
     <rect x="-46" y="-12" width="92" height="24" rx="12"/>
     <text y="5.5">"‹ {@force.label}"</text>
   </g>
 }
+
+// Laundry or a tag can be reeled to anywhere between the walls. So a line's label goes on the
+// neighbors' wall, in the gap between two windows that's nearest to its pulley.
+fn label_y(line: Line) -> Int { 179 + 232 * Int(line) }
 
 // A wavy streak with a curl at its head.
 fn ripple(streak: Int, now: F64) -> Text {

@@ -1,4 +1,5 @@
 // The neighborhood at dusk, decorated with whatever blew away.
+import ../rules/garment { Kind }
 import ../rules/strays { Perch, Stray }
 import ./cloth { Cloth }
 
@@ -23,7 +24,7 @@ pub view Skyline(strays: [Stray]) {
     for (left, width, eaves) in houses key left { <House left={left} width={width} eaves={eaves}/> }
     <Landmarks/>
     for order, stray in strays {
-      <g class="stray perch-{stray.perch.name}" transform={placement(stray.perch, order)}>
+      <g class="stray perch-{stray.perch.name}" transform={placement(strays, order)}>
         <g class="dangling" style.animation-delay="{-370 * order}ms">
           <Cloth kind={stray.item.kind} owner={stray.item.owner}/>
         </g>
@@ -82,8 +83,8 @@ view Landmarks() {
   <path class="wire" d="M330 160Q594 210 858 160"/>
 }
 
-fn placement(perch: Perch, order: Int) -> Text {
-  (x, y) = match perch {
+fn placement(strays: [Stray], order: Int) -> Text {
+  (x, y) = match strays[order].perch {
     :statue => (682, 232)
     :weathervane => (258, 44)
     :lamppost => (812, 286)
@@ -91,14 +92,19 @@ fn placement(perch: Perch, order: Int) -> Text {
     :tree => (1016, 250)
     :clock => (918, 153)
     :moon => (1138, 60)
-    :wire => return on_the_wire(order - Int(Perch.wire))
+    :wire => return on_the_wire(strays[Int(Perch.wire)..], order - Int(Perch.wire))
   }
 
   "translate({x} {y}) scale(0.9)"
 }
 
-// The wire fills from its middle outward, and follows the curve that's drawn for it.
-fn on_the_wire(place: Int) -> Text {
-  offset = F64((place + 1) / 2 * if place % 2 == 0 { -30 } else { 30 })
-  "translate({594.0 + offset} {185.0 - 25.0 * (offset / 264.0).powi(2)}) scale(0.48)"
+// This follows the curve that's drawn for the wire.
+fn on_the_wire(strays: [Stray], place: Int) -> Text {
+  (offset, scale) = spot_on_wire(strays.map(it => it.item.kind), place)
+  "translate({594.0 + offset} {185.0 - 25.0 * (offset / 264.0).powi(2)}) scale({scale})"
+}
+
+// How far from the wire's middle a garment hangs, and how large it's drawn.
+fn spot_on_wire(_kinds: [Kind], place: Int) -> (F64, F64) {
+  (F64((place + 1) / 2 * if place % 2 == 0 { -30 } else { 30 }), 0.48)
 }

@@ -17,3 +17,18 @@ test "on the telephone wire, no sheet hides what's beside it" with test_tabs {
   expect on_wire.size == 11 and tab.count(css(".perch-wire .cut-sheet")) > 0
   for i, box in on_wire { expect not on_wire[..i].any(it => it.overlaps(box)) }
 }
+
+// The church and the town hall stand 250 from the wire's middle.
+test "whatever is on the wire hangs side by side, and is made smaller only if it's crowded" (
+  kinds: List<Kind>,
+) {
+  var covered = List<(F64, F64)>()
+  for place, kind in kinds {
+    (middle, scale) = spot_on_wire(kinds, place)
+    half = F64(kind.width) * scale / 2.0
+    (left, right) = (middle - half, middle + half)
+    expect -250.0 < left < right < 250.0 and (scale == 0.48 or kinds.size > 7)
+    expect covered.all(other => other.1 < left or right < other.0)
+    covered.push((left, right))
+  }
+}

@@ -72,7 +72,7 @@ Besides what's named above:
 - the stars, the notices and the saved progress, including that a day's stars are saved as soon as it's over
 - that every day can be won with three stars, by a simulated player who makes a move every second and a half
 - the controls, the pace, and pausing, including when the window loses the focus, which the test brings about by hiding the tab
-- the figures and drawings that the page shows, including the red tags
+- the figures and drawings that the page shows, including the red tags, and that the wind's labels and the strays on the wire cover no laundry
 - the layout on phones from 360 to 430 pixels across, and what their notices cover
 
 The sounds are tested to play without a fault, and fake speakers show when they're silenced, but nobody has listened to them.

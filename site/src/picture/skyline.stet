@@ -6,6 +6,10 @@ import ./cloth { Cloth }
 // Each house has its left edge, its width and the height of its eaves.
 const houses = [(20, 110, 235), (136, 96, 262), (392, 104, 284), (700, 112, 280), (1066, 120, 240)]
 
+// This much of the wire is clear of the church and the town hall.
+const clear_wire = 490.0
+const room_to_swing = 20.0
+
 pub view Skyline(strays: [Stray]) {
   <svg class="skyline" viewBox="0 0 1200 380" role="img" aria-label="The neighborhood at dusk">
     for star in 0..60 {
@@ -104,7 +108,10 @@ fn on_the_wire(strays: [Stray], place: Int) -> Text {
   "translate({594.0 + offset} {185.0 - 25.0 * (offset / 264.0).powi(2)}) scale({scale})"
 }
 
-// How far from the wire's middle a garment hangs, and how large it's drawn.
-fn spot_on_wire(_kinds: [Kind], place: Int) -> (F64, F64) {
-  (F64((place + 1) / 2 * if place % 2 == 0 { -30 } else { 30 }), 0.48)
+// How far from the wire's middle a garment hangs, and how large it's drawn. Each has its own width
+// and room to swing, and they all shrink together if that's more than the wire has.
+fn spot_on_wire(kinds: [Kind], place: Int) -> (F64, F64) {
+  widths = kinds.map(it => F64(it.width) + room_to_swing)
+  scale = min(0.48, clear_wire / widths.sum())
+  (scale * (widths[..place].sum() + (widths[place] - widths.sum()) / 2.0), scale)
 }

@@ -74,6 +74,19 @@ test "a sideways phone of any size shows the whole game, and only its baskets sc
   }
 }
 
+test "on a sideways phone, the longest clock and forecast don't move the pin buttons" {
+  set_time_limit(2m)
+  tab = start(weekday: "wednesday")
+  tab.resize(667, 375)
+  buttons = tab.bounding_box(css(".touches"))
+  wait(68s)
+  choose(tab, [5, 10, 0, 1, 4, 8, 9])
+  wait(3200ms)
+  expect tab.texts(css(".forecast header")) == ["Here it comes! 13 pins short"]
+  expect tab.bounding_box(css(".touches")) == buttons
+  expect not tab.overflows_horizontally(css(".masthead, .masthead p, .forecast header"))
+}
+
 test "on a phone held either way, notices hide no laundry and nothing that you play with" {
   set_time_limit(3m)
   tab = busy_moment(each("monday", "friday"))

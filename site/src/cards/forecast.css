@@ -15,6 +15,6 @@ dd { margin: 0; border-radius: 1em; background: var(--force); color: #fff; font-
 }
 
 @media (max-height: 520px) and (min-width: 521px) {
-  h2, p { font-size: 0.78rem; }
+  h2, p { font-size: 0.73rem; line-height: 1.4; white-space: nowrap; }
   h2 :global(svg) { display: none; }
 }

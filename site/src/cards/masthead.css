@@ -10,7 +10,8 @@ progress { width: 100%; height: 5px; }
 }
 
 @media (max-height: 520px) and (min-width: 521px) {
-  .masthead { gap: 0; }
-  p { font-size: 0.78rem; }
+  .masthead { display: grid; grid-template-columns: minmax(0, 1fr) auto; gap: 0; }
+  progress { grid-column: 1 / -1; }
+  p { font-size: 0.68rem; white-space: nowrap; }
   strong { font-size: 1rem; }
 }

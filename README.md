@@ -1,6 +1,6 @@
 # Lines Across the Courtyard
 
-A small game about drying a whole building's laundry on three pulley lines, with one moving patch of sun and too few clothespins. Each line is a loop, so reeling in a dry shirt may carry a sheet into the shade or under a dripping towel. There are five washdays of about three minutes each, and every evening shows which baskets went home and where the socks ended up.
+A small game about drying a whole building's laundry on three pulley lines, with one moving patch of sun and too few clothespins. Each line is a loop, so reeling in a dry shirt may carry a sheet into the shade or under a dripping towel. There are six washdays of about three minutes each, and every evening shows which baskets went home and where the socks ended up.
 
 It's a web page of HTML and SVG, written in Stet. Stet's pages are experimental, and this one has been tried only in Chromium.
 
@@ -20,7 +20,21 @@ It's a web page of HTML and SVG, written in Stet. Stet's pages are experimental,
 | Take a garment in, even a damp one | "Take in" | S |
 | Pause or carry on, or change the pace | The pause button | P |
 
-Sun dries four times as fast as shade. Towels, sheets and trousers drip at first, and wet what's under them. Hanging a garment uses a pin if you have one, and otherwise it's just draped. A gust has a force for each line, and while it's in sight a red tag says how many more pins a garment needs. Whatever flies takes its pins with it.
+Sun dries four times as fast as shade, and its patch is 260 wide on the windy top line, 200 on the middle and 140 on the bottom, out of 480. Towels, sheets and trousers drip at first, and wet what's under them. Hanging a garment uses a pin if you have one, and otherwise it's just draped. A gust has a force for each line, and while it's in sight a red tag says how many more pins a garment needs. Whatever flies takes its pins with it.
+
+A line bears a weight of 7, counting both its strands. A garment weighs more while it's wet enough to drip, on a line or in its basket, and being dripped on never makes it heavier.
+
+| | Sock | Shirt | Dress | Trousers | Towel | Sheet |
+|-|-|-|-|-|-|-|
+| Dripping | | | | 3 | 4 | 5 |
+| Otherwise | 1 | 2 | 2 | 2 | 2 | 3 |
+
+- A garment that would take its line past 7 stays in its basket, and a notice says what it weighs and how much more the line can take. That comes before any want of pins, and quick clicks each count those before them.
+- W, or a click on an owner, picks the first waiting garment that the red line can bear, whatever pins it needs. If the line can bear none, the first is refused.
+- Each line's load is on a plaque over your window, and the line sags with it. A card gives each waiting garment's weight, and marks those that the red line can't bear, counting one that's still on its way there.
+- The hint tells you to hang only if the red line can bear something that's waiting. If only another line can, it says to try another, and if none can, it goes on to the sun and the drying.
+- Weight never brings a garment down, and changes neither the wind's pull nor the reeling.
+- The morning's picture isn't a washday. Its lines bear anything, and show no load.
 
 A gust is *on the lines* for as long as the forecast says "Here it comes!". During that time:
 
@@ -28,7 +42,7 @@ A gust is *on the lines* for as long as the forecast says "Here it comes!". Duri
 - If the bag has too few, it stays in its basket, and a notice says how many it needs and how many are spare. A click that's refused straight away reels nothing of its own, though like any click it first finishes the reeling of the one before.
 - What counts is the moment when it would go on the line, so a click just before the gust can be refused once the line has made room.
 - A pin that a garment needs can't be taken off it. "− Pin" is disabled and A does nothing, but "Take in" still works.
-- The hint calls the red line too windy only if the bag has too few pins for something that's waiting.
+- The hint calls the red line too windy only if the bag has too few pins for something that's waiting and that the line can bear.
 
 Until then, even during the warning, sharing out the pins is your job.
 
@@ -38,7 +52,7 @@ A day earns one star if half the baskets go back, two if all do, and three if no
 
 Turning the sound off, pausing or leaving the day silences whatever is playing, and it doesn't come back.
 
-A sideways phone shows the clock, the forecast, the whole courtyard, your pins and the baskets together, and only the baskets scroll. On a phone held either way, a notice goes on the cobbles, where it covers no line, garment or tag. There's room there for one, so a new notice lies on top of the last.
+A sideways phone shows the clock, the forecast, the whole courtyard, your pins and the baskets together, and only the baskets scroll. A notice covers no line, garment or tag. On a laptop, up to three are stacked in the sky. On a phone held either way they go on the cobbles, where there's room for one, so a new notice lies on top of the last.
 
 ## The rules that it keeps
 

@@ -1,5 +1,5 @@
 // Steps and questions that the page tests share.
-import test_tabs { BoundingBox, BrowserTab, css, open_blank_tab, wait }
+import test_tabs { BoundingBox, BrowserTab, css, open_blank_tab, role, wait }
 
 // A low frame rate keeps a whole day quick to play.
 pub fn open_with(saved_text: Str) -> BrowserTab {
@@ -31,6 +31,17 @@ pub fn wait_until(tab: BrowserTab, time: Str) {
 // Clicks garments in their baskets' cards, and lets the reeling finish.
 pub fn choose(tab: BrowserTab, ids: [Int]) {
   for id in ids { tab.click(css("#garment-{id}")) }
+  wait(800ms)
+}
+
+pub fn courtyard() -> Text { role(:img, "The courtyard") }
+
+pub fn drag(tab: BrowserTab, y: F64, from: F64, to: F64) {
+  tab.point_at(courtyard(), from, y)
+  tab.pointer_down()
+  tab.point_at(courtyard(), (from + to) / 2.0, y)
+  tab.point_at(courtyard(), to, y)
+  tab.pointer_up()
   wait(800ms)
 }
 

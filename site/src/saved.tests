@@ -7,29 +7,34 @@ fn stars_shown(tab: BrowserTab) -> List<Int> {
   Weekday.all.map(weekday => tab.count(css("#play-{weekday.name} .earned")))
 }
 
-// On Monday, one pin holds anything on the bottom line.
+// On Monday, one pin holds anything on the bottom line, and a sock on the middle one.
 fn start_brisk_monday() -> BrowserTab {
   tab = open_with(`{"pace": "brisk", "has_sound": false}`)
-  for button in ["Start Monday", "Bottom"] { tab.click(button) }
+  tab.click("Start Monday")
   tab
 }
 
-// Hangs garments, reels them out into the sun and lets two hours go by.
-fn dry(tab: BrowserTab, ids: [Int], pulls: Int) {
-  choose(tab, ids)
+// Hangs socks on the middle line, and the rest on the bottom one, which is reeled out into the sun.
+// Then it waits until even a sock in the shade is dry.
+fn dry(tab: BrowserTab, socks: [Int], rest: [Int], pulls: Int) {
+  tab.click("Middle")
+  choose(tab, socks)
+  tab.click("Bottom")
+  choose(tab, rest)
   for _ in 0..pulls { tab.press("right") }
-  wait(24s)
+  wait(31s)
 }
 
 test "the stars are kept if you leave as soon as the last basket is back" {
   set_time_limit(3m)
   tab = start_brisk_monday()
-  dry(tab, [0, 1, 2], 14)
+  dry(tab, [1, 2], [0], 13)
   choose(tab, [0, 1, 2])
-  dry(tab, [3, 4, 5, 6], 6)
+  dry(tab, [5, 6], [3, 4], 7)
   choose(tab, [3, 4, 5, 6])
-  dry(tab, [7, 8, 9, 10], 3)
+  dry(tab, [9, 10], [7, 8], 2)
   choose(tab, [7, 8, 9])
+  tab.click(css("#garment-10"))
   tab.click("Take in")
   expect tab.texts(css(".basket p")) == ["Returned", "Returned", "Returned"]
   tab.reload()
@@ -39,9 +44,10 @@ test "the stars are kept if you leave as soon as the last basket is back" {
 test "a star is kept if the sock that earns it is still being reeled in at sunset" {
   set_time_limit(3m)
   tab = start_brisk_monday()
-  dry(tab, [0, 1, 2], 14)
-  choose(tab, [0, 1, 2, 3, 4, 5, 6])
-  wait(90s)
+  dry(tab, [1, 2], [0], 13)
+  choose(tab, [0, 1, 2])
+  dry(tab, [5, 6], [3, 4], 7)
+  wait(48s)
   choose(tab, [3, 4, 5])
   for _ in 0..20 { tab.press("right") }
   wait_until(tab, "17:59")

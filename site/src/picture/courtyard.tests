@@ -1,5 +1,5 @@
-import test_tabs { css }
-import ../playing { choose, drawn_x, start, wait_until }
+import test_tabs { css, wait }
+import ../playing { choose, clock, drag, drawn_x, start, wait_until }
 
 with test_tabs
 
@@ -16,7 +16,30 @@ test "the beam is drawn where the lines are lit" {
   set_time_limit(2m)
   tab = start()
   wait_until(tab, "13:00")
-  expect tab.attribute(css(".beam"), "points") == "300,62 500,62 500,800 300,800"
+
+  // That's 260 wide at the top line's laundry, 250 down, and 140 at the bottom line's, 660 down.
+  expect tab.attribute(css(".beam"), "points") == "242,62 558,62 450,800 350,800"
+}
+
+test "at 13:00, a sock has to go further out for the sun on each lower line" {
+  set_time_limit(2m)
+  tab = start()
+  wait(90100ms)
+  expect clock(tab) == "13:00"
+  for (line, y, distance, exposed) in [
+    ("Top", 320.0, 60.0, "sun"),
+    ("Middle", 525.0, 60.0, "shade"),
+    ("Middle", 525.0, 100.0, "sun"),
+    ("Bottom", 730.0, 100.0, "shade"),
+  ] {
+    tab.click(line)
+    tab.click(css("#garment-1"))
+    drag(tab, y, 330.0, 330.0 + distance)
+    expect F64(drawn_x(tab, 1)) == 220.0 + distance
+    expect tab.count(css("#hung-1.exposed-{exposed}")) == 1
+    tab.click(css("#garment-1"))
+    tab.click("Take in")
+  }
 }
 
 test "a wet towel drips to the ground, and a shirt doesn't" {

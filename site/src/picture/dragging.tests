@@ -1,18 +1,7 @@
-import test_tabs { BrowserTab, css, role, wait }
-import ../playing { choose, drawn_x, start }
+import test_tabs { BrowserTab, css, wait }
+import ../playing { choose, courtyard, drag, drawn_x, start }
 
 with test_tabs
-
-fn courtyard() -> Text { role(:img, "The courtyard") }
-
-fn drag(tab: BrowserTab, y: F64, from: F64, to: F64) {
-  tab.point_at(courtyard(), from, y)
-  tab.pointer_down()
-  tab.point_at(courtyard(), (from + to) / 2.0, y)
-  tab.point_at(courtyard(), to, y)
-  tab.pointer_up()
-  wait(800ms)
-}
 
 fn expect_only_moved(tab: BrowserTab, moved: Int, to: Int) {
   for id in 0..3 {

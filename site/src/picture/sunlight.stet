@@ -7,16 +7,21 @@ const sun_y = 62.0
 // At this depth below each line, which is halfway down its laundry, the beam is just what's lit.
 const laundry_depth = 60.0
 
+// Where a straight line crosses the height `y`, given where it crosses the top and bottom laundry.
+fn crossing(top: Int, bottom: Int, y: F64) -> F64 {
+  x_of(top) + F64(bottom - top) * (y - laundry_depth - y_of(:top)) / (y_of(:bottom) - y_of(:top))
+}
+
 fn beam_middle(y: F64, tick: Int) -> F64 {
-  (top, bottom) = (x_of(sun.lit(:top, tick).middle()), x_of(sun.lit(:bottom, tick).middle()))
-  top + (bottom - top) * (y - laundry_depth - y_of(:top)) / (y_of(:bottom) - y_of(:top))
+  crossing(sun.lit(:top, tick).middle(), sun.lit(:bottom, tick).middle(), y)
 }
 
 fn beam_corners(tick: Int) -> Text {
-  lit = sun.lit(:top, tick)
-  half = F64(lit.right - lit.left) / 2.0
-  [(sun_y, -half), (sun_y, half), (layout.ground, half), (layout.ground, -half)]
-    .map(((y, side)) => "{(beam_middle(y, tick) + side).round()},{y}")
+  (top, bottom) = (sun.lit(:top, tick), sun.lit(:bottom, tick))
+  left = (top.left, bottom.left)
+  right = (top.right, bottom.right)
+  [(sun_y, left), (sun_y, right), (layout.ground, right), (layout.ground, left)]
+    .map(((y, edge)) => "{crossing(edge.0, edge.1, y).round()},{y}")
     .join(" ")
 }
 

@@ -12,7 +12,7 @@ fn exposures(garments: [Garment]) -> List<Exposure> {
 }
 
 test "a garment is in the sun if its middle is, on either strand" {
-  expect exposures([269, 270, 690, 691].map(position => hung(:shirt, :top, position)))
+  expect exposures([239, 240, 720, 721].map(position => hung(:shirt, :top, position)))
     == [:shade, :sun, :sun, :shade]
 }
 

@@ -1,11 +1,8 @@
 // How sun, shade, wind and the drips from above change the water in a garment.
-import ./garment { Garment, Hanging, Kind }
+import ./garment { Garment, Hanging, Kind, drip_level }
 import ./rope { Line }
 import ./sun
 import ./wind { Force }
-
-// A garment drips while it holds more water than this. Drips never soak another beyond it.
-const drip_level = 800
 
 // `drying` is the water that's lost in a tick.
 pub table Exposure | drying: Int | label: Str {
@@ -21,7 +18,7 @@ pub fn drips(garments: [Garment]) -> List<Drip> {
   var found = List<Drip>()
   for source, item in garments {
     hanging = item.hanging() else continue
-    if item.water <= drip_level { continue }
+    if not item.is_dripping() { continue }
     x = rope.covered(hanging.position, item.kind.width).middle()
     lands_on = Line.all.first_where(line => {
       hanging.line.is_above(line) and garments.any(other => covers(other, line, x))

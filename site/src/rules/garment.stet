@@ -3,14 +3,14 @@ import ./neighbor { Neighbor }
 import ./rope { Line, Position }
 
 // `soaked` is how much water a kind holds when it's handed over, and `sail` is how hard each step
-// of the wind's force pulls on it.
-pub table Kind | width: u8 | soaked: u16 | sail: u8 {
-  sock         | 30        | 480         | 3
-  shirt        | 76        | 800         | 6
-  dress        | 64        | 800         | 7
-  trousers     | 52        | 1100        | 5
-  towel        | 56        | 1400        | 4
-  sheet        | 116       | 1200        | 10
+// of the wind's force pulls on it. The first three kinds are never wet enough to drip.
+pub table Kind | width: u8 | soaked: u16 | sail: u8 | weight: u8 | dripping_weight: u8 {
+  sock         | 30        | 480         | 3        | 1          | 1
+  shirt        | 76        | 800         | 6        | 2          | 2
+  dress        | 64        | 800         | 7        | 2          | 2
+  trousers     | 52        | 1100        | 5        | 2          | 3
+  towel        | 56        | 1400        | 4        | 2          | 4
+  sheet        | 116       | 1200        | 10       | 3          | 5
 }
 
 pub const most_pins = 4
@@ -18,6 +18,9 @@ pub type Pins = Int where 0 <= it <= most_pins
 
 // A little water goes unnoticed, so a dry shirt survives being reeled past a drip.
 pub const dry_enough = 24
+
+// A garment drips while it holds more water than this. Drips never soak another beyond it.
+pub const drip_level = 800
 
 pub data Hanging { line: Line, position: Position, pins: Pins }
 
@@ -31,7 +34,17 @@ pub type Place =
 pub data Garment { kind: Kind, owner: Neighbor, water: Int, place: Place }
 
 pub fn Garment.is_dry(self) -> Bool { @water <= dry_enough }
+pub fn Garment.is_dripping(self) -> Bool { @water > drip_level }
 pub fn Garment.is_lost(self) -> Bool { @place is :flown(_, _) }
+
+pub fn Garment.weight(self) -> Int {
+  if @is_dripping() { @kind.dripping_weight } else { @kind.weight }
+}
+
+// What it adds to a line's load, whichever strand it's on.
+pub fn Garment.weight_on(self, line: Line) -> Int {
+  if @place is :hung(hanging) and hanging.line == line { @weight() } else { 0 }
+}
 
 // This rounds up, so that only a dry garment is ever shown as 0% damp.
 pub fn Garment.percent_damp(self) -> Int {

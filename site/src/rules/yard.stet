@@ -57,6 +57,8 @@ pub fn Yard.reel(edit self, line: Line, distance: Int) {
   @garments = @garments.map(it => it.reeled(line, distance))
 }
 
+pub fn Yard.load(self, line: Line) -> Int { @garments.sum(it => it.weight_on(line)) }
+
 pub fn Yard.has_room(self, kind: Kind, line: Line, position: Position) -> Bool {
   not @garments.any(it => it.blocks(kind, line, position))
 }
@@ -242,6 +244,10 @@ pub fn Yard.advance(edit self) {
         was.water
       }
   }
+
+  // Time makes nothing heavier, even under a drip, so no line's load grows by itself.
+  claim every id, was in old @garments { @garments[id].weight() <= was.weight() }
+  claim every line: Line { @load(line) <= (old self).load(line) }
 
   falling = drying.drips(@garments)
   @garments = @garments.map(it => @after_tick(it, falling))

@@ -135,3 +135,30 @@ test "a garment dries on the line, and not indoors or in its basket" {
   pass(edit yard, 100)
   expect yard.garments.map(it => it.water) == [600, 700, 800, 800]
 }
+
+fn loads(yard: Yard) -> List<Int> { Line.all.map(line => yard.load(line)) }
+
+test "a line's load counts both its strands, and no pins" {
+  var yard = yard_with([:towel, :shirt, :sock, :sheet])
+  yard.hang(0, :top)
+  yard.reel(:top, 500)
+  yard.hang(1, :top)
+  yard.add_pin(1)
+  yard.hang(2, :bottom)
+  expect loads(yard) == [6, 0, 1]
+}
+
+test "a load falls as soon as a garment is taken in, blows away or stops dripping" {
+  var yard = yard_with([:sheet, :sheet, :sheet], gusts: [Gust { arrives: 500, middle: :gust }])
+  for id, line in Line.all { yard.hang(id, line) }
+  yard.take_in(0)
+  expect loads(yard) == [0, 5, 5]
+  pass(edit yard, 399)
+  expect loads(yard) == [0, 5, 5]
+  yard.advance()
+  expect loads(yard) == [0, 3, 5]
+  pass(edit yard, 142)
+  expect loads(yard) == [0, 3, 5]
+  yard.advance()
+  expect loads(yard) == [0, 0, 5]
+}

@@ -86,7 +86,7 @@ main.light { background: none; color: var(--ink); outline: none; }
 /* A phone's sky is too small for notices. They go below the bottom line, the newest on top. */
 @media (max-height: 520px), (max-width: 700px), (max-width: 1000px) and (min-height: 900px) {
   .toasts { --toasts-inset: auto auto 2px 50%; display: grid; width: min(100vw - 12px, 400px); padding: 0; overflow: visible; }
-  .toast { grid-area: 1 / 1; gap: 2px; min-height: 0; margin: 0; padding: 2px 2px 2px 10px; font-size: 0.78rem; line-height: 1.15; }
+  .toast { grid-area: 1 / 1; gap: 2px; min-height: 30px; margin: 0; padding: 0 2px 0 10px; font-size: 0.78rem; line-height: 1.1; }
   .toast:first-child { z-index: 1; }
   .toast button { width: 24px; height: 24px; min-height: 0; margin: 0; }
 }

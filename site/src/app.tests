@@ -25,8 +25,10 @@ test "a small sideways phone shows all that two tagged sheets call for, and a no
   set_time_limit(2m)
   tab = start(weekday: "wednesday")
   tab.resize(667, 375)
-  choose(tab, [0, 1])
-  wait(18200ms)
+  choose(tab, [0])
+  tab.click("Middle")
+  choose(tab, [1])
+  wait(17400ms)
   expect clock(tab) == "9:03"
   expect tab.is_visible("Mr. Lindqvist has a basket for you.")
   for (selector, count) in [
@@ -51,7 +53,7 @@ fn busy_moment(weekday: Str) -> BrowserTab {
     choose(tab, [3])
   } else {
     wait(94s)
-    choose(tab, [4, 12, 6, 13, 13, 16])
+    choose(tab, [4, 6, 13, 13, 18])
   }
 
   expect tab.count(css(".toast")) == if weekday == "monday" { 1 } else { 3 }
@@ -80,8 +82,15 @@ test "on a sideways phone, the longest clock and forecast don't move the pin but
   tab.resize(667, 375)
   buttons = tab.bounding_box(css(".touches"))
   wait(68s)
-  choose(tab, [5, 10, 0, 1, 4, 8, 9])
-  wait(3200ms)
+  for (line, ids) in [("Top", [5, 10, 2, 3, 6]), ("Middle", [0, 7]), ("Bottom", [1])] {
+    tab.click(line)
+    for id in ids {
+      tab.click(css("#garment-{id}"))
+      tab.press("a")
+    }
+  }
+
+  wait(4s)
   expect tab.texts(css(".forecast header")) == ["Here it comes! 13 pins short"]
   expect tab.bounding_box(css(".touches")) == buttons
   expect not tab.overflows_horizontally(css(".masthead, .masthead p, .forecast header"))
@@ -107,7 +116,7 @@ test "on a phone, the newest notice is the one on top" {
   set_time_limit(2m)
   tab = busy_moment("friday")
   tab.resize(667, 375)
-  tab.point_at(css(".toast", showing: "The towel needs 2 pins"), 100.0, 12.0)
+  tab.point_at(css(".toast", showing: "The trousers weigh 3"), 100.0, 12.0)
 }
 
 test "a small laptop shows all of Friday's baskets" {

@@ -8,7 +8,7 @@ import ./rules/rope { Line }
 import ./rules/score { Score }
 import ./rules/showcase
 import ./rules/week { Weekday }
-import ./rules/yard { TooFewPins }
+import ./rules/yard { TooFewPins, TooHeavy }
 import ./saved
 
 // A garment that you choose is reeled this far in a second.
@@ -43,6 +43,9 @@ pub live can_work = @phase is :morning | :working and not @today.is_over()
 tested claim if @phase != :morning and @today.is_over() {
   saved.stars(@weekday) >= Score.of(@today).stars()
 }
+
+// The morning's stronger lines never get into a washday.
+tested claim @phase == :morning or Line.all.all(line => @today.yard.load(line) <= 7)
 
 pub fn exposure(item: Garment, hanging: Hanging) -> Exposure {
   drying.exposure(item.kind, hanging, @drips, @today.yard.tick)
@@ -88,6 +91,10 @@ pub fn explain(refusal: Refusal) { toasts.show(reason(refusal), duration: 3s) }
 
 fn reason(refusal: Refusal) -> Text {
   match refusal {
+    :too_heavy(TooHeavy { line, kind, weight, spare }) => {
+      weighs = if kind == :trousers { "weigh" } else { "weighs" }
+      "The {kind.name} {weighs} {weight}, and the {line.name} line can take {if spare == 0 { "no" } else { "{spare}" }} more."
+    }
     :no_room(line, kind) => "The {line.name} line has no room for the {kind.name}."
     :too_few_pins(TooFewPins { kind, needed, spare }) => {
       needs = if kind == :trousers { "need" } else { "needs" }

@@ -18,23 +18,12 @@ test "a basket comes when its card says, and is overdue a minute after it's due"
   expect tab.texts(css(".overdue p")) == ["Was due 12:00"]
 }
 
-test "a garment that won't fit stays in its basket, and the page says why" {
-  set_time_limit(3m)
-  tab = start(weekday: "wednesday")
-  wait_until(tab, "13:00")
-
-  // The first three baskets take up 900 of the loop's 960.
-  choose(tab, List.filled_by(14, id => id))
-  expect tab.is_visible("The top line has no room for the sheet.") and tab.count(css(".hung")) == 13
-  tab.click("Middle")
-  choose(tab, [13])
-  expect tab.count(css("#line-middle .hung")) == 1
-}
-
 test "every percentage says that it's dryness, and fits its own button on any screen" {
   set_time_limit(2m)
   tab = start(weekday: "wednesday")
-  choose(tab, [0, 1, 2, 3])
+  choose(tab, [0, 2, 3])
+  tab.click("Middle")
+  choose(tab, [1])
   wait(15s)
   figures = tab.screen().split('%').list()
   expect figures[1..].all(after => after.starts_with(" dry"))

@@ -1,17 +1,18 @@
 import test_tabs { css, wait }
-import ../playing { choose, start }
+import ../playing { start }
 
-// The pins run out before the socks, so Wednesday's squall at 14:15 takes everything.
+// Nothing is pinned, so Wednesday's first three gusts take everything between them.
 test "on the telephone wire, no sheet hides what's beside it" with test_tabs {
   set_time_limit(2m)
   tab = start(weekday: "wednesday")
-  wait(100s)
-  for (line, ids) in [("Top", [0, 1, 4, 8, 5]), ("Middle", [9, 13, 14, 10, 15])] {
-    tab.click(line)
-    choose(tab, ids)
+  for pause in [20s, 40s, 40s] {
+    wait(pause)
+    for line in ["Top", "Middle", "Bottom"] {
+      tab.click(line)
+      for key in ["w", "a", "w", "a", "w", "a"] { tab.press(key) }
+    }
   }
 
-  choose(tab, [2, 3, 6, 7, 11, 12, 16, 17])
   wait(25s)
   on_wire = tab.bounding_boxes(css(".perch-wire .hem"))
   expect on_wire.size == 11 and tab.count(css(".perch-wire .cut-sheet")) > 0

@@ -5,12 +5,12 @@ import ./neighbor { Neighbor }
 import ./rope { Line }
 import ./sun
 import ./wind { Gusts }
-import ./yard { TooFewPins, Yard, at_window }
+import ./yard { Strength, TooFewPins, TooHeavy, Yard, at_window, washday_strength }
 
-pub data Plan { pins: Size, baskets: Baskets, gusts: Gusts }
+pub data Plan { pins: Size, baskets: Baskets, gusts: Gusts, strength: Strength = washday_strength }
 
 // Why a garment that you chose stays in its basket.
-pub type Refusal = no_room(line: Line, kind: Kind) | too_few_pins(TooFewPins)
+pub type Refusal = too_heavy(TooHeavy) | no_room(line: Line, kind: Kind) | too_few_pins(TooFewPins)
 
 type Purpose = hang | take_in | look
 
@@ -34,15 +34,20 @@ pub type Day {
   }
   // An errand goes the short way round, so it can always be finished in one pull.
   claim if @errand is some(errand) { -rope.span <= errand.distance <= rope.span }
+  // A line that could bear a garment when you clicked it still can when it has made room.
+  claim if @errand is some(errand) and errand.purpose == :hang {
+    0 <= errand.id < @yard.garments.size and @yard.can_bear(@yard.garments[errand.id], errand.line)
+  }
 
 pub fn Day.new(plan: Plan) -> Day {
   claim result.baskets == plan.baskets and result.yard.gusts == plan.gusts
+  claim result.yard.strength == plan.strength
   claim result.yard.spare_pins == plan.pins and result.yard.tick == 0
   claim every item in result.yard.garments {
     item.water == item.kind.soaked and item.place is :indoors(_) | :basket
   }
 
-  var laundry = Yard(plan.pins, gusts: plan.gusts)
+  var laundry = Yard(plan.pins, gusts: plan.gusts, strength: plan.strength)
   for load in plan.baskets {
     for kind in load.kinds { laundry.add(kind, load.owner, load.arrives) }
   }
@@ -62,6 +67,7 @@ pub fn Day.is_over(self) -> Bool {
 pub fn Day.advance(edit self) {
   spec before = old @yard
   claim identical(self, Day { ..old self, yard: @yard }) and @yard.gusts == before.gusts
+  claim @yard.strength == before.strength
   claim if (old self).is_over() { identical(@yard, before) } else { @yard.tick == before.tick + 1 }
   claim @yard.garments.size == before.garments.size and @yard.spare_pins == before.spare_pins
 
@@ -118,10 +124,24 @@ pub fn Day.choose(edit self, id: Int) {
   // A click that's refused leaves the day just as the last order would have.
   claim if fails { identical(self, (old self).after_errand()) }
 
+  // It's refused for its weight just when it would overload your line, counting the last order and
+  // whatever else is wrong.
+  spec found = (old self).after_errand().yard
+  spec chosen = found.garments[id]
+  spec spare = found.strength - found.load(old @line)
+  claim if chosen.place == :basket and chosen.weight() > spare {
+    fails Refusal.too_heavy(excess)
+      and (excess.line, excess.kind) == (@line, chosen.kind)
+      and (excess.weight, excess.spare) == (chosen.weight(), spare)
+  } else {
+    never fails Refusal.too_heavy(_)
+  }
+
   @finish_errand()
   item = @yard.garments[id]
   match item.place {
     :basket => {
+      if @yard.overload(item, @line) is some(excess) { fail Refusal.too_heavy(excess) }
       if @yard.shortage(item.kind, @line) is some(shortage) { fail Refusal.too_few_pins(shortage) }
       distance = @way_to_room(item.kind) else fail Refusal.no_room(@line, item.kind)
       @errand = Errand { line: @line, distance, id, purpose: :hang }
@@ -136,7 +156,8 @@ pub fn Day.choose(edit self, id: Int) {
   }
 }
 
-// Hangs the first garment that's waiting in this owner's basket, or with none, in anyone's.
+// Hangs the first garment that your line can bear from this owner's basket, or with none, from
+// anyone's. If the line can bear none of them, the first is refused.
 pub fn Day.hang_next(edit self, owner: Neighbor?) {
   claim is_handiwork(old self, self, none)
   claim every line: Line { turned(old self, self, line) == to_go(old self, line) }
@@ -146,9 +167,26 @@ pub fn Day.hang_next(edit self, owner: Neighbor?) {
 
   claim if fails { identical(self, (old self).after_errand()) }
 
+  // It passes over just what's too heavy, and complains of weight only if everything is.
+  spec found = (old self).after_errand().yard
+  claim if @errand is some(errand) {
+    is_offered(found.garments[errand.id], owner) and every item in found.garments[..errand.id] {
+      not (is_offered(item, owner) and found.can_bear(item, @line))
+    }
+  }
+
+  claim (fails Refusal.too_heavy(_))
+    == (found.garments.any(it => is_offered(it, owner))
+      and not found.garments.any(it => is_offered(it, owner) and found.can_bear(it, @line)))
+
   @finish_errand()
-  next = @yard.garments.find_where(it => it.place == :basket and it.owner == (owner else it.owner))
-  if next is some(id) { @choose(id) }
+  first = @yard.garments.find_where(it => is_offered(it, owner)) else return
+  bearable = @yard.garments.find_where(it => is_offered(it, owner) and @yard.can_bear(it, @line))
+  @choose(bearable else first)
+}
+
+fn is_offered(item: Garment, owner: Neighbor?) -> Bool {
+  item.place == :basket and item.owner == (owner else item.owner)
 }
 
 // The least reeling that brings a wide enough gap to your window.
@@ -299,6 +337,7 @@ spec fn is_handiwork(before: Day, after: Day, touched: Int?) -> Bool {
   after.baskets == before.baskets
     and after.yard.tick == before.yard.tick
     and after.yard.gusts == before.yard.gusts
+    and after.yard.strength == before.yard.strength
     and after.yard.pin_count == before.yard.pin_count
     and after.yard.garments.size == before.yard.garments.size
     and yard.leaves_none_short(before.yard, after.yard)

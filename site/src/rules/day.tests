@@ -1,6 +1,7 @@
-fn day_with(kinds: [Kind]) -> Day {
+fn day_with(kinds: [Kind], strength: Strength = 7) -> Day {
   Day(Plan {
     pins: 5,
+    strength,
     gusts: [],
     baskets: [Basket { owner: :pia, arrives: 0, wanted_by: 900, kinds }],
   })
@@ -25,8 +26,9 @@ test "garments that are chosen one after another hang side by side" {
   expect positions(day) == [143, 90, 60] and day.at_hand() == 2
 }
 
+// Only the morning's lines are strong enough to run out of room.
 test "a full line leaves a garment in its basket" {
-  var day = day_with(List.filled(9, Kind.sheet) + [Kind.sock])
+  var day = day_with(List.filled(9, Kind.sheet) + [Kind.sock], strength: 100)
   for id in 0..8 { day.choose(id) }
   expect day.choose(8) fails Refusal.no_room(:top, :sheet)
   day.choose(9)
@@ -179,6 +181,44 @@ test "in a gust a pin too many comes off, and asking for another doesn't even hu
   expect day.yard.spare_pins == 3
 }
 
+test "a click counts the weight of the last, and reels nothing if it's refused" {
+  var day = day_with([:sock, :sheet, :trousers, :sock, :sock])
+  for id in [0, 1] { day.choose(id) }
+  expect day.choose(2) fails Refusal.too_heavy(TooHeavy {
+    line: :top,
+    kind: :trousers,
+    weight: 3,
+    spare: 1,
+  })
+
+  day.finish_errand()
+  expect positions(day) == [133, 60] and day.yard.spare_pins == 3
+  day.choose(3)
+  expect day.choose(4) fails Refusal.too_heavy(TooHeavy { weight: 1, spare: 0, .. })
+}
+
+test "a garment that's too heavy and short of pins is refused for its weight" {
+  var day = gusty_day([:sheet, :sheet], 3)
+  pass(edit day, 10)
+  day.choose(0)
+  expect day.choose(1) fails Refusal.too_heavy(_)
+}
+
+test "the next garment is the first that the line can bear, even if it's short of pins" {
+  var day = gusty_day([:sheet, :towel, :shirt, :sock], 3)
+  pass(edit day, 10)
+  day.hang_next(:pia)
+  expect day.hang_next(:pia) fails Refusal.too_few_pins(TooFewPins { kind: :shirt, .. })
+}
+
+test "if the line can bear nothing, the first garment that's waiting is refused" {
+  var day = day_with([:sheet, :towel, :shirt, :sock])
+  for _ in 0..2 { day.hang_next(none) }
+  expect day.hang_next(none) fails Refusal.too_heavy(TooHeavy { kind: :towel, spare: 0, .. })
+  day.hang_next(:rao)
+  expect positions(day).size == 2
+}
+
 test "the day ends when the last basket is done" {
   var day = day_with([:sock, :sock])
   choose_all(edit day)
@@ -214,10 +254,46 @@ test "whatever was interrupted before, a chosen garment ends up at hand or folde
   orders: List<Order>,
   id: Id,
 ) {
-  var day = day_with(Kind.all)
+  var day = day_with(Kind.all, strength: 100)
   for order in orders { obey(edit day, order) }
   day.choose(id)
   day.finish_errand()
   item = day.yard.garments[id]
   expect if item.is_dry() { item.place is :folded(_) } else { day.at_hand() == id }
+}
+
+// This is the ticket's table, written out again.
+fn plain_weight(item: Garment) -> Int {
+  match item.kind {
+    :sock => 1
+    :shirt | :dress => 2
+    :trousers => if item.water > 800 { 3 } else { 2 }
+    :towel => if item.water > 800 { 4 } else { 2 }
+    :sheet => if item.water > 800 { 5 } else { 3 }
+  }
+}
+
+fn plain_load(day: Day, line: Line) -> Int {
+  day.yard.garments.filter(it => it.hanging()?.line == line).sum(plain_weight)
+}
+
+test "in still air, a click is refused just if it would take its line past 7, and nothing falls" (
+  orders: List<Order>,
+) {
+  var day = day_with(Kind.all)
+  for order in orders {
+    found = day.after_errand()
+    is_too_heavy = order is :choose(id)
+      and found.yard.garments[id].place == :basket
+      and plain_load(found, day.line) + plain_weight(found.yard.garments[id]) > 7
+    if is_too_heavy {
+      expect obey(edit day, order) fails Refusal.too_heavy(_)
+      expect day == found
+    } else {
+      obey(edit day, order)
+    }
+
+    expect Line.all.all(line => day.yard.load(line) == plain_load(day, line) <= 7)
+    expect not day.yard.garments.any(it => it.is_lost())
+  }
 }

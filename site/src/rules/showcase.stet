@@ -1,4 +1,5 @@
 // The courtyard that's shown before a day begins, with full lines that can be played with.
+// They are strong enough for the whole wash.
 import ./basket { Basket }
 import ./day { Day, Plan }
 import ./rope { Line }
@@ -8,7 +9,7 @@ import ./week { Weekday }
 pub fn full_lines() -> Day {
   baskets =
     Weekday.friday.plan().baskets.map(it => Basket { ..it, arrives: 0, wanted_by: sun.sunset })
-  var shown = Day(Plan { pins: 50, baskets, gusts: [] })
+  var shown = Day(Plan { pins: 50, baskets, gusts: [], strength: 100 })
   for _ in 0..sun.at(9, 0) { shown.advance() }
 
   // This stride deals each neighbor's laundry round all three lines.

@@ -1,7 +1,7 @@
 import ./wind { Gust }
 
 test "the first to fly gets the first perch, and the wire takes what's left over" {
-  var laundry = Yard(0, gusts: [Gust { arrives: 1, top: :breeze }])
+  var laundry = Yard(0, gusts: [Gust { arrives: 1, top: :breeze }], strength: 9)
   for id in 0..9 {
     laundry.add(:sock, :juno, 0)
     laundry.hang(id, :top)

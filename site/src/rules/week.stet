@@ -16,6 +16,8 @@ pub table Weekday | title: Str  | outlook: Str {
 pub fn Weekday.next(self) -> Weekday? { Weekday.all.get(Int(self) + 1) }
 
 pub fn Weekday.plan(self) -> Plan {
+  claim result.strength == 7
+
   match self {
     :monday => monday
     :tuesday => tuesday

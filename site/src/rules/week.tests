@@ -4,6 +4,9 @@ import ./garment { Garment }
 import ./rope { Line }
 import ./score { Score }
 
+// The player makes one move every second and a half, as a practiced person could.
+const ticks_a_move = 15
+
 fn ids_where(today: Day, wanted: fn(Garment) -> Bool) -> List<Int> {
   List.filled_by(today.yard.garments.size, id => id).filter(id => wanted(today.yard.garments[id]))
 }
@@ -33,70 +36,83 @@ fn secure(edit today: Day, at_risk: [Int]) {
   }
 }
 
-// Hangs a garment on the emptiest line where there are pins enough for it, if there's such a line.
-fn try_to_hang(edit today: Day, id: Int) -> Bool {
-  yard = copy today.yard
-  safe = Line.all.filter(line => {
-    wind.pins_needed(yard.garments[id].kind, yard.forecast(line)) <= yard.spare_pins
-  })
+// Whether the bag has the pins for the forecast wind, and there's time to put them on.
+fn can_pin(today: Day, item: Garment, line: Line) -> Bool {
+  gust = today.yard.gust() else return true
+  needed = wind.pins_needed(item.kind, gust.force_on(line))
+  needed <= today.yard.spare_pins
+    and not (0 < gust.arrives - today.yard.tick < (needed - 1) * ticks_a_move)
+}
 
-  best =
-    safe.min_by(line => yard.garments.count(it => it.hanging()?.line == line)) else return false
+// Hangs a garment on the emptiest line that has the strength and the pins for it, if there's one.
+fn try_to_hang(edit today: Day, id: Int, lines: [Line]) -> Bool {
+  item = copy today.yard.garments[id]
+  safe = lines.filter(line => today.yard.can_bear(item, line) and can_pin(today, item, line))
+  best = safe.min_by(line => today.yard.load(line)) else return false
   today.go_to(best)
   today.choose(id)
   true
 }
 
+// How fast the wash would dry, now and a few moves on. Sun is wasted on what's nearly dry.
 fn drying_rate(garments: [Garment], tick: Int) -> Int {
   falling = drying.drips(garments)
-  garments
-    .filter_map(it => drying.exposure(it.kind, try it.hanging(), falling, tick))
-    .sum(it => it.drying)
+  garments.sum(item => {
+    hanging = item.hanging() else return 0
+    rate = [tick, tick + 60].sum(it => drying.exposure(item.kind, hanging, falling, it).drying)
+    rate * (item.water + 400)
+  })
 }
 
-fn chase_the_sun(edit today: Day) {
-  pulls = Line.all.flat_map(line => List.filled_by(16, step => (line, step * 60)))
+fn chase_the_sun(edit today: Day, lines: [Line]) {
+  out = today.yard.garments.filter(it => it.place is :hung(_))
+  pulls = lines.flat_map(line => List.filled_by(32, step => (line, step * 30)))
   (line, distance) = pulls.max_by(((pulled, by_how_much)) => {
-    drying_rate(today.yard.garments.map(it => it.reeled(pulled, by_how_much)), today.yard.tick)
+    drying_rate(out.map(it => it.reeled(pulled, by_how_much)), today.yard.tick)
   }) else return
 
   today.go_to(line)
   today.pull(distance)
 }
 
-fn make_move(edit today: Day, minds_wind: Bool) {
-  at_risk = ids_where(today, it => today.yard.missing_pins(it) > 0)
-  if minds_wind and not at_risk.is_empty() { return secure(edit today, at_risk) }
-
+fn make_move(edit today: Day, lines: [Line], minds_wind: Bool) {
+  at_risk = ids_where(today, it => minds_wind and today.yard.missing_pins(it) > 0)
   dry = ids_where(today, it => it.is_dry() and it.place is :hung(_))
+
+  // Taking in what's dry is one move, where pinning it would be two or more.
+  if dry.first_where(id => at_risk.has(id)) is some(id) { return today.choose(id) }
+  if not at_risk.is_empty() { return secure(edit today, at_risk) }
   if dry.first() is some(id) { return today.choose(id) }
 
-  is_gust_close = today.yard.gust() is some(gust) and gust.arrives - today.yard.tick < 20
   for id in ids_where(today, it => it.place == :basket) {
-    if not is_gust_close and try_to_hang(edit today, id) { return }
+    if try_to_hang(edit today, id, lines) { return }
   }
 
-  chase_the_sun(edit today)
+  chase_the_sun(edit today, lines)
 }
 
-// This player makes one move every second and a half, as a practiced person could.
-fn play(weekday: Weekday, minds_wind: Bool, ticks_a_move: Int = 15) -> Day {
+fn play(weekday: Weekday, lines: [Line] = Line.all, minds_wind: Bool = true) -> Score {
   var today = Day(weekday.plan())
   while not today.is_over() {
-    make_move(edit today, minds_wind)
+    make_move(edit today, lines, minds_wind)
     today.finish_errand()
     for _ in 0..ticks_a_move { today.advance() }
   }
 
-  today
+  Score.of(today)
 }
 
 test "a careful player can earn three stars on every day" {
-  for weekday in Weekday.all { expect Score.of(play(weekday, true)).stars() == 3 }
+  for weekday in Weekday.all { expect play(weekday).stars() == 3 }
+}
+
+test "kept to any one line, the same player misses three stars on Tuesday, Wednesday and Friday" {
+  weekday = each(Weekday.tuesday, Weekday.wednesday, Weekday.friday)
+  for line in Line.all { expect play(weekday, lines: [line]).stars() < 3 }
 }
 
 test "a player who never moves a pin loses laundry on every day" {
-  for weekday in Weekday.all { expect Score.of(play(weekday, false)).lost_garments > 0 }
+  for weekday in Weekday.all { expect play(weekday, minds_wind: false).lost_garments > 0 }
 }
 
 test "each basket's own garments are just those that its plan lists" {

@@ -9,6 +9,13 @@ import ./wind { Force, Gust, Gusts }
 pub const at_window: Position = 60
 pub const reach = 45
 
+// The weight that a line bears. Only the morning's picture has stronger lines than a washday's.
+pub const washday_strength = 7
+pub type Strength = Int where it >= washday_strength
+
+// Why a line can't bear a garment. `spare` is how much more it can take.
+pub data TooHeavy { line: Line, kind: Kind, weight: Int, spare: Int }
+
 // Why a garment can't be hung in a gust.
 pub data TooFewPins { kind: Kind, needed: Int, spare: Int }
 
@@ -17,8 +24,11 @@ pub type Yard {
   pub readonly pin_count: Size,
   pub readonly spare_pins: Int,
   pub readonly gusts: Gusts,
+  pub readonly strength: Strength,
   pub readonly tick: Int = 0,
 }
+  // No line carries more than it can bear.
+  claim every line: Line { @garments.sum(it => it.weight_on(line)) <= @strength }
   // Every pin is in the bag or on a garment, and the bag is never overdrawn.
   claim @spare_pins >= 0 and @spare_pins + @garments.sum(it => it.pins()) == @pin_count
   // No two garments share a stretch of rope, so there's no doubt about their order.
@@ -34,8 +44,8 @@ pub type Yard {
     }
   }
 
-pub fn Yard.new(pin_count: Size, gusts: Gusts = []) -> Yard {
-  Yard { garments: [], pin_count, spare_pins: pin_count, gusts }
+pub fn Yard.new(pin_count: Size, gusts: Gusts = [], strength: Strength = washday_strength) -> Yard {
+  Yard { garments: [], pin_count, spare_pins: pin_count, gusts, strength }
 }
 
 // Adds a soaking garment, which its owner will hand over at the tick `arrives`.
@@ -52,12 +62,23 @@ pub fn Yard.add(edit self, kind: Kind, owner: Neighbor, arrives: Int) {
 // Pulls a line round its pulleys. A positive distance sends the front strand away from you.
 pub fn Yard.reel(edit self, line: Line, distance: Int) {
   claim @garments == (old @garments).map(it => it.reeled(line, distance))
+  claim every other: Line { @load(other) == (old self).load(other) }
   claim identical(self, Yard { ..old self, garments: @garments })
 
   @garments = @garments.map(it => it.reeled(line, distance))
 }
 
 pub fn Yard.load(self, line: Line) -> Int { @garments.sum(it => it.weight_on(line)) }
+
+// Whether a line could take a garment on top of its load.
+pub fn Yard.can_bear(self, item: Garment, line: Line) -> Bool {
+  @load(line) + item.weight() <= @strength
+}
+
+pub fn Yard.overload(self, item: Garment, line: Line) -> TooHeavy? {
+  if @can_bear(item, line) { return none }
+  TooHeavy { line, kind: item.kind, weight: item.weight(), spare: @strength - @load(line) }
+}
 
 pub fn Yard.has_room(self, kind: Kind, line: Line, position: Position) -> Bool {
   not @garments.any(it => it.blocks(kind, line, position))
@@ -83,12 +104,14 @@ pub fn Yard.shortage(self, kind: Kind, line: Line) -> TooFewPins? {
 }
 
 // Hangs a garment from its basket at a line's window, with the pins that a gust on the lines calls
-// for, or else with one if there's one to spare. It does nothing without the room or the pins.
+// for, or else with one if there's one to spare. It does nothing without the room or the pins,
+// or if the line can't bear it.
 pub fn Yard.hang(edit self, id: Int, line: Line) {
   spec was = old @garments[id]
   spec needed = (old self).least_pins(was.kind, line)
   spec can_hang = was.place == :basket
     and (old self).has_room(was.kind, line, at_window)
+    and (old self).load(line) + was.weight() <= old @strength
     and needed <= old @spare_pins
   spec first_pins = if needed > 0 { needed } else if old @spare_pins > 0 { 1 } else { 0 }
   claim changes_only(old self, self, id)
@@ -100,7 +123,7 @@ pub fn Yard.hang(edit self, id: Int, line: Line) {
   }
 
   kind = @garments[id].kind
-  if @garments[id].place != :basket { return }
+  if @garments[id].place != :basket or not @can_bear(@garments[id], line) { return }
   if not @has_room(kind, line, at_window) or @shortage(kind, line) is not none { return }
   pins = max(@least_pins(kind, line), min(@spare_pins, 1))
   @garments[id].place = :hung(Hanging { line, position: at_window, pins })

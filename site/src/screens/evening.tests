@@ -4,7 +4,7 @@ import ../playing { choose, start, wait_until }
 with test_tabs
 
 // This plays Monday as far as Nonna Pia's basket. Mrs. Okafor's goes back at 9:30, and
-// Mr. Lindqvist's is left on the bottom line, where one pin is enough for anything.
+// Mr. Lindqvist's is left on the lower lines, where one pin is enough for it.
 fn dry_the_morning_wash(tab: BrowserTab) {
   choose(tab, [0, 1, 2])
   for _ in 0..10 { tab.press("right") }
@@ -17,8 +17,10 @@ fn dry_the_morning_wash(tab: BrowserTab) {
 
   wait_until(tab, "10:00")
   tab.click("Bottom")
-  choose(tab, [3, 4, 5, 6])
+  choose(tab, [3, 4, 5])
   for _ in 0..7 { tab.press("right") }
+  tab.click("Middle")
+  choose(tab, [6])
   wait_until(tab, "12:00")
 }
 
@@ -27,11 +29,12 @@ test "the evening tells of a basket on time, a late one, and one that blew away"
   tab = start()
   dry_the_morning_wash(tab)
 
-  // One pin holds a sock on the top line at 13:30, but not a sheet or a dress.
+  // One pin holds a sock in the gust at 13:30, but not a sheet or a dress.
+  choose(tab, [9, 10])
   tab.click("Top")
-  choose(tab, [7, 8, 9, 10])
+  choose(tab, [7, 8])
   wait_until(tab, "14:50")
-  choose(tab, [9, 10, 3, 4, 5])
+  choose(tab, [3, 4, 5, 10, 9])
   wait_until(tab, "15:01")
   tab.click("Take in")
   expect tab.texts(css(".basket p")) == ["Returned", "Returned late", "Incomplete"]

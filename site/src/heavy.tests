@@ -15,6 +15,8 @@ test "of two sheets that are clicked at once, the second has to go on another li
   expect tab.count(css(".hung")) == 1 and drawn_x(tab, 0) == 220 and tab.is_visible("9 spare pins")
   choose(tab, [2, 3])
   expect tab.count(css("#line-top .hung")) == 3
+  expect tab.texts(css(".hint"))
+    == ["The red line can’t bear anything that’s waiting. Try another line."]
   tab.click("Middle")
   choose(tab, [1])
   expect tab.count(css("#line-middle #hung-1")) == 1

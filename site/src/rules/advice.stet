@@ -16,6 +16,7 @@ pub table Advice | words: Str {
   take_in        | "A green check means dry. Click the garment to take it in and free its pins."
   hang           | "Click a wet garment in a basket, and it’s hung on the red line."
   hold_off       | "The red line is too windy for some of the wash. Try another, or wait."
+  change_line    | "The red line can’t bear anything that’s waiting. Try another line."
   dodge          | "Something is being dripped on. Drag its line, or the one above it."
   find_sun       | "Drag a line sideways to carry its laundry into the sun."
   watch          | "It’s drying. The sun is creeping toward you, so keep up with it."
@@ -29,16 +30,29 @@ pub fn Advice.is_urgent(self) -> Bool {
 pub fn Advice.of(today: Day) -> Advice {
   spec found = today.after_errand()
   spec waiting = found.yard.garments.filter(it => it.place == :basket)
+  spec bearable = waiting.filter(it => found.yard.can_bear(it, found.line))
 
-  // You're told to hang only if you could keep whichever garment you chose.
+  // You're told to hang only if the line can bear something, and you could keep whichever of those
+  // garments you chose.
   claim result != :hang
-    or every item in waiting { could_be_kept(found.yard, item.kind, found.line) }
+    or (bearable.size > 0
+      and every item in bearable { could_be_kept(found.yard, item.kind, found.line) })
 
-  // The line is called too windy only if the bag has too few pins for something that's waiting.
-  claim result != :hold_off or any item in waiting {
+  // The line is called too windy only if the bag has too few pins for something that it can bear.
+  claim result != :hold_off or any item in bearable {
     wind.pull(item.kind, found.yard.forecast(found.line))
       > found.yard.spare_pins * wind.grip_per_pin
   }
+
+  // You're sent to another line only if this one can bear nothing, and that one can. You're left to
+  // the sun only if no line can, and never told that there's nothing to hang while something waits.
+  spec has_a_place = any item in waiting {
+    any line: Line { found.yard.can_bear(item, line) }
+  }
+
+  claim result != :change_line or (bearable.size == 0 and has_a_place)
+  claim if result is :find_sun | :watch { not has_a_place }
+  claim result != :rest or waiting.size == 0
 
   // You're hurried just when the wind could still take something. And while a tagged garment is
   // behind a gust, you're told nothing that would have you fetch it.
@@ -58,9 +72,14 @@ fn next_step(today: Day) -> Advice {
 
   lines = Line.all.map(line => exposures(laundry, line)).filter(it => not it.is_empty())
   if lines.any(it => it.has(:drip)) { return :dodge }
-  if laundry.garments.any(it => it.place == :basket) { return about_hanging(today) }
+  if can_take_more(laundry, today.line) { return about_hanging(today) }
+  if Line.all.any(line => can_take_more(laundry, line)) { return :change_line }
   if lines.any(it => not it.has(:sun)) { return :find_sun }
   if lines.is_empty() { :rest } else { :watch }
+}
+
+fn can_take_more(laundry: Yard, line: Line) -> Bool {
+  laundry.garments.any(it => it.place == :basket and laundry.can_bear(it, line))
 }
 
 // A garment that the gust has passed keeps its tag, but is safe for as long as it's left there.
@@ -92,7 +111,9 @@ fn about_hanging(today: Day) -> Advice {
   laundry = today.yard
   force = laundry.forecast(today.line)
   would_fly = laundry.garments.any(it => {
-    it.place == :basket and wind.pins_needed(it.kind, force) > laundry.spare_pins
+    it.place == :basket
+      and laundry.can_bear(it, today.line)
+      and wind.pins_needed(it.kind, force) > laundry.spare_pins
   })
 
   if would_fly { :hold_off } else { :hang }

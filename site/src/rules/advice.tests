@@ -55,3 +55,32 @@ test "a dry shirt that's flicked through a gust isn't sent for until the gust ha
 
   expect Advice.of(today) == :take_in
 }
+
+fn day_with(kinds: [Kind], pins: Size, gusts: [Gust] = []) -> Day {
+  Day(Plan { pins, baskets: [Basket { owner: :pia, arrives: 0, wanted_by: 900, kinds }], gusts })
+}
+
+test "a sheet that the line can't bear doesn't make it too windy for a sock" {
+  var today = day_with([:sheet, :sheet, :sock], 3, gusts: [Gust { arrives: 0, top: :gust }])
+  today.choose(0)
+  expect Advice.of(today) == :hang
+  today.choose(2)
+  expect Advice.of(today) == :change_line
+}
+
+test "when no line can bear what's waiting, the hint goes on to the sun and the drying" {
+  var today = day_with(List.filled(4, Kind.sheet), 3)
+  for id, line in Line.all {
+    today.go_to(line)
+    today.choose(id)
+    today.pull(150 * id)
+  }
+
+  expect Advice.of(today) == :find_sun
+  for (line, distance) in [(Line.top, 190), (Line.middle, 170), (Line.bottom, 100)] {
+    today.go_to(line)
+    today.pull(distance)
+  }
+
+  expect Advice.of(today) == :watch
+}

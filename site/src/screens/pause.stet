@@ -3,6 +3,7 @@ import widgets/dialog
 import widgets/shortcuts
 import ../game
 import ../keys
+import ../rules/yard { washday_strength }
 import ../saved { Pace }
 
 pub view Pause() {
@@ -18,7 +19,14 @@ pub view Pause() {
         <li>
           <b>"Hang"</b>" a wet garment by clicking it in its basket. It goes on the red line."
         </li>
-        <li><b>"Drag"</b>" a line to move its laundry into the sun, and out from under drips."</li>
+        <li>
+          <b>"Share"</b>
+          " the wash among the lines. Each bears a weight of {washday_strength}, and sheets, towels and trousers weigh more until they stop dripping."
+        </li>
+        <li>
+          <b>"Drag"</b>
+          " a line to move its laundry into the sun, and out from under drips. The sun dries four times as fast. Its patch is widest on the windy top line, and narrowest on the bottom one."
+        </li>
         <li><b>"Click"</b>" a garment to reel it to your window. If it’s dry, it comes in."</li>
         <li><b>"Pin"</b>" whatever has a red tag before the wind comes, or else take it in."</li>
         <li><b>"Return"</b>" every basket on time for three stars. The day ends at 18:00."</li>

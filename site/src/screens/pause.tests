@@ -95,6 +95,13 @@ test "the gentle pace takes thirty seconds over an hour" {
   expect clock(tab) == "9:00"
 }
 
+test "the help explains weight and the sun" {
+  tab = start()
+  tab.click("Pause and help")
+  expect tab.has_text(css(".help"), "Each bears a weight of 7")
+  expect tab.has_text(css(".help"), "widest on the windy top line")
+}
+
 test "starting over empties the lines and turns back the clock" {
   tab = start(weekday: "thursday")
   choose(tab, [0, 1])

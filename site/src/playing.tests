@@ -28,6 +28,8 @@ pub fn wait_until(tab: BrowserTab, time: Str) {
   panic("the clock never showed {time}")
 }
 
+pub fn loads(tab: BrowserTab) -> List<Text> { tab.texts(css(".load")) }
+
 // Clicks garments in their baskets' cards, and lets the reeling finish.
 pub fn choose(tab: BrowserTab, ids: [Int]) {
   for id in ids { tab.click(css("#garment-{id}")) }
@@ -67,4 +69,11 @@ pub fn laundry_space(tab: BrowserTab) -> BoundingBox {
   stage = tab.bounding_box(css(".stage"))
   unit = stage.height / 880.0
   BoundingBox { ..stage, y: stage.y + 105.0 * unit, height: 675.0 * unit }
+}
+
+// This measures a garment's parts, since its own box includes some shading that's clipped away.
+pub fn loads_are_clear(tab: BrowserTab) -> Bool {
+  plaques = tab.bounding_boxes(css(".load"))
+  parts = tab.bounding_boxes(css(".hung .hem, .halo, .dial, .warning"))
+  plaques.size == 3 and not parts.any(part => plaques.any(it => it.overlaps(part)))
 }

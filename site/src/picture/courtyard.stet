@@ -9,7 +9,7 @@ import ./gusts { Flight, Ripples }
 import ./laundry { Trickle }
 import ./layout
 import ./sunlight { Sunlight }
-import ./windows { NeighborsWindow, YourWindow }
+import ./windows { LoadPlaque, NeighborsWindow, YourWindow }
 
 pub view Courtyard() {
   <div class="stage">
@@ -38,6 +38,9 @@ pub view Courtyard() {
       }
       for id, item in game.today.yard.garments key id {
         if item.place is :flown(from, tick) { <Flight item={item} from={from} tick={tick}/> }
+      }
+      if game.phase != :morning {
+        for line in Line.all { <LoadPlaque line={line}/> }
       }
     </svg>
   </div>

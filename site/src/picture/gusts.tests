@@ -1,5 +1,5 @@
 import test_tabs { BrowserTab, css, wait }
-import ../playing { choose, is_within, laundry_space, start }
+import ../playing { choose, is_within, laundry_space, loads_are_clear, start }
 import ../rules/rope
 
 with test_tabs
@@ -39,7 +39,7 @@ test "all the way round any line, laundry and its tags are clear of labels and o
   space = laundry_space(tab)
   for _ in 0..rope.length / 24 {
     tab.press("right")
-    expect labels_are_clear(tab)
+    expect labels_are_clear(tab) and loads_are_clear(tab)
     expect tab.bounding_boxes(css(".hung")).all(it => is_within(it, space))
   }
 }

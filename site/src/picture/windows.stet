@@ -22,6 +22,25 @@ pub view YourWindow(line: Line) {
   </g>
 }
 
+// This goes above your window, since a gust blows laundry over the wall below it. A press on it
+// mustn't grab the line above, which is the nearer one.
+pub view LoadPlaque(line: Line) {
+  live load = game.today.yard.load(line)
+
+  <g
+    id="load-{line.name}"
+    class="load"
+    class.full={@load == game.today.yard.strength}
+    role="presentation"
+    transform="translate(74 {layout.y_of(line) - 62.0})"
+    on.pointerdown={event.stop_propagation()}
+    on.click={game.go_to(line)}
+  >
+    <rect x="-58" y="-22" width="116" height="44" rx="10"/>
+    <text y="12.5">"{@load} of {game.today.yard.strength}"</text>
+  </g>
+}
+
 pub view NeighborsWindow(owner: Neighbor) {
   live load = game.today.baskets.first_where(it => {
     it.owner == owner and it.status(game.today.yard) != :expected

@@ -1,5 +1,5 @@
 import test_tabs { css, role, wait }
-import ../playing { start, wait_until }
+import ../playing { loads_are_clear, start, wait_until }
 
 with test_tabs
 
@@ -27,4 +27,31 @@ test "a neighbor opens their shutters with a full basket, and hands over only th
   wait(1s)
   expect tab.count(css("#window-lindqvist .hamper rect")) == 3
   expect tab.count(css("#window-okafor .hamper rect")) == 3
+}
+
+test "a click on a line's load chooses that line" {
+  tab = start()
+  tab.click(css("#load-bottom"))
+  expect tab.count(css("#line-bottom.current")) == 1
+}
+
+// Friday's gale is on the top two lines from 15:10, and blows laundry furthest over your wall.
+test "the loads are clear of laundry that's flapping at your pulleys" {
+  set_time_limit(3m)
+  tab = start(weekday: "friday")
+  wait(129500ms)
+  for (line, id) in [("Top", 4), ("Middle", 12), ("Bottom", 19)] {
+    tab.click(line)
+    tab.click(css("#garment-{id}"))
+  }
+
+  wait(4500ms)
+  expect tab.count(css(".hung")) == 3 and tab.is_visible("Here it comes!")
+  for line in ["Top", "Middle", "Bottom"] {
+    tab.click(line)
+    for _ in 0..6 {
+      tab.press("left")
+      expect loads_are_clear(tab)
+    }
+  }
 }

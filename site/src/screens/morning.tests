@@ -6,7 +6,7 @@ test "the day waits until you start it, and then has what its card promised" {
   tab = open_tab("/")
   tab.set_frame_rate(5)
   wait(5s)
-  expect tab.count(css(".hung")) == 23
+  expect tab.count(css(".hung")) == 23 and tab.count(css(".load")) == 0
   expect tab.texts(css("#play-friday small")) == ["6 baskets, 12 pins"]
   tab.click(css("#play-friday"))
   expect tab.texts(role(:timer)) == ["Friday 8:00"] and tab.count(css(".hung")) == 0

@@ -34,6 +34,7 @@ pub var now = 0.0
 pub live at_hand = @today.at_hand()
 pub live gust = @today.yard.gust()
 pub live missing_pins = @today.yard.garments.sum(it => @today.yard.missing_pins(it))
+live loads = Line.all.map(line => @today.yard.load(line))
 pub live drips = drying.drips(@today.yard.garments)
 
 // The lines can be played with in the morning too, though the clock stands still.
@@ -46,6 +47,8 @@ tested claim if @phase != :morning and @today.is_over() {
 
 // The morning's stronger lines never get into a washday.
 tested claim @phase == :morning or Line.all.all(line => @today.yard.load(line) <= 7)
+
+pub fn load(line: Line) -> Int { @loads[Int(line)] }
 
 pub fn exposure(item: Garment, hanging: Hanging) -> Exposure {
   drying.exposure(item.kind, hanging, @drips, @today.yard.tick)

@@ -20,8 +20,8 @@ pub view Clothesline(line: Line) {
 
 view Strand(line: Line, is_in_front: Bool, reeled: Int) {
   live y = y_of(line) + if is_in_front { pulley_radius } else { -pulley_radius }
-  live curve =
-    "M{near_axle} {@y}Q{layout.width / 2.0} {@y + 2.0 * layout.sag(is_in_front)} {far_axle} {@y}"
+  live sag = layout.sag(is_in_front, game.load(line))
+  live curve = "M{near_axle} {@y}Q{layout.width / 2.0} {@y + 2.0 * @sag} {far_axle} {@y}"
 
   <path class="rope" d={@curve}/>
   <path class="twist" d={@curve} stroke-dashoffset={if is_in_front { -reeled } else { reeled }}/>

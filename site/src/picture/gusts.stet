@@ -64,11 +64,13 @@ fn ripple(streak: Int, now: F64) -> Text {
 }
 
 pub view Flight(item: Garment, from: Hanging, tick: Int) {
+  // It sets off from where the line sagged with it still on, whatever the line does afterward.
+  var start_y = layout.rope_y(from.line, from.position, game.load(from.line) + item.weight())
   live seconds = min((game.now - F64(tick)) / saved.pace.ticks_a_second, flight_seconds)
 
   if @seconds < flight_seconds {
     x = x_of(rope.across(from.position)) - 110.0 * @seconds - 30.0 * (3.0 * @seconds).sin()
-    y = layout.rope_y(from.line, from.position)
+    y = @start_y
       - 50.0 * @seconds.powi(2)
       + 14.0 * (5.0 * @seconds).sin()
     <g

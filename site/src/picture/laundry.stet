@@ -16,7 +16,7 @@ fn perspective(hanging: Hanging) -> F64 {
 pub view Hung(id: Int, item: Garment, hanging: Hanging) {
   live stretch = rope.covered(hanging.position, item.kind.width)
   live width = F64(@stretch.right - @stretch.left)
-  live y = rope_y(hanging.line, hanging.position).round_to(1)
+  live y = rope_y(hanging.line, hanging.position, game.load(hanging.line)).round_to(1)
   live exposed = game.exposure(item, hanging)
   live missing = game.today.yard.missing_pins(item)
 
@@ -64,7 +64,8 @@ view Pinned(item: Garment, hanging: Hanging, squeeze: F64, missing: Int) {
 // The angle of the rope's sag, in degrees.
 fn slope(hanging: Hanging) -> F64 {
   from_middle = 1.0 - 2.0 * F64(rope.across(hanging.position)) / F64(rope.span)
-  rise = 4.0 * layout.sag(rope.is_in_front(hanging.position)) * from_middle / F64(rope.span)
+  sag = layout.sag(rope.is_in_front(hanging.position), game.load(hanging.line))
+  rise = 4.0 * sag * from_middle / F64(rope.span)
   rise.to_degrees().round_to(1)
 }
 
@@ -110,7 +111,7 @@ table symbol(exposed: Exposure) -> Str {
 pub view Trickle(drip: Drip) {
   source = game.today.yard.garments[drip.source]
   hanging = source.hanging() else return
-  top = rope_y(hanging.line, hanging.position) + cloth.height(source.kind) * perspective(hanging)
+  top = rope_y(hanging.line, hanging.position, game.load(hanging.line)) + cloth.height(source.kind) * perspective(hanging)
   bottom = drip.lands_on.map(line => layout.y_of(line) + 56.0) else layout.ground
 
   <line class="trickle" x1={x_of(drip.x)} x2={x_of(drip.x)} y1={top} y2={bottom}/>

@@ -25,7 +25,7 @@ pub view YourWindow(line: Line) {
 // This goes above your window, since a gust blows laundry over the wall below it. A press on it
 // mustn't grab the line above, which is the nearer one.
 pub view LoadPlaque(line: Line) {
-  live load = game.today.yard.load(line)
+  live load = game.load(line)
 
   <g
     id="load-{line.name}"

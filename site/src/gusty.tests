@@ -89,7 +89,7 @@ test "a sheet that's hung in a squall gets three pins, and stays on" {
   set_time_limit(2m)
   tab = start(weekday: "friday")
   wait_until(tab, "11:17")
-  tab.click("Hang Auntie Mei’s sheet")
+  tab.click("Hang Auntie Mei’s sheet, weight 5")
   wait_until(tab, "11:30")
   expect tab.count(css(".hung .pin")) == 3 and tab.is_visible("9 spare pins")
 }

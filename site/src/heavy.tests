@@ -14,6 +14,7 @@ test "of two sheets that are clicked at once, the second has to go on another li
   expect notices(tab) == ["The sheet weighs 5, and the top line can take 2 more."]
   expect tab.count(css(".hung")) == 1 and drawn_x(tab, 0) == 220 and tab.is_visible("9 spare pins")
   expect loads(tab) == ["5 of 7", "0 of 7", "0 of 7"]
+    and tab.count(css("#garment-1.too-heavy")) == 1
   choose(tab, [2, 3])
   expect loads(tab) == ["7 of 7", "0 of 7", "0 of 7"]
   expect tab.texts(css(".hint"))
@@ -61,7 +62,7 @@ test "a towel that has stopped dripping leaves the strength for another" {
   expect loads(tab)[0] == "2 of 7"
   tab.click(css("#garment-0"))
   tab.click("Take in")
-  expect loads(tab)[0] == "0 of 7"
+  expect loads(tab)[0] == "0 of 7" and tab.texts(css("#garment-0, #garment-1")) == ["2", "4"]
   choose(tab, [0, 1])
   expect loads(tab)[0] == "6 of 7"
 }

@@ -14,14 +14,22 @@ button { container-type: inline-size; position: relative; display: block; width:
 button:enabled { cursor: pointer; }
 button:enabled:hover { translate: 0 -2px; }
 button.waiting { background: #dcecfa; box-shadow: inset 0 0 0 2px var(--water); }
+button.too-heavy { background: #e6e0dc; box-shadow: inset 0 0 0 2px var(--faded-ink); }
 button.ready { background: #dcf3dc; box-shadow: inset 0 0 0 2px var(--good); }
 button.at-risk { box-shadow: inset 0 0 0 2px var(--alarm); }
 
 .picture { position: absolute; inset: 4px; opacity: 0.45; }
 .waiting .picture, .ready .picture, button:has(.folded) .picture { opacity: 1; }
 
+/* What the red line can't bear is struck through, so that the mark doesn't depend on color. */
+.too-heavy .picture :global(svg) { opacity: 0.4; }
+.too-heavy .picture::after { content: ""; position: absolute; inset: 0; background: linear-gradient(135deg, #0000 46%, var(--ink) 47% 53%, #0000 54%); }
+
 .mark { position: absolute; right: -1px; bottom: -3px; display: flex; padding: 2px 3px; border-radius: 9px; background: var(--faded-ink); color: #fff; font-size: 0.66rem; font-weight: 700; line-height: 1; }
 .drying { left: -1px; justify-content: center; padding-inline: 0; border-radius: 5px; font-size: min(0.66rem, 26cqw); white-space: nowrap; }
+.weight { align-items: center; gap: 1px; padding: 1px 4px 1px 3px; background: #1f62a8; font-size: 0.78rem; }
+.weight :global(svg) { width: 0.8em; height: 0.8em; }
+.too-heavy .weight { background: var(--ink); }
 .ready .mark, .folded { background: var(--good); }
 .wanted { inset: -5px auto auto -3px; }
 .flown, .wanted { background: var(--alarm); }

@@ -6,6 +6,9 @@ import ../rules/basket { Basket, Status }
 import ../rules/garment { Garment }
 import ../rules/sun
 
+// A click is judged after the last one has been carried out, so the marks look ahead to that.
+live next_yard = game.today.after_errand().yard
+
 pub view Baskets() {
   <div class="theirs" role="group" aria-label="Baskets" tabindex="-1">
     for load in game.today.baskets { <BasketCard load={load}/> }
@@ -48,7 +51,7 @@ fn summary(load: Basket, status: Status) -> Text {
 fn label(item: Garment) -> Text {
   match item.place {
     :indoors(_) => "{item.title()}, still indoors"
-    :basket => "Hang {item.title()}"
+    :basket => "Hang {item.title()}, weight {item.weight()}"
     :hung(_) => if item.is_dry() { "Take in {item.title()}" } else { "Reel in {item.title()}" }
     :folded(_) => "{item.title()}, folded"
     :flown(_, _) => "{item.title()}, blown away"
@@ -57,13 +60,22 @@ fn label(item: Garment) -> Text {
 
 view GarmentButton(id: Int, item: Garment) {
   live missing = game.today.yard.missing_pins(item)
-  live warning = if @missing > 0 { ", {@missing.with_noun("pin", "pins")} short" } else { "" }
+  live is_too_heavy =
+    @next_yard.garments[id].place == :basket and not @next_yard.can_bear(item, game.today.line)
+  live warning = if @missing > 0 {
+    ", {@missing.with_noun("pin", "pins")} short"
+  } else if @is_too_heavy {
+    ", too heavy for the {game.today.line.name} line"
+  } else {
+    ""
+  }
 
   <button
     id="garment-{id}"
     class="plain"
     class.waiting={item.place == :basket}
     class.ready={item.place is :hung(_) and item.is_dry()}
+    class.too-heavy={@is_too_heavy}
     class.at-risk={@missing > 0}
     aria-label="{label(item)}{@warning}"
     disabled={item.place is not (:basket | :hung(_))}
@@ -74,6 +86,7 @@ view GarmentButton(id: Int, item: Garment) {
     </span>
     if @missing > 0 { <span class="mark wanted">"+{@missing}"</span> }
     match item.place {
+      :basket => <span class="mark weight"><Icon name={icons.weight}/>"{item.weight()}"</span>
       :folded(_) => <span class="mark folded"><Icon name={icons.check}/></span>
       :flown(_, _) => <span class="mark flown"><Icon name={icons.wind}/></span>
       :hung(_) if item.is_dry() => <span class="mark">"Dry"</span>

@@ -1,4 +1,4 @@
-import test_tabs { css, wait }
+import test_tabs { BrowserTab, css, wait }
 import ../playing { choose, start, wait_until }
 
 with test_tabs
@@ -11,7 +11,7 @@ test "a basket comes when its card says, and is overdue a minute after it's due"
   expect tab.texts(css(".basket p")) == ["Due by 12:00", "Comes at 10:00", "Comes at 12:00"]
   expect tab.is_disabled("Mr. Lindqvist’s towel, still indoors")
   wait_until(tab, "10:00")
-  expect tab.is_enabled("Hang Mr. Lindqvist’s towel")
+  expect tab.is_enabled("Hang Mr. Lindqvist’s towel, weight 4")
   wait_until(tab, "12:00")
   expect tab.texts(css(".basket p")) == ["Due by 12:00", "Due by 15:00", "Due by 17:00"]
   wait_until(tab, "12:01")
@@ -35,4 +35,24 @@ test "every percentage says that it's dryness, and fits its own button on any sc
       expect buttons.count(it => it.overlaps(mark)) == 1 and mark.height < 20.0
     }
   }
+}
+
+fn marked(tab: BrowserTab) -> List<Int> {
+  [0, 1, 2, 3].filter(id => tab.count(css("#garment-{id}.too-heavy")) == 1)
+}
+
+test "a card gives the weight of what's waiting, and marks what the red line can't bear" {
+  tab = start(weekday: "wednesday")
+  expect tab.texts(css(".weight")) == ["5", "5", "1", "1"] and marked(tab) == []
+
+  // The sheet counts against the others, but not against itself, while room is made for it.
+  for id in [2, 0] { tab.click(css("#garment-{id}")) }
+  expect tab.count(css("#hung-0")) == 0 and marked(tab) == [1]
+  wait(800ms)
+  expect tab.texts(css(".weight")) == ["5", "1"] and marked(tab) == [1]
+  expect tab.name_of(css("#garment-1"))
+    == "Hang Nonna Pia’s sheet, weight 5, too heavy for the top line"
+  expect tab.name_of(css("#garment-3")) == "Hang Nonna Pia’s sock, weight 1"
+  tab.click("Middle")
+  expect marked(tab) == [] and tab.is_enabled("Hang Nonna Pia’s sheet, weight 5")
 }

@@ -71,9 +71,11 @@ main.light { background: none; color: var(--ink); outline: none; }
 .yours { grid-area: yours; }
 .theirs { grid-area: theirs; }
 
-/* Notices go in the sky, where they hide no laundry. */
-.toasts { --toasts-inset: 4px auto auto 50%; translate: -50%; }
-.toast { background: var(--paper); }
+/* Notices go in the sky, where they hide no laundry. That's at least 11.5% of the window's height,
+   so the three that can show at once get one line each, and are sized by the window too. */
+.toasts { --toasts-inset: 0.2dvh auto auto 50%; translate: -50%; gap: 0.2dvh; width: max-content; padding: 0; overflow: visible; }
+.toast { gap: 2px; height: min(3.6dvh, 36px); min-height: 0; margin: 0; padding: 0 2px 0 10px; background: var(--paper); font-size: min(2.3dvh, 0.9rem); line-height: 1.1; }
+.toast button { width: 24px; height: min(3.2dvh, 24px); min-height: 0; margin: 0; }
 
 .paper {
   position: relative;
@@ -85,10 +87,10 @@ main.light { background: none; color: var(--ink); outline: none; }
 
 /* A phone's sky is too small for notices. They go below the bottom line, the newest on top. */
 @media (max-height: 520px), (max-width: 700px), (max-width: 1000px) and (min-height: 900px) {
-  .toasts { --toasts-inset: auto auto 2px 50%; display: grid; width: min(100vw - 12px, 400px); padding: 0; overflow: visible; }
-  .toast { grid-area: 1 / 1; gap: 2px; min-height: 30px; margin: 0; padding: 0 2px 0 10px; font-size: 0.78rem; line-height: 1.1; }
+  .toasts { --toasts-inset: auto auto 2px 50%; display: grid; width: min(100vw - 12px, 400px); }
+  .toast { grid-area: 1 / 1; height: auto; min-height: 30px; font-size: 0.78rem; }
   .toast:first-child { z-index: 1; }
-  .toast button { width: 24px; height: 24px; min-height: 0; margin: 0; }
+  .toast button { height: 24px; }
 }
 
 /* On a sideways phone, the columns give up what width they can to the courtyard. */

@@ -1,5 +1,5 @@
 import test_tabs { BoundingBox, BrowserTab, css, open_tab, wait }
-import ./playing { choose, clock, is_within, laundry_space, start }
+import ./playing { choose, clock, is_within, laundry_space, loads, start }
 
 with test_tabs
 
@@ -117,6 +117,37 @@ test "on a phone, the newest notice is the one on top" {
   tab = busy_moment("friday")
   tab.resize(667, 375)
   tab.point_at(css(".toast", showing: "The trousers weigh 3"), 100.0, 12.0)
+}
+
+test "on a laptop, three notices in a squall can all be read, and hide no line, garment or tag" {
+  set_time_limit(2m)
+  tab = start(weekday: "thursday")
+  tab.resize(1366, 768)
+  wait(19s)
+  expect clock(tab) == "9:03"
+  choose(tab, [0, 4])
+  expect loads(tab)[0] == "4 of 7" and tab.is_visible("1 spare pin")
+  choose(tab, [6, 5, 1])
+  expect tab.texts(css(".toast")) == [
+    "The shirt needs 2 pins in this wind, and 1 is spare. ×",
+    "The dress needs 3 pins in this wind, and 1 is spare. ×",
+    "The towel weighs 4, and the top line can take 3 more. ×",
+  ]
+
+  for (width, height) in [
+    (1366, 768), (1366, 600), (1280, 530), (1920, 1080), (1024, 768), (720, 600),
+  ] {
+    tab.resize(width, height)
+    notices = tab.bounding_boxes(css(".toast"))
+    for i, notice in notices {
+      expect is_within(notice, screen(width, height))
+        and not notices[..i].any(it => it.overlaps(notice))
+    }
+
+    expect not tab.overflows_horizontally(css(".toast"))
+      and is_clear_of_notices(tab, laundry_space(tab))
+    expect tab.bounding_boxes(css(".load, .wind-tag")).all(it => is_clear_of_notices(tab, it))
+  }
 }
 
 test "a small laptop shows all of Friday's baskets" {

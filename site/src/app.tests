@@ -119,6 +119,21 @@ test "on a phone, the newest notice is the one on top" {
   tab.point_at(css(".toast", showing: "The trousers weigh 3"), 100.0, 12.0)
 }
 
+test "on a phone held either way, Saturday's three loads can be read without scrolling" {
+  set_time_limit(2m)
+  tab = start(weekday: "saturday")
+  choose(tab, [0, 1])
+  expect loads(tab) == ["5 of 7", "0 of 7", "0 of 7"] and tab.count(css(".toast")) == 1
+  for (width, height) in [(667, 375), (390, 800), (640, 360), (360, 640)] {
+    tab.resize(width, height)
+    covers = tab.bounding_boxes(css(".paper, .toast"))
+    for figures in tab.bounding_boxes(css(".load text")) {
+      expect is_within(figures, screen(width, height)) and figures.height >= 13.0
+      expect not covers.any(it => it.overlaps(figures))
+    }
+  }
+}
+
 test "on a laptop, three notices in a squall can all be read, and hide no line, garment or tag" {
   set_time_limit(2m)
   tab = start(weekday: "thursday")

@@ -38,7 +38,7 @@ test "the stars are kept if you leave as soon as the last basket is back" {
   tab.click("Take in")
   expect tab.texts(css(".basket p")) == ["Returned", "Returned", "Returned"]
   tab.reload()
-  expect stars_shown(tab) == [3, 0, 0, 0, 0]
+  expect stars_shown(tab) == [3, 0, 0, 0, 0, 0]
 }
 
 test "a star is kept if the sock that earns it is still being reeled in at sunset" {
@@ -57,25 +57,34 @@ test "a star is kept if the sock that earns it is still being reeled in at sunse
   wait(600ms)
   expect tab.texts(css(".basket.complete p")) == ["Returned", "Returned late"]
   tab.reload()
-  expect stars_shown(tab) == [1, 0, 0, 0, 0]
+  expect stars_shown(tab) == [1, 0, 0, 0, 0, 0]
 }
 
 test "a bad day doesn't take away the stars of a good one" {
   set_time_limit(2m)
   tab = open_with(`{"best": {"monday": 2, "tuesday": 3}, "pace": "brisk", "has_sound": false}`)
-  expect stars_shown(tab) == [2, 3, 0, 0, 0] and tab.is_visible("Start Wednesday")
+  expect stars_shown(tab) == [2, 3, 0, 0, 0, 0] and tab.is_visible("Start Wednesday")
   tab.click(css("#play-monday"))
   wait(125s)
   expect tab.is_visible(role(:img, "0 of 3 stars"))
   tab.click("Choose a day")
-  expect stars_shown(tab) == [2, 3, 0, 0, 0]
+  expect stars_shown(tab) == [2, 3, 0, 0, 0, 0]
 }
 
 test "a damaged save starts afresh, and then remembers the pace" {
   tab = open_with(`{"best": {"monday": 9}}`)
-  expect stars_shown(tab) == [0, 0, 0, 0, 0]
+  expect stars_shown(tab) == [0, 0, 0, 0, 0, 0]
   for button in ["Start Monday", "Pause and help", "Gentle"] { tab.click(button) }
   tab.reload()
   for button in ["Start Monday", "Pause and help"] { tab.click(button) }
   expect tab.attribute("Gentle", "aria-pressed") == "true"
+}
+
+test "a week's stars from before there was a Saturday are kept, and it's offered next" {
+  tab = open_with(
+    `{"best": {"monday": 3, "tuesday": 3, "wednesday": 3, "thursday": 3, "friday": 3}}`
+  )
+  expect stars_shown(tab) == [3, 3, 3, 3, 3, 0]
+  tab.click("Start Saturday")
+  expect tab.texts(role(:timer)) == ["Saturday 8:00"] and tab.count(css(".basket")) == 6
 }

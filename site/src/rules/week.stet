@@ -1,4 +1,4 @@
-// The five washdays. week.tests plays each of them, to show that it can be won.
+// The six washdays. week.tests plays each of them, to show that it can be won.
 import ./basket { Basket, Contents }
 import ./day { Plan }
 import ./neighbor { Neighbor }
@@ -11,6 +11,7 @@ pub table Weekday | title: Str  | outlook: Str {
   wednesday       | "Wednesday" | "Everyone has stripped their beds, and sheets make good sails."
   thursday        | "Thursday"  | "A fickle wind that picks on one line at a time, and very few pins."
   friday          | "Friday"    | "The whole building’s wash, with a gale after lunch."
+  saturday        | "Saturday"  | "Sheets and towels from every window. You’ll need all three lines."
 }
 
 pub fn Weekday.next(self) -> Weekday? { Weekday.all.get(Int(self) + 1) }
@@ -24,6 +25,7 @@ pub fn Weekday.plan(self) -> Plan {
     :wednesday => wednesday
     :thursday => thursday
     :friday => friday
+    :saturday => saturday
   }
 }
 
@@ -111,5 +113,23 @@ const friday = Plan {
     Gust { arrives: at(13, 10), top: :gale, middle: :squall, bottom: :gust },
     Gust { arrives: at(15, 10), top: :gale, middle: :gale, bottom: :squall },
     Gust { arrives: at(17, 0), top: :gust, middle: :breeze, bottom: :breeze },
+  ],
+}
+
+const saturday = Plan {
+  pins: 12,
+  baskets: [
+    load(:mei, at(8, 0), at(11, 30), [:sheet, :towel, :sock, :sock]),
+    load(:rao, at(8, 0), at(12, 30), [:towel, :sheet, :shirt]),
+    load(:okafor, at(9, 45), at(13, 45), [:sheet, :towel, :towel]),
+    load(:juno, at(11, 15), at(15, 15), [:towel, :sheet, :sock, :sock]),
+    load(:pia, at(12, 45), at(16, 45), [:sheet, :sheet, :towel]),
+    load(:lindqvist, at(14, 0), at(17, 45), [:sheet, :towel, :sock, :sock]),
+  ],
+  gusts: [
+    Gust { arrives: at(9, 40), top: :gust, middle: :breeze, bottom: :breeze },
+    Gust { arrives: at(11, 45), top: :squall, middle: :gust, bottom: :breeze },
+    Gust { arrives: at(14, 0), top: :gale, middle: :gust, bottom: :gust },
+    Gust { arrives: at(16, 10), top: :squall, middle: :squall, bottom: :breeze },
   ],
 }

@@ -54,13 +54,20 @@ fn try_to_hang(edit today: Day, id: Int, lines: [Line]) -> Bool {
   true
 }
 
-// How fast the wash would dry, now and a few moves on. Sun is wasted on what's nearly dry.
-fn drying_rate(garments: [Garment], tick: Int) -> Int {
+// The wetter a garment is, and the sooner it's wanted, the more it needs the sun.
+fn urgency(today: Day, item: Garment) -> Int {
+  listed = today.baskets.first_where(it => it.owner == item.owner) else panic("it has no basket")
+  100 * (item.water + 400) / max(listed.wanted_by - today.yard.tick, 100)
+}
+
+// How well the wash would dry where it hangs, now and a few moves on.
+fn drying_merit(today: Day, garments: [Garment]) -> Int {
   falling = drying.drips(garments)
   garments.sum(item => {
     hanging = item.hanging() else return 0
-    rate = [tick, tick + 60].sum(it => drying.exposure(item.kind, hanging, falling, it).drying)
-    rate * (item.water + 400)
+    urgency(today, item) * [0, 60].sum(ahead => {
+      drying.exposure(item.kind, hanging, falling, today.yard.tick + ahead).drying
+    })
   })
 }
 
@@ -68,7 +75,7 @@ fn chase_the_sun(edit today: Day, lines: [Line]) {
   out = today.yard.garments.filter(it => it.place is :hung(_))
   pulls = lines.flat_map(line => List.filled_by(32, step => (line, step * 30)))
   (line, distance) = pulls.max_by(((pulled, by_how_much)) => {
-    drying_rate(out.map(it => it.reeled(pulled, by_how_much)), today.yard.tick)
+    drying_merit(today, out.map(it => it.reeled(pulled, by_how_much)))
   }) else return
 
   today.go_to(line)
@@ -109,6 +116,17 @@ test "a careful player can earn three stars on every day" {
 test "kept to any one line, the same player misses three stars on Tuesday, Wednesday and Friday" {
   weekday = each(Weekday.tuesday, Weekday.wednesday, Weekday.friday)
   for line in Line.all { expect play(weekday, lines: [line]).stars() < 3 }
+}
+
+test "kept to any two lines, the same player misses three stars on Saturday" {
+  for unused in Line.all {
+    expect play(:saturday, lines: Line.all.filter(line => line != unused)).stars() < 3
+  }
+}
+
+test "Saturday has six baskets, and most of its wash is sheets and towels" {
+  kinds = saturday.baskets.flat_map(it => it.kinds)
+  expect saturday.baskets.size == 6 and 2 * kinds.count(it => it is :sheet | :towel) > kinds.size
 }
 
 test "a player who never moves a pin loses laundry on every day" {

@@ -72,3 +72,13 @@ test "at sunset, laundry that's dry but still outside doesn't count" {
     == "Mrs. Okafor 2 of 3 back and dry The sun set with 1 still to do."
   expect tab.is_visible(role(:img, "0 of 3 stars")) and tab.count(css(".stray")) == 0
 }
+
+test "Friday's evening leads on to Saturday, whose own evening ends the week" {
+  set_time_limit(3m)
+  tab = start(weekday: "friday")
+  for button in ["Pause and help", "Brisk", "Carry on"] { tab.click(button) }
+  wait(125s)
+  tab.click("On to Saturday")
+  wait(125s)
+  expect tab.texts(css("nav button")) == ["Choose a day", "Play Saturday again"]
+}

@@ -75,7 +75,7 @@ fn next_step(today: Day) -> Advice {
   if can_take_more(laundry, today.line) { return about_hanging(today) }
   if Line.all.any(line => can_take_more(laundry, line)) { return :change_line }
   if lines.any(it => not it.has(:sun)) { return :find_sun }
-  if lines.is_empty() { :rest } else { :watch }
+  if laundry.garments.any(it => it.place is :hung(_)) { :watch } else { :rest }
 }
 
 fn can_take_more(laundry: Yard, line: Line) -> Bool {

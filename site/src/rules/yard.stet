@@ -68,7 +68,11 @@ pub fn Yard.reel(edit self, line: Line, distance: Int) {
   @garments = @garments.map(it => it.reeled(line, distance))
 }
 
-pub fn Yard.load(self, line: Line) -> Int { @garments.sum(it => it.weight_on(line)) }
+pub fn Yard.load(self, line: Line) -> Int {
+  claim result == 0 or @garments.any(it => it.place is :hung(_))
+
+  @garments.sum(it => it.weight_on(line))
+}
 
 // Whether a line could take a garment on top of its load.
 pub fn Yard.can_bear(self, item: Garment, line: Line) -> Bool {

@@ -9,3 +9,7 @@ p { margin: 0; line-height: 1.35; }
 .weekday strong { font-family: var(--font-heading); font-size: 1.2rem; }
 .outlook { grid-column: 1 / -1; font-size: 0.86rem; line-height: 1.25; }
 small { color: var(--faded-ink); }
+
+@media (max-height: 700px) {
+  .weekday { gap: 0; padding-block: 4px; }
+}

@@ -12,3 +12,10 @@ test "the day waits until you start it, and then has what its card promised" {
   expect tab.texts(role(:timer)) == ["Friday 8:00"] and tab.count(css(".hung")) == 0
   expect tab.count(css(".basket")) == 6 and tab.is_visible("12 spare pins")
 }
+
+test "a small laptop shows all six washdays" {
+  tab = open_tab("/")
+  tab.resize(1366, 600)
+  boxes = tab.bounding_boxes(css(".weekday"))
+  expect boxes.size == 6 and boxes.all(box => box.y >= 0.0 and box.y + box.height <= 600.0)
+}

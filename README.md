@@ -31,10 +31,10 @@ A line bears a weight of 7, counting both its strands. A garment weighs more whi
 
 - A garment that would take its line past 7 stays in its basket, and a notice says what it weighs and how much more the line can take. That comes before any want of pins, and quick clicks each count those before them.
 - W, or a click on an owner, picks the first waiting garment that the red line can bear, whatever pins it needs. If the line can bear none, the first is refused.
-- Each line's load is on a plaque over your window, and the line sags with it. A card gives each waiting garment's weight, and marks those that the red line can't bear, counting one that's still on its way there.
+- Each line's load is on a plaque over your window, and the line sags with it, but never so far that its laundry touches the next line's. A card gives each waiting garment's weight, and marks those that the red line can't bear, counting one that's still on its way there.
 - The hint tells you to hang only if the red line can bear something that's waiting. If only another line can, it says to try another, and if none can, it goes on to the sun and the drying.
 - Weight never brings a garment down, and changes neither the wind's pull nor the reeling.
-- The morning's picture isn't a washday. Its lines bear anything, and show no load.
+- The morning's picture isn't a washday. Its lines bear the whole wash, and show no load.
 
 A gust is *on the lines* for as long as the forecast says "Here it comes!". During that time:
 
@@ -62,15 +62,17 @@ They're in site/src/rules, which has no vars or views. The page can change the l
 
 - **Everything on one line moves the same distance and keeps its order.** Whatever you do, each garment that stays out goes just as far as its own line's pulleys turn. A line turns only by what you pull it, and by what's left of the reeling that a click began. Reeling keeps any three garments in their order round the loop, time never slides one along, and no two overlap on the rope. The reeling that's begun by choosing a hanging garment is just enough to bring it to your window. Which line a drag or a key reels, and how far, is only tested, and so is how much rope a garment takes up.
 - **A garment tears loose only when the wind's pull exceeds the grip of its pins,** and until the day is over, it always does if it's there as a tick passes. A gust is felt in full between its front and its tail, on both strands, and there's no other wind. What's reeled right through a gust between two ticks feels none of it. Nothing that your hands do makes a garment fly by itself. How hard each force pulls on each kind, and how much a pin grips, are only tested.
+- **During a washday, no line ever carries more than 7,** whatever you do and however long you wait. Every washday's plan has lines of that strength, and nothing changes it. Time makes no garment heavier, even under a drip, and neither time nor reeling adds to a load. Weight never brings a garment down, since only the wind does. What each kind weighs, when it counts as dripping, that a load counts just what hangs on that line, and that the page starts a day from its own plan, are only tested.
+- **A click is refused for its weight just when it would overload the red line,** counting the click before it, and whatever else is wrong. The refusal has the garment's weight and what the line can still take. A line that could bear a garment when you clicked it still can once it has made room. W, or a click on an owner, never passes over a waiting garment that the line can bear, and is refused for weight just when it can bear none of those that are waiting. That it's then the first that's refused is only tested.
 - **A red tag comes at least 160 ticks before a loss,** which is 16 seconds at the steady pace, if the garment hung on that line all the while and you took no pin off it. A tag asks for the fewest pins that hold in the forecast wind, a garment with no tag stays on, and only a planned gust is ever forecast. One that you hang or unpin during the warning gets less notice.
 - **While a gust is on the lines, neither hanging nor unpinning leaves a garment with fewer pins than it needs for that gust.** That holds for every order, including reeling that began before the gust. A garment that needs pins is hung with the fewest that hold, and a pin that isn't needed still comes off. That the forecast's words and the "− Pin" button follow this is only tested.
-- **A move that's refused uses no pin and loses no garment.** A click that's refused straight away does nothing but finish the order before it, and a refused unpinning does nothing at all. That a click is refused only for want of room or pins, and the notice that says so, are only tested.
-- **The hint tells you to hang only what you could keep.** When it does, the bag has enough pins for any one waiting garment in the red line's forecast, and if that's hung at once, the pins that it's hung with hold at your window for 40 ticks. It calls the line too windy only if the bag has too few for one of them. That it ever tells you to hang is only tested.
+- **A move that's refused uses no pin and loses no garment.** A click that's refused straight away does nothing but finish the order before it, and a refused unpinning does nothing at all. That a click is refused only for weight or for want of room or pins, and the notice that says so, are only tested.
+- **The hint tells you to hang only what you could keep.** When it does, the red line can bear something that's waiting, and the bag has enough pins for any one such garment in that line's forecast. If that's hung at once, the pins that it's hung with hold at your window for 40 ticks. It calls the line too windy only if the bag has too few for one of them. It says that the line can't bear anything only if that's so and another line can, it goes on to the sun and the drying only if no line can, and it never says that there's nothing to hang while something waits. That it ever tells you to hang, or to try another line, is only tested.
 - **The hint never sends you for a tagged garment that the gust's tail has passed.** While there's one, it says only to pin what's at your window, to see to those that the wind hasn't passed, or to leave the line alone. It's urgent just when some tagged garment hasn't been passed. The hints' words, and the rest of the choice among them, are only tested.
 - **A basket is complete only when all its own garments are back and dry.** In any day that could be planned, it's complete exactly when everything on its own list is folded and dry. The evening counts just those baskets as returned, each at the time when its last garment was folded, and it counts and lists as strays just the garments that blew away. How little water counts as dry, and which minute counts as late, are only tested.
 - **Laundry dries only on a line.** A garment that's indoors, in its basket, folded or lost stays as it is while time passes, except that one that's indoors is handed over on its tick. That this is the time on its basket's card is only tested.
 - **The day ends** at sunset, or as soon as every garment is folded or lost, and the clock then stops.
-- **Every pin is in the bag or on a garment,** counting those that flew, and you can't use one that you haven't got. Hanging, pinning and taking in change only the garment that they're given, and do nothing if it's out of reach or there's no room. How far you can reach and where there's room are only tested, as is that a button or a key does the right one of these to the nearest garment.
+- **Every pin is in the bag or on a garment,** counting those that flew, and you can't use one that you haven't got. Hanging, pinning and taking in change only the garment that they're given, and do nothing if it's out of reach or there's no room or strength for it. How far you can reach and where there's room are only tested, as is that a button or a key does the right one of these to the nearest garment.
 
 A proof is about calls that return. It isn't proved that nothing panics, as a garment's id would if it were out of range.
 
@@ -84,10 +86,10 @@ Besides what's named above:
 
 - where the sun and the drips are at each moment, and how fast things dry
 - the stars, the notices and the saved progress, including that a day's stars are saved as soon as it's over
-- that every day can be won with three stars, by a simulated player who makes a move every second and a half
+- that every day can be won with three stars, by a simulated player who makes a move every second and a half, and that the same player misses them on Tuesday, Wednesday and Friday if kept to any one line, and on Saturday if kept to any two
 - the controls, the pace, and pausing, including when the window loses the focus, which the test brings about by hiding the tab
-- the figures and drawings that the page shows, including the red tags, and that the wind's labels and the strays on the wire cover no laundry
-- the layout on phones from 360 to 430 pixels across, and what their notices cover
+- the figures and drawings that the page shows, including the red tags, the loads, the cards' weights and marks and the sag, and that the loads, the wind's labels and the strays on the wire cover no laundry
+- the layout on phones from 360 to 430 pixels across, and what notices cover there and on a laptop
 
 The sounds are tested to play without a fault, and fake speakers show when they're silenced, but nobody has listened to them.
 

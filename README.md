@@ -63,7 +63,7 @@ They're in site/src/rules, which has no vars or views. The page can change the l
 - **Everything on one line moves the same distance and keeps its order.** Whatever you do, each garment that stays out goes just as far as its own line's pulleys turn. A line turns only by what you pull it, and by what's left of the reeling that a click began. Reeling keeps any three garments in their order round the loop, time never slides one along, and no two overlap on the rope. The reeling that's begun by choosing a hanging garment is just enough to bring it to your window. Which line a drag or a key reels, and how far, is only tested, and so is how much rope a garment takes up.
 - **A garment tears loose only when the wind's pull exceeds the grip of its pins,** and until the day is over, it always does if it's there as a tick passes. A gust is felt in full between its front and its tail, on both strands, and there's no other wind. What's reeled right through a gust between two ticks feels none of it. Nothing that your hands do makes a garment fly by itself. How hard each force pulls on each kind, and how much a pin grips, are only tested.
 - **During a washday, no line ever carries more than 7,** whatever you do and however long you wait. Every washday's plan has lines of that strength, and nothing changes it. Time makes no garment heavier, even under a drip, and neither time nor reeling adds to a load. Weight never brings a garment down, since only the wind does. What each kind weighs, when it counts as dripping, that a load counts just what hangs on that line, and that the page starts a day from its own plan, are only tested.
-- **A click is refused for its weight just when it would overload the red line,** counting the click before it, and whatever else is wrong. The refusal has the garment's weight and what the line can still take. A line that could bear a garment when you clicked it still can once it has made room. W, or a click on an owner, never passes over a waiting garment that the line can bear, and is refused for weight just when it can bear none of those that are waiting. That it's then the first that's refused is only tested.
+- **A click is refused for its weight just when it would overload the red line,** counting the click before it, and whatever else is wrong. The refusal has the garment's weight and what the line can still take. A line that could bear a garment when you clicked it still can once it has made room. When W, or a click on an owner, sets out to hang a garment, it has passed over none that the line can bear. It's refused for weight just when something is waiting and the line can bear none of it. That it does hang one, and which one it names when it's refused, are only tested.
 - **A red tag comes at least 160 ticks before a loss,** which is 16 seconds at the steady pace, if the garment hung on that line all the while and you took no pin off it. A tag asks for the fewest pins that hold in the forecast wind, a garment with no tag stays on, and only a planned gust is ever forecast. One that you hang or unpin during the warning gets less notice.
 - **While a gust is on the lines, neither hanging nor unpinning leaves a garment with fewer pins than it needs for that gust.** That holds for every order, including reeling that began before the gust. A garment that needs pins is hung with the fewest that hold, and a pin that isn't needed still comes off. That the forecast's words and the "− Pin" button follow this is only tested.
 - **A move that's refused uses no pin and loses no garment.** A click that's refused straight away does nothing but finish the order before it, and a refused unpinning does nothing at all. That a click is refused only for weight or for want of room or pins, and the notice that says so, are only tested.

@@ -15,7 +15,11 @@ pub view Hands() {
   <section class="paper hands" aria-label="Your window">
     <div class="segmented" role="group" aria-label="Line">
       for line in Line.all {
-        <button aria-pressed={game.today.line == line} aria-description="Carries {game.load(line)} of {game.today.yard.strength}" on.click={game.go_to(line)}>
+        <button
+          aria-pressed={game.today.line == line}
+          aria-description="Carries {game.load(line)} of {game.today.yard.strength}"
+          on.click={game.go_to(line)}
+        >
           {line.label}
         </button>
       }

@@ -70,9 +70,7 @@ pub view Flight(item: Garment, from: Hanging, tick: Int) {
 
   if @seconds < flight_seconds {
     x = x_of(rope.across(from.position)) - 110.0 * @seconds - 30.0 * (3.0 * @seconds).sin()
-    y = @start_y
-      - 50.0 * @seconds.powi(2)
-      + 14.0 * (5.0 * @seconds).sin()
+    y = @start_y - 50.0 * @seconds.powi(2) + 14.0 * (5.0 * @seconds).sin()
     <g
       class="flight"
       transform="translate({x} {y}) rotate({190.0 * @seconds}) scale({1.0 - @seconds / 6.0})"

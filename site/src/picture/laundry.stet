@@ -111,7 +111,8 @@ table symbol(exposed: Exposure) -> Str {
 pub view Trickle(drip: Drip) {
   source = game.today.yard.garments[drip.source]
   hanging = source.hanging() else return
-  top = rope_y(hanging.line, hanging.position, game.load(hanging.line)) + cloth.height(source.kind) * perspective(hanging)
+  top = rope_y(hanging.line, hanging.position, game.load(hanging.line))
+    + cloth.height(source.kind) * perspective(hanging)
   bottom = drip.lands_on.map(line => layout.y_of(line) + 56.0) else layout.ground
 
   <line class="trickle" x1={x_of(drip.x)} x2={x_of(drip.x)} y1={top} y2={bottom}/>

@@ -16,8 +16,8 @@ pub fn x_of(across: Int) -> F64 { near_pulley + F64(across) }
 // The height of a line's pulleys.
 pub fn y_of(line: Line) -> F64 { top_line + storey * F64(Int(line)) }
 
-// The front strand takes up the slack, which lets the laundry on the back one show above it. There's
-// no room for more than a washday's full load, so the morning's stronger lines stop there.
+// The front strand takes up the slack, which lets the laundry on the back one show above it.
+// There's no room for more than a washday's full load, so the morning's stronger lines stop there.
 pub fn sag(is_in_front: Bool, load: Int) -> F64 {
   if is_in_front { 9.0 + 5.0 * F64(min(load, washday_strength)) } else { 4.0 }
 }
@@ -31,7 +31,9 @@ pub fn rope_y(line: Line, position: Position, load: Int) -> F64 {
   }
 
   along = past_axle / (F64(rope.span) - 2.0 * pulley_radius)
-  y_of(line) + side * pulley_radius + sag(rope.is_in_front(position), load) * 4.0 * along * (1.0 - along)
+  y_of(line)
+    + side * pulley_radius
+    + sag(rope.is_in_front(position), load) * 4.0 * along * (1.0 - along)
 }
 
 // The line that's nearest to a height, and whether it's the front strand that would be grabbed

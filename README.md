@@ -18,6 +18,7 @@ It's a web page of HTML and SVG, written in Stet. Stet's pages are experimental,
 | Bring a garment to your window | Click it. If it's dry, it comes in too | |
 | Move pins | "− Pin" and "+ Pin", for the garment at your window | A, D |
 | Take a garment in, even a damp one | "Take in" | S |
+| Carry it straight to the next line | "Move up" and "Move down", the arrows beside "Take in" | Shift+↑, Shift+↓ |
 | Pause or carry on, or change the pace | The pause button | P |
 
 Sun dries four times as fast as shade, and its patch is 260 wide on the windy top line, 200 on the middle and 140 on the bottom, out of 480. Towels, sheets and trousers drip at first, and wet what's under them. Hanging a garment uses a pin if you have one, and otherwise it's just draped. A gust has a force for each line, and while it's in sight a red tag says how many more pins a garment needs. Whatever flies takes its pins with it.
@@ -36,11 +37,19 @@ A line bears a weight of 7, counting both its strands. A garment weighs more whi
 - Weight never brings a garment down, and changes neither the wind's pull nor the reeling.
 - The morning's picture isn't a washday. Its lines bear the whole wash, and show no load.
 
+"Move up" and "Move down" carry the garment that "Take in" would act on to the line just above or below, at once.
+
+- Any reeling is finished first. If that brings the garment in dry, or a gust keeps it in its basket, nothing is carried.
+- It hangs at the new line's window with the pins that it had, even if it's draped or dry. That line turns red and is reeled just enough to make room, and the old one stays where it is.
+- With nothing at hand, or no line that way, the button is disabled and the key does nothing. Neither works during a pause.
+- A move is refused if it would take the new line past 7, or else if a gust is on the lines and the garment has too few pins for it there. A notice says why, the garment stays on its line, and the red line doesn't change.
+
 A gust is *on the lines* for as long as the forecast says "Here it comes!". During that time:
 
 - A garment is hung with all the pins that it needs for that gust on that line. If it needs none, it's hung as at any other time.
 - If the bag has too few, it stays in its basket, and a notice says how many it needs and how many are spare. A click that's refused straight away reels nothing of its own, though like any click it first finishes the reeling of the one before.
 - What counts is the moment when it would go on the line, so a click just before the gust can be refused once the line has made room.
+- A garment isn't carried to a line where its own pins wouldn't hold it, however many are spare. A notice says how many it needs there and how many it has.
 - A pin that a garment needs can't be taken off it. "− Pin" is disabled and A does nothing, but "Take in" still works.
 - The hint calls the red line too windy only if the bag has too few pins for something that's waiting and that the line can bear.
 

@@ -1,8 +1,8 @@
 // The day that's being played, and the clock that drives it.
 import widgets/toasts
-import ./rules/day { Day, Refusal, Touch }
+import ./rules/day { Day, Refusal, TooWindy, Touch }
 import ./rules/drying { Exposure }
-import ./rules/garment { Garment, Hanging }
+import ./rules/garment { Garment, Hanging, Kind }
 import ./rules/neighbor { Neighbor }
 import ./rules/rope { Line }
 import ./rules/score { Score }
@@ -100,11 +100,18 @@ fn reason(refusal: Refusal) -> Text {
     }
     :no_room(line, kind) => "The {line.name} line has no room for the {kind.name}."
     :too_few_pins(TooFewPins { kind, needed, spare }) => {
-      needs = if kind == :trousers { "need" } else { "needs" }
       are = if spare == 1 { "is" } else { "are" }
-      "The {kind.name} {needs} {needed.with_noun("pin", "pins")} in this wind, and {spare} {are} spare."
+      "The {needs(kind, needed)} in this wind, and {spare} {are} spare."
+    }
+    :too_windy(TooWindy { line, kind, needed, pins }) => {
+      has = if kind == :trousers { "have" } else { "has" }
+      "The {needs(kind, needed)} in the {line.name} line’s wind, and {has} {if pins == 0 { "none" } else { "{pins}" }}."
     }
   }
+}
+
+fn needs(kind: Kind, pins: Int) -> Text {
+  "{kind.name} {if kind == :trousers { "need" } else { "needs" }} {pins.with_noun("pin", "pins")}"
 }
 
 pub fn go_to(line: Line) {

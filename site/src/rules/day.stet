@@ -1,16 +1,23 @@
 // A day's work: which window you're at, and the reeling that it takes to get at a garment.
 import ./basket { Basket, Baskets, kinds_of, kinds_are_kept }
-import ./garment { Garment, Kind }
+import ./garment { Garment, Hanging, Kind }
 import ./neighbor { Neighbor }
-import ./rope { Line }
+import ./rope { Direction, Line }
 import ./sun
 import ./wind { Gusts }
 import ./yard { Strength, TooFewPins, TooHeavy, Yard, at_window, washday_strength }
 
 pub data Plan { pins: Size, baskets: Baskets, gusts: Gusts, strength: Strength = washday_strength }
 
-// Why a garment that you chose stays in its basket.
-pub type Refusal = too_heavy(TooHeavy) | no_room(line: Line, kind: Kind) | too_few_pins(TooFewPins)
+// Why a garment stays in its basket, or on the line that you wanted to carry it from.
+pub type Refusal =
+  | too_heavy(TooHeavy)
+  | no_room(line: Line, kind: Kind)
+  | too_few_pins(TooFewPins)
+  | too_windy(TooWindy)
+
+// Why a garment can't be carried to a line in a gust. `pins` is how many it has.
+pub data TooWindy { line: Line, kind: Kind, needed: Int, pins: Int }
 
 type Purpose = hang | take_in | look
 
@@ -143,7 +150,7 @@ pub fn Day.choose(edit self, id: Int) {
     :basket => {
       if @yard.overload(item, @line) is some(excess) { fail Refusal.too_heavy(excess) }
       if @yard.shortage(item.kind, @line) is some(shortage) { fail Refusal.too_few_pins(shortage) }
-      distance = @way_to_room(item.kind) else fail Refusal.no_room(@line, item.kind)
+      distance = @way_to_room(item.kind, @line) else fail Refusal.no_room(@line, item.kind)
       @errand = Errand { line: @line, distance, id, purpose: :hang }
     }
     :hung(hanging) => {
@@ -189,11 +196,11 @@ fn is_offered(item: Garment, owner: Neighbor?) -> Bool {
   item.place == :basket and item.owner == (owner else item.owner)
 }
 
-// The least reeling that brings a wide enough gap to your window.
-fn Day.way_to_room(self, kind: Kind) -> Int? {
+// The least reeling that brings a wide enough gap to a line's window.
+fn Day.way_to_room(self, kind: Kind, line: Line) -> Int? {
   for outward in 0..=rope.span {
     for distance in [outward, -outward] {
-      if @yard.has_room(kind, @line, rope.moved(at_window, -distance)) { return distance }
+      if @yard.has_room(kind, line, rope.moved(at_window, -distance)) { return distance }
     }
   }
 
@@ -257,6 +264,26 @@ pub fn Day.touch(edit self, touch: Touch) {
   }
 
   proof kinds_are_kept(old @yard.garments, @yard.garments)
+}
+
+// Carries the garment at hand to the window of the next line, which becomes yours.
+pub fn Day.carry(edit self, direction: Direction) {
+  (some(id), some(line)) = (@at_hand(), @line.next(direction)) else return
+  @finish_errand()
+
+  // The errand may have brought it in dry, or a gust may have kept it in its basket.
+  item = @yard.garments[id]
+  pins = item.hanging()?.pins else return
+  if @yard.overload(item, line) is some(excess) { fail Refusal.too_heavy(excess) }
+  needed = @yard.least_pins(item.kind, line)
+  if pins < needed {
+    fail Refusal.too_windy(TooWindy { line, kind: item.kind, needed, pins })
+  }
+
+  distance = @way_to_room(item.kind, line) else fail Refusal.no_room(line, item.kind)
+  @reel(line, distance)
+  @yard.carry(id, line)
+  @line = line
 }
 
 // Reels for the errand, by no more than `most`.

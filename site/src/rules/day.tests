@@ -219,6 +219,110 @@ test "if the line can bear nothing, the first garment that's waiting is refused"
   expect positions(day).size == 2
 }
 
+fn spots(day: Day) -> List<(Line, Int)> {
+  day.yard.garments.filter_map(it => it.hanging()).map(it => (it.line, Int(it.position)))
+}
+
+test "a carried garment's new line makes room the shorter way, and its old line stays put" {
+  var day = day_with([:sock, :sock, :shirt])
+  day.go_to(:middle)
+  day.choose(0)
+  (pulled, ends_at) = each((10, 113), (-10, 7), (53, 113), (200, 260))
+  day.pull(pulled)
+  day.go_to(:top)
+  for id in [1, 2] { day.choose(id) }
+  day.pull(20)
+  day.carry(:down)
+  expect spots(day) == [(:middle, ends_at), (:top, 133), (:middle, 60)] and day.line == :middle
+}
+
+test "a garment that's still on its way from its basket is hung, and then carried" {
+  var day = day_with([:sock, :shirt])
+  for id in [0, 1] { day.choose(id) }
+  day.carry(:down)
+  expect spots(day) == [(:top, 113), (:middle, 60)] and day.yard.spare_pins == 3
+}
+
+test "a dry sock that's on its way in is folded, and its neighbor isn't carried in its place" {
+  var day = day_with([:sock, :sock])
+  choose_all(edit day)
+  pass(edit day, 480)
+  day.choose(0)
+  day.carry(:down)
+  expect day.yard.garments[0].place == :folded(480)
+  expect spots(day) == [(:top, 30)] and day.line == :top
+}
+
+test "nothing is carried if a gust keeps the garment in its basket" {
+  var day = gusty_day([:sock, :shirt], 2)
+  for id in [0, 1] { day.choose(id) }
+  pass(edit day, 10)
+  day.carry(:down)
+  expect spots(day) == [(:top, 113)] and day.line == :top and day.late_refusals.size == 1
+}
+
+test "a move with no line to go to doesn't even hurry the reeling" {
+  var day = day_with([:sock])
+  day.choose(0)
+  day.pull(200)
+  day.choose(0)
+  before = copy day
+  day.carry(:up)
+  expect day == before
+}
+
+test "a move may fill a line but not overload it, counting what's still on its way there" {
+  var day = day_with([:sheet, :shirt, :sock])
+  day.choose(1)
+  day.go_to(:bottom)
+  day.choose(2)
+  day.go_to(:middle)
+  day.choose(0)
+  day.go_to(:top)
+  day.carry(:down)
+  expect day.yard.load(:middle) == 7
+  day.go_to(:bottom)
+  before = copy day
+  expect day.carry(:up) fails Refusal.too_heavy(TooHeavy { line: :middle, weight: 1, spare: 0, .. })
+  expect day == before
+}
+
+test "a shirt with one pin isn't carried into a gust, from its first tick to its last" {
+  var day = gusty_day([:shirt], 5)
+  day.go_to(:middle)
+  choose_all(edit day)
+  tick = each(9, 10, 78, 79)
+  pass(edit day, tick)
+  if tick is 10 | 78 {
+    before = copy day
+    expect day.carry(:up) fails Refusal.too_windy(TooWindy { line: :top, needed: 2, pins: 1, .. })
+    expect day == before
+    day.touch(:add_pin)
+  }
+
+  day.carry(:up)
+  expect spots(day) == [(:top, 60)]
+}
+
+test "a shirt that's short of pins can be carried out of a gust" {
+  var day = gusty_day([:shirt], 5)
+  choose_all(edit day)
+  pass(edit day, 40)
+  day.carry(:down)
+  pass(edit day, 60)
+  expect spots(day) == [(:middle, 60)] and day.yard.spare_pins == 4
+}
+
+test "a garment isn't carried to a line that has no room for it" {
+  var day = day_with(List.filled(9, Kind.sheet), strength: 100)
+  for id in 0..8 { day.choose(id) }
+  day.go_to(:middle)
+  day.choose(8)
+  found = day.after_errand()
+  expect day.carry(:up) fails Refusal.no_room(:top, :sheet)
+  expect day == found
+}
+
 test "the day ends when the last basket is done" {
   var day = day_with([:sock, :sock])
   choose_all(edit day)
@@ -237,7 +341,15 @@ test "time stops at sunset" {
 }
 
 type Id = Int where 0 <= it < 6
-type Order = choose(Id) | go_to(Line) | pull(i16) | touch(Touch) | reel_on(u8) | pass(u8)
+
+type Order =
+  | choose(Id)
+  | go_to(Line)
+  | pull(i16)
+  | touch(Touch)
+  | carry(Direction)
+  | reel_on(u8)
+  | pass(u8)
 
 fn obey(edit day: Day, order: Order) {
   match order {
@@ -245,6 +357,7 @@ fn obey(edit day: Day, order: Order) {
     :go_to(line) => day.go_to(line)
     :pull(distance) => day.pull(distance)
     :touch(touch) => day.touch(touch)
+    :carry(direction) => day.carry(direction)
     :reel_on(most) => day.continue_errand(most)
     :pass(ticks) => pass(edit day, ticks)
   }
@@ -277,15 +390,28 @@ fn plain_load(day: Day, line: Line) -> Int {
   day.yard.garments.filter(it => it.hanging()?.line == line).sum(plain_weight)
 }
 
-test "in still air, a click is refused just if it would take its line past 7, and nothing falls" (
+// The garment that an order would put on a line, and which line that is.
+fn plain_arrival(day: Day, order: Order) -> (Garment, Line)? {
+  garments = day.after_errand().yard.garments
+  match order {
+    :choose(id) if garments[id].place == :basket => (garments[id], day.line)
+    :carry(direction) => {
+      item = garments[try day.at_hand()]
+      below = if direction == :down { 1 } else { -1 }
+      (item, try Line.all.get(Int((try item.hanging()).line) + below))
+    }
+    else => none
+  }
+}
+
+test "in still air, an order is refused just if it would take a line past 7, and nothing falls" (
   orders: List<Order>,
 ) {
   var day = day_with(Kind.all)
   for order in orders {
     found = day.after_errand()
-    is_too_heavy = order is :choose(id)
-      and found.yard.garments[id].place == :basket
-      and plain_load(found, day.line) + plain_weight(found.yard.garments[id]) > 7
+    is_too_heavy = plain_arrival(day, order) is some((item, line))
+      and plain_load(found, line) + plain_weight(item) > 7
     if is_too_heavy {
       expect obey(edit day, order) fails Refusal.too_heavy(_)
       expect day == found
@@ -296,4 +422,31 @@ test "in still air, a click is refused just if it would take its line past 7, an
     expect Line.all.all(line => day.yard.load(line) == plain_load(day, line) <= 7)
     expect not day.yard.garments.any(it => it.is_lost())
   }
+}
+
+// This is the long way, which a move replaces. It can't carry a dry garment, which would be folded.
+fn carry_by_hand(edit day: Day, id: Int, line: Line) {
+  pins = day.yard.garments[id].pins()
+  day.touch(:take_in)
+  day.go_to(line)
+  day.choose(id)
+  day.touch(:remove_pin)
+  for _ in 0..pins { day.touch(:add_pin) }
+}
+
+test "a move comes to the same as taking a garment in, hanging it again and pinning it" (
+  orders: List<Order>,
+  id: Id,
+  direction: Direction,
+) {
+  var day = day_with(Kind.all, strength: 100)
+  for order in orders { obey(edit day, order) }
+  day.choose(id)
+  var by_hand = day.after_errand()
+  if plain_arrival(day, :carry(direction)) is some((_, line)) {
+    carry_by_hand(edit by_hand, id, line)
+  }
+
+  day.carry(direction)
+  expect day.after_errand() == by_hand.after_errand()
 }

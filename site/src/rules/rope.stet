@@ -13,6 +13,21 @@ pub table Line | label: Str {
 
 pub fn Line.is_above(self, other: Line) -> Bool { Int(self) < Int(other) }
 
+pub type Direction = up | down
+
+// The line that's just above or below this one.
+pub fn Line.next(self, direction: Direction) -> Line? {
+  claim result
+    == match (self, direction) {
+      (:middle, :up) => some(Line.top)
+      (:top, :down) | (:bottom, :up) => some(Line.middle)
+      (:middle, :down) => some(Line.bottom)
+      (:top, :up) | (:bottom, :down) => none
+    }
+
+  Line.all.get(Int(self) + if direction == :up { -1 } else { 1 })
+}
+
 // How far round the loop something is, starting at your pulley and going out along the front.
 pub type Position = Int where 0 <= it < length
 

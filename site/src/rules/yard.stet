@@ -188,6 +188,32 @@ pub fn Yard.take_in(edit self, id: Int) {
   @spare_pins += hanging.pins
 }
 
+// Takes a garment that's within reach to another line's window, with the pins that it has. It does
+// nothing without the room, if that line can't bear it, or if a gust there calls for more pins.
+pub fn Yard.carry(edit self, id: Int, line: Line) {
+  spec was = old @garments[id]
+  claim identical(self, Yard { ..old self, garments: @garments })
+  claim leaves_none_short(old self, self)
+  claim if (old self).within_reach(id) is some(from)
+      and from.line != line
+      and (old self).has_room(was.kind, line, at_window)
+      and (old self).load(line) + was.weight() <= old @strength
+      and would_hold(old self, was.kind, line, from.pins) {
+    @garments.size == old @garments.size and every i, item in old @garments {
+      arrived = Place.hung(Hanging { line, position: at_window, pins: from.pins })
+      @garments[i] == if i == id { Garment { ..item, place: arrived } } else { item }
+    }
+  } else {
+    identical(self, old self)
+  }
+
+  hanging = @within_reach(id) else return
+  kind = @garments[id].kind
+  if hanging.line == line or not @can_bear(@garments[id], line) { return }
+  if not @has_room(kind, line, at_window) or hanging.pins < @least_pins(kind, line) { return }
+  @garments[id].place = :hung(Hanging { ..hanging, line, position: at_window })
+}
+
 pub fn Yard.gust(self) -> Gust? { wind.in_sight(@gusts, @tick) }
 
 // The force that the gust in sight brings to a line.
@@ -297,8 +323,8 @@ fn Yard.after_tick(self, item: Garment, falling: [Drip]) -> Garment {
 }
 
 // If the wind tears a garment loose, then at any time in the 160 ticks before, it had a red tag if
-// it hung anywhere on that line with no more pins. One that's hung or unpinned late gets less
-// notice.
+// it hung anywhere on that line with no more pins. One that's hung, moved or unpinned late gets
+// less notice.
 pub proof fn warning_comes_early(earlier: Yard, was: Garment, later: Yard, torn: Hanging) {
   require earlier.gusts == later.gusts and later.tick - 160 <= earlier.tick <= later.tick
   require wind.pull(was.kind, later.wind_on(torn)) > wind.grip(torn.pins)
@@ -315,11 +341,11 @@ pub spec fn would_hold(laundry: Yard, kind: Kind, line: Line, pins: Int) -> Bool
   }
 }
 
-// Whatever has just been hung, or has just lost a pin, holds in any gust that's on the lines.
+// Whatever has just come to a line, or has just lost a pin, holds in any gust that's on the lines.
 pub spec fn leaves_none_short(before: Yard, after: Yard) -> Bool {
   every id, item in after.garments {
     if item.place is :hung(now) {
-      (before.garments[id].place is :hung(was) and was.pins <= now.pins)
+      (before.garments[id].place is :hung(was) and was.line == now.line and was.pins <= now.pins)
         or would_hold(before, item.kind, now.line, now.pins)
     }
   }

@@ -1,5 +1,5 @@
 import test_tabs { BoundingBox, BrowserTab, css, open_tab, wait }
-import ./playing { choose, clock, is_within, laundry_space, loads, start }
+import ./playing { choose, clock, is_within, laundry_space, junos_wash, loads, start }
 
 with test_tabs
 
@@ -36,7 +36,7 @@ test "a small sideways phone shows all that two tagged sheets call for, and a no
     (".forecast", 1),
     ("#line-top, #line-middle, #line-bottom", 3),
     (".warning", 2),
-    (".touches button", 3),
+    (".touches button", 5),
     (".basket.owner-pia", 1),
   ] {
     boxes = tab.bounding_boxes(css(selector))
@@ -94,6 +94,25 @@ test "on a sideways phone, the longest clock and forecast don't move the pin but
   expect tab.texts(css(".forecast header")) == ["Here it comes! 13 pins short"]
   expect tab.bounding_box(css(".touches")) == buttons
   expect not tab.overflows_horizontally(css(".masthead, .masthead p, .forecast header"))
+}
+
+// The courtyard's widths are those that it had before there were buttons for moving.
+test "on a phone, the buttons for moving fit beside Take in, and take nothing from the courtyard" {
+  set_time_limit(2m)
+  tab = junos_wash()
+  for (width, height, courtyard) in [(360, 640, 360.0), (390, 800, 390.0), (667, 375, 307.0)] {
+    tab.resize(width, height)
+    panel = tab.bounding_box(css(".hands"))
+    buttons = ["Take in", "Move up", "Move down"].map(it => tab.bounding_box(it))
+    for i, button in buttons {
+      expect is_within(button, panel) and min(button.width, button.height) >= 32.0
+      expect button.y == buttons[0].y and not buttons[..i].any(it => it.overlaps(button))
+    }
+
+    expect is_within(panel, screen(width, height))
+    expect not tab.overflows_horizontally(css("html, .hands, .touches button, .words strong"))
+    expect tab.bounding_box(css(".stage")).width == courtyard
+  }
 }
 
 test "on a phone held either way, notices hide no laundry and nothing that you play with" {

@@ -4,7 +4,7 @@ import ./rules/day { Day, Refusal, TooWindy, Touch }
 import ./rules/drying { Exposure }
 import ./rules/garment { Garment, Hanging, Kind }
 import ./rules/neighbor { Neighbor }
-import ./rules/rope { Line }
+import ./rules/rope { Direction, Line }
 import ./rules/score { Score }
 import ./rules/showcase
 import ./rules/week { Weekday }
@@ -124,6 +124,12 @@ pub fn pull(distance: Int) {
 
 pub fn touch(how: Touch) {
   if @can_work { @today.touch(how) }
+}
+
+pub fn carry(direction: Direction) {
+  if @can_work {
+    @today.carry(direction) catch refusal { explain(refusal) }
+  }
 }
 
 task pause_when_away {

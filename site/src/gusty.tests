@@ -1,10 +1,8 @@
 // Playing while a gust is on the lines.
 import test_tabs { BrowserTab, css, wait }
-import ./playing { choose, clock, drawn_x, start, wait_until }
+import ./playing { choose, clock, drawn_x, pins_on, start, wait_until }
 
 with test_tabs
-
-fn pins_on(tab: BrowserTab, id: Int) -> Int { tab.count(css("#hung-{id} .pin")) }
 
 fn tick(tab: BrowserTab) -> Int {
   tab.attribute(css("progress"), "value")?.to_int() else panic("the day's progress isn't shown")

@@ -1,12 +1,8 @@
 // Playing with lines that bear only so much.
 import test_tabs { BrowserTab, css, wait }
-import ./playing { choose, drag, drawn_x, loads, start, wait_until }
+import ./playing { choose, drag, drawn_x, loads, notices, start, wait_until }
 
 with test_tabs
-
-fn notices(tab: BrowserTab) -> List<Text> {
-  tab.texts(css(".toast")).map(it => it.replace(" ×", ""))
-}
 
 test "of two sheets that are clicked at once, the second has to go on another line" {
   tab = start(weekday: "wednesday")

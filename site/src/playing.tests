@@ -30,10 +30,28 @@ pub fn wait_until(tab: BrowserTab, time: Str) {
 
 pub fn loads(tab: BrowserTab) -> List<Text> { tab.texts(css(".load")) }
 
+pub fn notices(tab: BrowserTab) -> List<Text> {
+  tab.texts(css(".toast")).map(it => it.replace(" ×", ""))
+}
+
+pub fn pins_on(tab: BrowserTab, id: Int) -> Int { tab.count(css("#hung-{id} .pin")) }
+
 // Clicks garments in their baskets' cards, and lets the reeling finish.
 pub fn choose(tab: BrowserTab, ids: [Int]) {
   for id in ids { tab.click(css("#garment-{id}")) }
   wait(800ms)
+}
+
+// Friday at 10:30, with all five of Juno's garments on the middle line.
+pub fn junos_wash() -> BrowserTab {
+  tab = start(weekday: "friday")
+  wait(33100ms)
+  expect clock(tab) == "9:50"
+  tab.click("Middle")
+  choose(tab, [7, 8, 9, 10, 11])
+  wait(11200ms)
+  expect clock(tab) == "10:30"
+  tab
 }
 
 pub fn courtyard() -> Text { role(:img, "The courtyard") }

@@ -1,6 +1,7 @@
 .hands { display: grid; grid-template-columns: minmax(0, 1fr); gap: 8px; }
 .segmented, .touches { display: flex; width: 100%; }
-.touches { gap: 5px; }
+.touches { flex-wrap: wrap; gap: 5px; }
+.pinning, .carrying { display: flex; flex: 1 1 100%; gap: inherit; }
 button { flex: 1 1 auto; gap: 2px; padding-inline: 6px; white-space: nowrap; touch-action: manipulation; }
 
 .at-hand { display: flex; align-items: center; gap: 8px; height: 46px; font-size: 0.88rem; line-height: 1.2; }
@@ -21,8 +22,16 @@ button { flex: 1 1 auto; gap: 2px; padding-inline: 6px; white-space: nowrap; tou
 }
 
 @media (max-width: 520px), (max-width: 700px) and (min-height: 521px), (max-width: 1000px) and (min-height: 900px) {
-  .hands { grid-template: "line bag" "hand touches" / minmax(0, 1fr) minmax(0, 1fr); gap: 2px 8px; align-items: center; }
+  .hands { grid-template: "line bag" "hand hand" "touches touches" / minmax(0, 1fr) minmax(0, 1fr); gap: 2px 8px; align-items: center; padding-block: 4px; }
   .pin-bag { grid-area: bag; }
+  .touches { grid-area: touches; }
+  .pinning, .carrying { flex-basis: auto; }
+
+  /* The garment's words take one line, which leaves the five buttons a row of their own. */
+  .at-hand { grid-area: hand; height: 16px; font-size: 0.8rem; white-space: nowrap; }
+  .at-hand p { font-size: 0.75rem; }
+  .words { display: flex; align-items: baseline; gap: 6px; min-width: 0; }
+  .words strong { overflow: hidden; text-overflow: ellipsis; }
   .picture { display: none; }
   button { padding-inline: 4px; font-size: 0.85rem; }
 }

@@ -4,7 +4,7 @@ import ../game
 import ../picture/cloth { Swatch }
 import ../picture/laundry { Pin }
 import ../rules/garment { Garment, most_pins }
-import ../rules/rope { Line }
+import ../rules/rope { Direction, Line }
 
 pub view Hands() {
   live held = game.at_hand.map(id => game.today.yard.garments[id])
@@ -28,33 +28,51 @@ pub view Hands() {
       if @held is some(item) { <AtHand item={item}/> } else { <p>"Nothing is within reach."</p> }
     </div>
     <div class="touches">
-      <button
-        aria-label="Remove a pin"
-        disabled={not @can_unpin}
-        on.click={game.touch(:remove_pin)}
-      >
-        <Icon name={icons.minus}/>"Pin"
-      </button>
-      <button aria-label="Add a pin" disabled={not @can_pin} on.click={game.touch(:add_pin)}>
-        <Icon name={icons.plus}/>"Pin"
-      </button>
-      <button
-        class.primary={@held?.is_dry() == true}
-        disabled={@held is none}
-        on.click={game.touch(:take_in)}
-      >
-        "Take in"
-      </button>
+      <div class="pinning">
+        <button
+          aria-label="Remove a pin"
+          disabled={not @can_unpin}
+          on.click={game.touch(:remove_pin)}
+        >
+          <Icon name={icons.minus}/>"Pin"
+        </button>
+        <button aria-label="Add a pin" disabled={not @can_pin} on.click={game.touch(:add_pin)}>
+          <Icon name={icons.plus}/>"Pin"
+        </button>
+      </div>
+      <div class="carrying">
+        <button
+          class.primary={@held?.is_dry() == true}
+          disabled={@held is none}
+          on.click={game.touch(:take_in)}
+        >
+          "Take in"
+        </button>
+        <MoveButton direction={:up}/>
+        <MoveButton direction={:down}/>
+      </div>
     </div>
     <PinBag spare={game.today.yard.spare_pins}/>
   </section>
+}
+
+view MoveButton(direction: Direction) {
+  <button
+    aria-label="Move {direction.name}"
+    data-tip="Move {direction.name}"
+    data-tip-keys={if direction == :up { "Shift+↑" } else { "Shift+↓" }}
+    disabled={game.at_hand is none or game.today.line.next(direction) is none}
+    on.click={game.carry(direction)}
+  >
+    <Icon name={if direction == :up { icons.arrow_up_to_line } else { icons.arrow_down_to_line }}/>
+  </button>
 }
 
 view AtHand(item: Garment) {
   <div class="picture">
     <Swatch kind={item.kind} owner={item.owner} damp={item.percent_damp()}/>
   </div>
-  <div>
+  <div class="words">
     <strong>{item.title()}</strong>
     if item.hanging() is some(hanging) {
       dryness = "{100 - item.percent_damp()}% dry"

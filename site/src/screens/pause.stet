@@ -28,6 +28,10 @@ pub view Pause() {
           " a line to move its laundry into the sun, and out from under drips. The sun dries four times as fast. Its patch is widest on the windy top line, and narrowest on the bottom one."
         </li>
         <li><b>"Click"</b>" a garment to reel it to your window. If it’s dry, it comes in."</li>
+        <li>
+          <b>"Move"</b>
+          " the garment at your window up or down a line, pins and all, with the arrows beside “Take in”."
+        </li>
         <li><b>"Pin"</b>" whatever has a red tag before the wind comes, or else take it in."</li>
         <li><b>"Return"</b>" every basket on time for three stars. The day ends at 18:00."</li>
       </ul>

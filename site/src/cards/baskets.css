@@ -26,7 +26,7 @@ button.at-risk { box-shadow: inset 0 0 0 2px var(--alarm); }
 .too-heavy .picture::after { content: ""; position: absolute; inset: 0; background: linear-gradient(135deg, #0000 46%, var(--ink) 47% 53%, #0000 54%); }
 
 .mark { position: absolute; right: -1px; bottom: -3px; display: flex; padding: 2px 3px; border-radius: 9px; background: var(--faded-ink); color: #fff; font-size: 0.66rem; font-weight: 700; line-height: 1; }
-.drying { left: -1px; justify-content: center; padding-inline: 0; border-radius: 5px; font-size: min(0.66rem, 26cqw); white-space: nowrap; }
+.drying { inset-inline: 0; justify-content: center; padding-inline: 0; border-radius: 5px; font-size: min(0.66rem, 26cqw); letter-spacing: -0.02em; word-spacing: -0.08em; white-space: nowrap; }
 .weight { align-items: center; gap: 1px; padding: 1px 4px 1px 3px; background: #1f62a8; font-size: 0.78rem; }
 .weight :global(svg) { width: 0.8em; height: 0.8em; }
 .too-heavy .weight { background: var(--ink); }
@@ -42,17 +42,17 @@ button.at-risk { box-shadow: inset 0 0 0 2px var(--alarm); }
 }
 
 @media (max-height: 520px) and (min-width: 521px) {
-  .basket { padding-inline: 7px; }
+  .basket { padding-inline: 5px; }
   header { flex-wrap: wrap; gap: 0 4px; }
   h2 { font-size: 0.9rem; }
   p { font-size: 0.72rem; }
-  .contents { grid-template-columns: repeat(auto-fill, minmax(34px, 1fr)); gap: 3px; }
+  .contents { grid-template-columns: repeat(auto-fill, minmax(34px, 1fr)); gap: 14px 6px; }
 }
 
 @media (max-width: 520px), (max-width: 700px) and (min-height: 521px), (max-width: 1000px) and (min-height: 900px) {
   .basket { display: none; }
   .basket.open { display: flex; justify-content: space-between; align-items: center; gap: 8px; padding: 4px 10px; }
   header { display: block; margin: 0; }
-  .contents { display: flex; }
+  .contents { display: flex; gap: 6px; }
   button { width: 40px; }
 }

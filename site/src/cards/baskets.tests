@@ -1,5 +1,5 @@
-import test_tabs { BrowserTab, css, wait }
-import ../playing { choose, start, wait_until }
+import test_tabs { BoundingBox, BrowserTab, css, wait }
+import ../playing { choose, junos_wash, start, wait_until }
 
 with test_tabs
 
@@ -33,6 +33,36 @@ test "every percentage says that it's dryness, and fits its own button on any sc
     buttons = tab.bounding_boxes(css(".basket button"))
     for mark in tab.bounding_boxes(css(".mark:not(.wanted)")) {
       expect buttons.count(it => it.overlaps(mark)) == 1 and mark.height < 20.0
+    }
+  }
+}
+
+fn grown(box: BoundingBox, margin: F64) -> BoundingBox {
+  BoundingBox {
+    x: box.x - margin,
+    y: box.y - margin,
+    width: box.width + 2.0 * margin,
+    height: box.height + 2.0 * margin,
+  }
+}
+
+// Every garment has a tag the second time, including the one that a sideways phone puts below.
+test "on a phone, there's a clear gap between any two labels on a card" {
+  set_time_limit(2m)
+  tab = junos_wash()
+  for labels_shown in [6, 10] {
+    for (width, height) in [(360, 640), (390, 800), (667, 375), (640, 360), (844, 390)] {
+      tab.resize(width, height)
+      labels = tab.bounding_boxes(css(".basket.owner-juno .mark"))
+      expect labels.size == labels_shown and not tab.overflows_horizontally(css(".basket, .drying"))
+      for i, label in labels {
+        expect not labels[..i].any(it => it.overlaps(grown(label, 5.0)))
+      }
+    }
+
+    for id in 8..12 {
+      tab.click(css("#garment-{id}"))
+      tab.press("a")
     }
   }
 }

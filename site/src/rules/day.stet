@@ -41,6 +41,13 @@ pub type Day {
   }
   // An errand goes the short way round, so it can always be finished in one pull.
   claim if @errand is some(errand) { -rope.span <= errand.distance <= rope.span }
+  // An errand for a garment that's hanging ends with it at the window.
+  claim if @errand is some(errand) {
+    0 <= errand.id < @yard.garments.size
+      and if @yard.garments[errand.id].place is :hung(hanging) {
+        hanging.line == errand.line and rope.moved(hanging.position, errand.distance) == at_window
+      }
+  }
   // A line that could bear a garment when you clicked it still can when it has made room.
   claim if @errand is some(errand) and errand.purpose == :hang {
     0 <= errand.id < @yard.garments.size and @yard.can_bear(@yard.garments[errand.id], errand.line)
@@ -198,7 +205,17 @@ fn is_offered(item: Garment, owner: Neighbor?) -> Bool {
 
 // The least reeling that brings a wide enough gap to a line's window.
 fn Day.way_to_room(self, kind: Kind, line: Line) -> Int? {
+  claim if result is some(distance) {
+    @yard.has_room(kind, line, rope.moved(at_window, -distance))
+      and distance.abs() <= rope.span
+      and is_crowded(@yard, kind, line, distance.abs())
+  } else {
+    is_crowded(@yard, kind, line, rope.span + 1)
+  }
+
   for outward in 0..=rope.span {
+    invariant is_crowded(@yard, kind, line, outward)
+
     for distance in [outward, -outward] {
       if @yard.has_room(kind, line, rope.moved(at_window, -distance)) { return distance }
     }
@@ -268,6 +285,45 @@ pub fn Day.touch(edit self, touch: Touch) {
 
 // Carries the garment at hand to the window of the next line, which becomes yours.
 pub fn Day.carry(edit self, direction: Direction) {
+  spec found = (old self).after_errand()
+  spec order = ((old self).at_hand(), (old @line).next(direction))
+  claim is_any_handiwork(old self, self, none, (old self).at_hand())
+
+  // With nothing at hand or nowhere to go, nothing happens. Otherwise the last order is finished,
+  // and that's all unless the garment is carried.
+  claim match order {
+    (some(id), some(line)) => if succeeds and found.yard.garments[id].place is :hung(_) {
+      is_carried(found, self, id, line)
+    } else {
+      identical(self, found)
+    }
+    else => identical(self, old self)
+  }
+
+  // It's refused just for weight, or else for the wind, or else for want of room.
+  claim if order is (some(id), some(line)) and found.yard.garments[id].place is :hung(from) {
+    item = found.yard.garments[id]
+    if found.yard.load(line) + item.weight() > found.yard.strength {
+      fails Refusal.too_heavy(_)
+    } else if not yard.would_hold(found.yard, item.kind, line, from.pins) {
+      fails Refusal.too_windy(_)
+    } else if is_crowded(found.yard, item.kind, line, rope.span + 1) {
+      fails Refusal.no_room(_, _)
+    } else {
+      succeeds
+    }
+  } else {
+    succeeds
+  }
+
+  // A move never dries, wets or loses a garment, and every pin that's out stays on its garment.
+  claim every id, was in old @yard.garments {
+    now = @yard.garments[id]
+    now.water == was.water
+      and now.is_lost() == was.is_lost()
+      and (now.pins() == was.pins() or old @errand?.id == id)
+  }
+
   (some(id), some(line)) = (@at_hand(), @line.next(direction)) else return
   @finish_errand()
 
@@ -281,9 +337,16 @@ pub fn Day.carry(edit self, direction: Direction) {
   }
 
   distance = @way_to_room(item.kind, line) else fail Refusal.no_room(line, item.kind)
+  prove @yard.within_reach(id)?.line == @line
+  proof reeling_brings_room(@yard.garments, item.kind, line, distance)
   @reel(line, distance)
+  prove @yard.within_reach(id)?.line == @line
+  prove @yard.has_room(item.kind, line, at_window)
+  prove @yard.can_bear(@yard.garments[id], line)
+  prove yard.would_hold(@yard, item.kind, line, pins)
   @yard.carry(id, line)
   @line = line
+  proof kinds_are_kept(old @yard.garments, @yard.garments)
 }
 
 // Reels for the errand, by no more than `most`.
@@ -338,6 +401,7 @@ pub fn Day.after_errand(take self) -> Day {
 }
 
 fn Day.reel(edit self, line: Line, distance: Int) {
+  proved require @errand is none
   claim @yard.garments == (old @yard.garments).map(it => it.reeled(line, distance))
   claim every other: Line {
     turned(old self, self, other) == if other == line { distance } else { 0 }
@@ -358,9 +422,45 @@ spec fn to_go(today: Day, line: Line) -> Int {
   if today.errand is some(errand) and errand.line == line { errand.distance } else { 0 }
 }
 
-// This is all that any order of yours can do. It takes no time, dries nothing and loses nothing.
-// It handles just the garment that's `touched`, and the one that an errand was fetching.
+// A gap goes round with its line, just as the laundry does.
+proof fn reeling_brings_room(garments: [Garment], kind: Kind, line: Line, distance: Int) {
+  require -rope.span <= distance <= rope.span
+  claim every item in garments {
+    item.reeled(line, distance).blocks(kind, line, at_window)
+      == item.blocks(kind, line, rope.moved(at_window, -distance))
+  }
+}
+
+// Whether no reeling that's shorter than `limit`, either way, would make room at a line's window.
+spec fn is_crowded(laundry: Yard, kind: Kind, line: Line, limit: Int) -> Bool {
+  every distance in -rope.span..=rope.span {
+    distance.abs() >= limit or not laundry.has_room(kind, line, rope.moved(at_window, -distance))
+  }
+}
+
+// A garment has gone to a line's window with its pins, and you with it. Only that line has turned,
+// and by no more than it took to make room.
+spec fn is_carried(before: Day, after: Day, id: Int, line: Line) -> Bool {
+  was = before.yard.garments[id]
+  distance = turned(before, after, line)
+  after.line == line
+    and after.errand is none
+    and after.yard.spare_pins == before.yard.spare_pins
+    and after.yard.garments[id].place is :hung(now)
+    and (now.line, now.position, now.pins) == (line, at_window, was.pins())
+    and is_crowded(before.yard, was.kind, line, distance.abs())
+    and every other: Line { other == line or turned(before, after, other) == 0 }
+}
+
+// Every order but a move leaves each garment on the line that it's on.
 spec fn is_handiwork(before: Day, after: Day, touched: Int?) -> Bool {
+  is_any_handiwork(before, after, touched, none)
+}
+
+// This is all that any order of yours can do. It takes no time, dries nothing and loses nothing.
+// It handles just the garment that's `touched`, and the one that an errand was fetching. Only
+// one that's `carried` can change lines.
+spec fn is_any_handiwork(before: Day, after: Day, touched: Int?, carried: Int?) -> Bool {
   after.baskets == before.baskets
     and after.yard.tick == before.yard.tick
     and after.yard.gusts == before.yard.gusts
@@ -371,7 +471,8 @@ spec fn is_handiwork(before: Day, after: Day, touched: Int?) -> Bool {
     and every id, was in before.yard.garments {
       now = after.yard.garments[id]
       now == Garment { ..was, place: now.place } and match (was.place, now.place) {
-        // Whatever stays out goes just as far as its own line's pulleys have turned.
+        (:hung(from), :hung(to)) if carried == id and to.line != from.line => to.pins == from.pins
+        // Whatever else stays out goes just as far as its own line's pulleys have turned.
         (:hung(from), :hung(to)) => to.line == from.line
           and (to.pins == from.pins or touched == id)
           and to.position

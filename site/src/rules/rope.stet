@@ -17,13 +17,12 @@ pub type Direction = up | down
 
 // The line that's just above or below this one.
 pub fn Line.next(self, direction: Direction) -> Line? {
-  claim result
-    == match (self, direction) {
-      (:middle, :up) => some(Line.top)
-      (:top, :down) | (:bottom, :up) => some(Line.middle)
-      (:middle, :down) => some(Line.bottom)
-      (:top, :up) | (:bottom, :down) => none
-    }
+  claim result == match (self, direction) {
+    (:middle, :up) => some(Line.top)
+    (:top, :down) | (:bottom, :up) => some(Line.middle)
+    (:middle, :down) => some(Line.bottom)
+    (:top, :up) | (:bottom, :down) => none
+  }
 
   Line.all.get(Int(self) + if direction == :up { -1 } else { 1 })
 }

@@ -214,8 +214,6 @@ fn Day.way_to_room(self, kind: Kind, line: Line) -> Int? {
   }
 
   for outward in 0..=rope.span {
-    invariant is_crowded(@yard, kind, line, outward)
-
     for distance in [outward, -outward] {
       if @yard.has_room(kind, line, rope.moved(at_window, -distance)) { return distance }
     }

@@ -42,7 +42,7 @@ A line bears a weight of 7, counting both its strands. A garment weighs more whi
 - Any reeling is finished first. If that brings the garment in dry, or a gust keeps it in its basket, nothing is carried.
 - It hangs at the new line's window with the pins that it had, even if it's draped or dry. That line turns red and is reeled just enough to make room, and the old one stays where it is.
 - With nothing at hand, or no line that way, the button is disabled and the key does nothing. Neither works during a pause.
-- A move is refused if it would take the new line past 7, or else if a gust is on the lines and the garment has too few pins for it there. A notice says why, the garment stays on its line, and the red line doesn't change.
+- A move is refused if it would take the new line past 7, or else if a gust is on the lines and the garment has too few pins for it there. A notice says why, the garment stays on its line, and the red line doesn't change. The morning's lines can also run out of room.
 
 A gust is *on the lines* for as long as the forecast says "Here it comes!". During that time:
 
@@ -69,13 +69,14 @@ They're in site/src/rules, which has no vars or views. The page can change the l
 
 ### Proved
 
-- **Everything on one line moves the same distance and keeps its order.** Whatever you do, each garment that stays out goes just as far as its own line's pulleys turn. A line turns only by what you pull it, and by what's left of the reeling that a click began. Reeling keeps any three garments in their order round the loop, time never slides one along, and no two overlap on the rope. The reeling that's begun by choosing a hanging garment is just enough to bring it to your window. Which line a drag or a key reels, and how far, is only tested, and so is how much rope a garment takes up.
+- **Everything on one line moves the same distance and keeps its order.** Whatever you do, each garment that stays on its line goes just as far as that line's pulleys turn, and only one that you move up or down changes lines. A line turns only by what you pull it, by what's left of the reeling that a click began, and to make room for a garment that you move to it. Reeling keeps any three garments in their order round the loop, time never slides one along, and no two overlap on the rope. The reeling that's begun by choosing a hanging garment is just enough to bring it to your window. Which line a drag or a key reels, and how far, is only tested, and so is how much rope a garment takes up.
 - **A garment tears loose only when the wind's pull exceeds the grip of its pins,** and until the day is over, it always does if it's there as a tick passes. A gust is felt in full between its front and its tail, on both strands, and there's no other wind. What's reeled right through a gust between two ticks feels none of it. Nothing that your hands do makes a garment fly by itself. How hard each force pulls on each kind, and how much a pin grips, are only tested.
 - **During a washday, no line ever carries more than 7,** whatever you do and however long you wait. Every washday's plan has lines of that strength, and nothing changes it. Time makes no garment heavier, even under a drip, and neither time nor reeling adds to a load. Weight never brings a garment down, since only the wind does. What each kind weighs, when it counts as dripping, that a load counts just what hangs on that line, and that the page starts a day from its own plan, are only tested.
 - **A click is refused for its weight just when it would overload the red line,** counting the click before it, and whatever else is wrong. The refusal has the garment's weight and what the line can still take. A line that could bear a garment when you clicked it still can once it has made room. When W, or a click on an owner, sets out to hang a garment, it has passed over none that the line can bear. It's refused for weight just when something is waiting and the line can bear none of it. That it does hang one, and which one it names when it's refused, are only tested.
-- **A red tag comes at least 160 ticks before a loss,** which is 16 seconds at the steady pace, if the garment hung on that line all the while and you took no pin off it. A tag asks for the fewest pins that hold in the forecast wind, a garment with no tag stays on, and only a planned gust is ever forecast. One that you hang or unpin during the warning gets less notice.
-- **While a gust is on the lines, neither hanging nor unpinning leaves a garment with fewer pins than it needs for that gust.** That holds for every order, including reeling that began before the gust. A garment that needs pins is hung with the fewest that hold, and a pin that isn't needed still comes off. That the forecast's words and the "− Pin" button follow this is only tested.
-- **A move that's refused uses no pin and loses no garment.** A click that's refused straight away does nothing but finish the order before it, and a refused unpinning does nothing at all. That a click is refused only for weight or for want of room or pins, and the notice that says so, are only tested.
+- **A red tag comes at least 160 ticks before a loss,** which is 16 seconds at the steady pace, if the garment hung on that line all the while and you took no pin off it. A tag asks for the fewest pins that hold in the forecast wind, a garment with no tag stays on, and only a planned gust is ever forecast. One that you hang, move or unpin during the warning gets less notice.
+- **While a gust is on the lines, no hanging, moving or unpinning leaves a garment with fewer pins than it needs for that gust.** That holds for every order, including reeling that began before the gust. A garment that needs pins is hung with the fewest that hold, and a pin that isn't needed still comes off. That the forecast's words and the "− Pin" button follow this is only tested.
+- **Moving a garment up or down never dries or wets it, and never loses a garment or a pin.** Once the last order is finished, the garment at hand goes to the window of the next line with the pins that it had, the bag stays as it is, and that line becomes yours. No other line turns, and no shorter reeling would have made room. If the garment is no longer hanging by then, nothing is carried, and with nothing at hand or no line that way, nothing happens at all. A move is refused just when the new line can't bear the garment, or its pins wouldn't hold there in a gust that's on the lines, or no reeling would make room. Which garment is nearest, where there's room, the notices' figures, and the buttons and keys, are only tested.
+- **An order that's refused uses no pin and loses no garment.** A move that's refused, or a click that's refused straight away, does nothing but finish the order before it, and a refused unpinning does nothing at all. That a click is refused only for weight or for want of room or pins, and the notice that says so, are only tested.
 - **The hint tells you to hang only what you could keep.** When it does, the red line can bear something that's waiting, and the bag has enough pins for any one such garment in that line's forecast. If that's hung at once, the pins that it's hung with hold at your window for 40 ticks. It calls the line too windy only if the bag has too few for one of them. It says that the line can't bear anything only if that's so and another line can, it goes on to the sun and the drying only if no line can, and it never says that there's nothing to hang while something waits. That it ever tells you to hang, or to try another line, is only tested.
 - **The hint never sends you for a tagged garment that the gust's tail has passed.** While there's one, it says only to pin what's at your window, to see to those that the wind hasn't passed, or to leave the line alone. It's urgent just when some tagged garment hasn't been passed. The hints' words, and the rest of the choice among them, are only tested.
 - **A basket is complete only when all its own garments are back and dry.** In any day that could be planned, it's complete exactly when everything on its own list is folded and dry. The evening counts just those baskets as returned, each at the time when its last garment was folded, and it counts and lists as strays just the garments that blew away. How little water counts as dry, and which minute counts as late, are only tested.
@@ -98,7 +99,7 @@ Besides what's named above:
 - that every day can be won with three stars, by a simulated player who makes a move every second and a half, and that the same player misses them on Tuesday, Wednesday and Friday if kept to any one line, and on Saturday if kept to any two
 - the controls, the pace, and pausing, including when the window loses the focus, which the test brings about by hiding the tab
 - the figures and drawings that the page shows, including the red tags, the loads, the cards' weights and marks and the sag, and that the loads, the wind's labels and the strays on the wire cover no laundry
-- the layout on phones from 360 to 430 pixels across, and what notices cover there and on a laptop
+- the layout on phones from 360 to 430 pixels across, including the buttons for moving and the gaps between a card's labels, and what notices cover there and on a laptop
 
 The sounds are tested to play without a fault, and fake speakers show when they're silenced, but nobody has listened to them.
 

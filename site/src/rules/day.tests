@@ -434,19 +434,36 @@ fn carry_by_hand(edit day: Day, id: Int, line: Line) {
   for _ in 0..pins { day.touch(:add_pin) }
 }
 
+fn expect_same_as_by_hand(orders: [Order], id: Id, direction: Direction) {
+  var day = day_with(Kind.all, strength: 100)
+  for order in orders { obey(edit day, order) }
+  day.choose(id)
+  var by_hand = day.after_errand()
+  (held, arrival) = (day.at_hand(), plain_arrival(day, :carry(direction)))
+  day.carry(direction)
+  if (held, arrival) is (some(carried), some((item, line))) {
+    if item.is_dry() {
+      expect day.yard.garments[carried].hanging()?.line == line
+      return
+    }
+
+    carry_by_hand(edit by_hand, carried, line)
+  }
+
+  expect day.after_errand() == by_hand.after_errand()
+}
+
 test "a move comes to the same as taking a garment in, hanging it again and pinning it" (
   orders: List<Order>,
   id: Id,
   direction: Direction,
 ) {
-  var day = day_with(Kind.all, strength: 100)
-  for order in orders { obey(edit day, order) }
-  day.choose(id)
-  var by_hand = day.after_errand()
-  if plain_arrival(day, :carry(direction)) is some((_, line)) {
-    carry_by_hand(edit by_hand, id, line)
-  }
+  expect_same_as_by_hand(orders, id, direction)
+}
 
-  day.carry(direction)
-  expect day.after_errand() == by_hand.after_errand()
+test "after a click on a folded sock, the shirt at hand is the one that's moved, damp or dry" {
+  waiting = List.filled(each(2, 4), Order.pass(255))
+  hanging: List<Order> = [:choose(0), :choose(1)]
+  folding: List<Order> = [:choose(0), :pull(53)]
+  expect_same_as_by_hand(hanging + waiting + folding, 0, :down)
 }

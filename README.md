@@ -69,22 +69,50 @@ They're in site/src/rules, which has no vars or views. The page can change the l
 
 ### Proved
 
-- **Everything on one line moves the same distance and keeps its order.** Whatever you do, each garment that stays on its line goes just as far as that line's pulleys turn, and only one that you move up or down changes lines. A line turns only by what you pull it, by what's left of the reeling that a click began, and to make room for a garment that you move to it. Reeling keeps any three garments in their order round the loop, time never slides one along, and no two overlap on the rope. The reeling that's begun by choosing a hanging garment is just enough to bring it to your window. Which line a drag or a key reels, and how far, is only tested, and so is how much rope a garment takes up.
-- **A garment tears loose only when the wind's pull exceeds the grip of its pins,** and until the day is over, it always does if it's there as a tick passes. A gust is felt in full between its front and its tail, on both strands, and there's no other wind. What's reeled right through a gust between two ticks feels none of it. Nothing that your hands do makes a garment fly by itself. How hard each force pulls on each kind, and how much a pin grips, are only tested.
-- **During a washday, no line ever carries more than 7,** whatever you do and however long you wait. Every washday's plan has lines of that strength, and nothing changes it. Time makes no garment heavier, even under a drip, and neither time nor reeling adds to a load. Weight never brings a garment down, since only the wind does. What each kind weighs, when it counts as dripping, that a load counts just what hangs on that line, and that the page starts a day from its own plan, are only tested.
-- **A click is refused for its weight just when it would overload the red line,** counting the click before it, and whatever else is wrong. The refusal has the garment's weight and what the line can still take. A line that could bear a garment when you clicked it still can once it has made room. When W, or a click on an owner, sets out to hang a garment, it has passed over none that the line can bear. It's refused for weight just when something is waiting and the line can bear none of it. That it does hang one, and which one it names when it's refused, are only tested.
-- **A red tag comes at least 160 ticks before a loss,** which is 16 seconds at the steady pace, if the garment hung on that line all the while and you took no pin off it. A tag asks for the fewest pins that hold in the forecast wind, a garment with no tag stays on, and only a planned gust is ever forecast. One that you hang, move or unpin during the warning gets less notice.
-- **While a gust is on the lines, no hanging, moving or unpinning leaves a garment with fewer pins than it needs for that gust.** That holds for every order, including reeling that began before the gust. A garment that needs pins is hung with the fewest that hold, and a pin that isn't needed still comes off. That the forecast's words and the "− Pin" button follow this is only tested.
-- **Moving a garment up or down never dries or wets it, and never loses a garment or a pin.** Once the last order is finished, the garment at hand goes to the window of the next line with the pins that it had, the bag stays as it is, and that line becomes yours. No other line turns, and no shorter reeling would have made room. If the garment is no longer hanging by then, nothing is carried, and with nothing at hand or no line that way, nothing happens at all. A move is refused just when the new line can't bear the garment, or its pins wouldn't hold there in a gust that's on the lines, or no reeling would make room. Which garment is nearest, where there's room, the notices' figures, and the buttons and keys, are only tested.
-- **An order that's refused uses no pin and loses no garment.** A move that's refused, or a click that's refused straight away, does nothing but finish the order before it, and a refused unpinning does nothing at all. That a click is refused only for weight or for want of room or pins, and the notice that says so, are only tested.
-- **The hint tells you to hang only what you could keep.** When it does, the red line can bear something that's waiting, and the bag has enough pins for any one such garment in that line's forecast. If that's hung at once, the pins that it's hung with hold at your window for 40 ticks. It calls the line too windy only if the bag has too few for one of them. It says that the line can't bear anything only if that's so and another line can, it goes on to the sun and the drying only if no line can, and it never says that there's nothing to hang while something waits. That it ever tells you to hang, or to try another line, is only tested.
-- **The hint never sends you for a tagged garment that the gust's tail has passed.** While there's one, it says only to pin what's at your window, to see to those that the wind hasn't passed, or to leave the line alone. It's urgent just when some tagged garment hasn't been passed. The hints' words, and the rest of the choice among them, are only tested.
-- **A basket is complete only when all its own garments are back and dry.** In any day that could be planned, it's complete exactly when everything on its own list is folded and dry. The evening counts just those baskets as returned, each at the time when its last garment was folded, and it counts and lists as strays just the garments that blew away. How little water counts as dry, and which minute counts as late, are only tested.
-- **Laundry dries only on a line.** A garment that's indoors, in its basket, folded or lost stays as it is while time passes, except that one that's indoors is handed over on its tick. That this is the time on its basket's card is only tested.
-- **The day ends** at sunset, or as soon as every garment is folded or lost, and the clock then stops.
-- **Every pin is in the bag or on a garment,** counting those that flew, and you can't use one that you haven't got. Hanging, pinning and taking in change only the garment that they're given, and do nothing if it's out of reach or there's no room or strength for it. How far you can reach and where there's room are only tested, as is that a button or a key does the right one of these to the nearest garment.
+A *tick* is one step of the clock, a tenth of a second at the steady pace. An *order* is something that you do to the laundry: a click on a garment (or W), a pull, pinning, taking in or a move. Before an order is carried out, any reeling that the last click began is finished.
 
-A proof is about calls that return. It isn't proved that nothing panics, as a garment's id would if it were out of range.
+The lines
+
+- **Everything on one line moves the same distance and keeps its order.** Each garment goes just as far as its line turns, and none overlaps another on the rope. Only one that you move up or down changes lines.
+- **A line turns only when you pull it, click a garment, or move one onto it.** A click on a hanging garment reels just enough to bring it to your window.
+- **During a washday, no line ever carries more than 7.** Neither time, drips nor reeling adds to a load, and weight never brings a garment down.
+- **A click is refused for weight just when it would overload the red line,** counting the click before it. W, or a click on an owner, never passes over a garment that the line can bear. It's refused for weight just when something is waiting and the line can bear none of it.
+
+The wind and the pins
+
+- **A garment tears loose only when the wind's pull exceeds the grip of its pins,** and then it always does, until the day is over. A gust blows in full from its front to its tail, on both strands, and there's no other wind. It's judged once a tick, so what's reeled right through it between two ticks escapes.
+- **A red tag comes at least 160 ticks (16 seconds) before a loss,** unless you hang, move or unpin the garment in that time. It asks for the fewest pins that will hold. A garment with no tag stays on, and the forecast gives no false alarms.
+- **While a gust is on the lines, a garment that you hang, move or unpin is left with the pins that it needs,** even if you clicked before the gust came. One that needs pins is hung with the fewest that hold, and an unpinning is refused only if that pin is needed.
+- **Every pin is in the bag or on a garment,** counting those that flew, and you can't use one that you haven't got.
+
+Your orders
+
+- **No order dries, wets or loses a garment by itself.** But the wind can take one on the very next tick, if any reeling has carried it into a gust with too few pins. That includes the reeling that makes room for a hang or a move.
+- **A move puts the garment at the next line's window with the pins that it had.** The bag stays as it is. That line turns red and is reeled no further than it must be, and no other line turns. Nothing is carried if there's no garment at hand, no line that way, or the garment isn't hanging once the last order is finished.
+- **A move is refused just when** the new line can't bear the garment, its pins wouldn't hold there in a gust that's on the lines, or no reeling would make room.
+- **An order that's refused uses no pin and loses no garment.** A move or a click that's refused straight away only finishes the order before it. An unpinning that's refused in a gust does nothing at all.
+- **Apart from the reeling, hanging, pinning and taking in change only their own garment.** You can't touch one that's out of reach, or hang one without the room or the strength for it.
+
+The hint
+
+- **It tells you to hang only what you could keep.** The red line can then bear something that's waiting, and the bag has the pins for any one such garment in the forecast wind. If you hang it at once, it holds at your window for 40 ticks (4 seconds), while you add the rest.
+- **It gives no false reason not to hang.** It calls the line too windy only if the bag has too few pins for something that the line can bear. It says that the line can bear nothing only if that's so and another line can. It goes on to the sun and the drying only if no line can, and never says that there's nothing to hang while something waits.
+- **It never sends you for a tagged garment that the gust has passed,** and it's urgent just when there's one that the gust hasn't passed. But fetching that one can reel the other back into the gust, if they share a line.
+
+The day
+
+- **A basket is complete just when all its own garments are back and dry.** The evening counts just those baskets as returned, each at the time when its last garment was folded. Its strays are just the garments that blew away.
+- **Laundry dries only on a line.** Anywhere else it stays as it is, except that what's indoors is handed over when its time comes.
+- **The day ends** at sunset, or as soon as every garment is folded or lost, and the clock then stops.
+
+These rules rest on some things that are only tested:
+
+- **That an order gets done.** It isn't proved that a click or W does hang a garment, that a dry one comes in when it's clicked, or that "+ Pin", "− Pin" and "Take in" do their jobs. Nor is it proved that a click is refused only for weight, room or pins, or which garment W names when it's refused.
+- **The page.** That covers which order each click, drag, key or button gives, all the words and figures that are shown, and starting each day from its own plan.
+- **The measures.** These are what each kind weighs and when it drips, that a load counts just its own line, how hard the wind pulls and a pin grips, where there's room, how far you can reach and which garment is nearest, how little water counts as dry, and which minute counts as late.
+- **The rest of the hint's choice,** including that it ever tells you to hang or to try another line.
+
+It also isn't proved that nothing panics, as a garment's id would if it were out of range.
 
 ### Checked when a plan is made
 

@@ -2,8 +2,9 @@
 import test_tabs { BoundingBox, BrowserTab, css, open_blank_tab, role, wait }
 
 // A low frame rate keeps a whole day quick to play.
-pub fn open_with(saved_text: Str) -> BrowserTab {
+pub fn open_with(saved_text: Str, has_touch_screen: Bool = false) -> BrowserTab {
   tab = open_blank_tab()
+  if has_touch_screen { tab.add_touch_screen() }
   tab.store(:local, "lines-across-the-courtyard", saved_text)
   tab.visit("/")
   tab.set_frame_rate(5)
@@ -11,8 +12,8 @@ pub fn open_with(saved_text: Str) -> BrowserTab {
 }
 
 // Sound would move a test from the simulated browser to Chromium, which is much slower.
-pub fn start(weekday: Str = "monday", has_sound: Bool = false) -> BrowserTab {
-  tab = open_with("\{\"has_sound\": {has_sound}}")
+pub fn start(weekday: Str = "monday", has_sound: Bool = false, has_touch_screen: Bool = false) -> BrowserTab {
+  tab = open_with("\{\"has_sound\": {has_sound}}", has_touch_screen: has_touch_screen)
   tab.click(css("#play-{weekday}"))
   tab
 }

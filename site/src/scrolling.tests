@@ -1,0 +1,58 @@
+// Scrolling on an upright phone, where the baskets are below the window.
+import test_tabs { BrowserTab, css, wait }
+import ./playing { choose, courtyard, drawn_x, loads, pins_on, start, wait_until }
+import ./rules/rope { Line }
+
+with test_tabs
+
+// The courtyard is 332 pixels wide on this phone, so a pixel is this many of its units.
+const pixel = 800.0 / 331.8
+
+fn wednesday_on_a_phone() -> BrowserTab {
+  tab = start(weekday: "wednesday", has_touch_screen: true)
+  tab.resize(375, 553)
+  tab
+}
+
+fn is_red(tab: BrowserTab, line: Line) -> Bool { tab.count(css("#line-{line.name}.current")) == 1 }
+
+fn is_scrolled(tab: BrowserTab) -> Bool { tab.bounding_box(css(".game")).y < 0.0 }
+
+// Puts a finger on a point of the courtyard, and slides it through points that are pixels from
+// there.
+fn swipe(tab: BrowserTab, x: F64, y: F64, path: [(F64, F64)]) {
+  tab.finger_down(courtyard(), x, y)
+  for (right, down) in path {
+    tab.finger_move(courtyard(), x + right * pixel, y + down * pixel)
+  }
+
+  tab.finger_up()
+  wait(800ms)
+}
+
+test "a swipe down to the baskets leaves the red line, so the sheet is hung where it holds" {
+  set_time_limit(2m)
+  tab = wednesday_on_a_phone()
+  tab.tap("Bottom")
+  swipe(tab, 400.0, 260.0, [(0.0, -100.0)])
+  expect is_scrolled(tab) and is_red(tab, :bottom)
+  tab.tap(css("#garment-0"))
+  wait(800ms)
+  expect loads(tab) == ["0 of 7", "0 of 7", "5 of 7"]
+  wait_until(tab, "10:00")
+  expect tab.count(css("#line-bottom #hung-0")) == 1 and pins_on(tab, 0) == 1
+}
+
+test "a slanting swipe from a sheet only scrolls, but a tap chooses a line and a drag reels one" {
+  set_time_limit(2m)
+  tab = wednesday_on_a_phone()
+  choose(tab, [0])
+  for _ in 0..7 { tab.press("right") }
+  tab.tap("Bottom")
+  swipe(tab, 388.0, 290.0, [(15.0, -100.0)])
+  expect is_scrolled(tab) and is_red(tab, :bottom) and drawn_x(tab, 0) == 160 + 228
+  swipe(tab, 500.0, 430.0, [])
+  expect is_red(tab, :middle)
+  swipe(tab, 388.0, 320.0, [(100.0 / pixel, 0.0)])
+  expect is_red(tab, :top) and drawn_x(tab, 0) == 160 + 328
+}

@@ -18,6 +18,11 @@ fn is_red(tab: BrowserTab, line: Line) -> Bool { tab.count(css("#line-{line.name
 
 fn is_scrolled(tab: BrowserTab) -> Bool { tab.bounding_box(css(".game")).y < 0.0 }
 
+fn scroll_to_top(tab: BrowserTab) {
+  tab.scroll_by(css(".hands"), 0.0, -1000.0)
+  expect not is_scrolled(tab)
+}
+
 // Puts a finger on a point of the courtyard, and slides it through points that are pixels from
 // there.
 fn swipe(tab: BrowserTab, x: F64, y: F64, path: [(F64, F64)]) {
@@ -34,6 +39,7 @@ test "a swipe down to the baskets leaves the red line, so the sheet is hung wher
   set_time_limit(2m)
   tab = wednesday_on_a_phone()
   tab.tap("Bottom")
+  scroll_to_top(tab)
   swipe(tab, 400.0, 260.0, [(0.0, -100.0)])
   expect is_scrolled(tab) and is_red(tab, :bottom)
   tab.tap(css("#garment-0"))
@@ -49,10 +55,46 @@ test "a slanting swipe from a sheet only scrolls, but a tap chooses a line and a
   choose(tab, [0])
   for _ in 0..7 { tab.press("right") }
   tab.tap("Bottom")
+  scroll_to_top(tab)
   swipe(tab, 388.0, 290.0, [(15.0, -100.0)])
   expect is_scrolled(tab) and is_red(tab, :bottom) and drawn_x(tab, 0) == 160 + 228
   swipe(tab, 500.0, 430.0, [])
   expect is_red(tab, :middle)
   swipe(tab, 388.0, 320.0, [(100.0 / pixel, 0.0)])
   expect is_red(tab, :top) and drawn_x(tab, 0) == 160 + 328
+}
+
+// The red line, and where everything hangs.
+fn laundry(tab: BrowserTab) -> (List<Bool>, List<Text>, List<Int>) {
+  (Line.all.map(it => is_red(tab, it)), loads(tab), [0, 2].map(id => drawn_x(tab, id)))
+}
+
+// The browser decides which swipes scroll, and a finger may wander before it has made up its mind.
+test "wherever a swipe starts and however it bends, it changes nothing if it scrolls the page" {
+  set_time_limit(3m)
+  paths: List<List<(F64, F64)>> = [
+    [(0.0, -100.0)],
+    [(-40.0, -45.0)],
+    [(12.0, -2.0), (12.0, -100.0)],
+    [(0.0, -40.0), (-50.0, -40.0)],
+  ]
+
+  path = paths[each(0..4)]
+  tab = wednesday_on_a_phone()
+  choose(tab, [2])
+  for key in ["right", "right", "down"] { tab.press(key) }
+  choose(tab, [0])
+  for _ in 0..16 { tab.press("left") }
+  tab.press("down")
+  before = laundry(tab)
+
+  // These are the sky, a rope, the air, a garment on each strand, a load, a window and a neighbor.
+  for (x, y) in [
+    (400.0, 90.0), (500.0, 175.0), (550.0, 500.0), (268.0, 240.0), (484.0, 420.0), (110.0, 333.0),
+    (110.0, 220.0), (745.0, 360.0),
+  ] {
+    scroll_to_top(tab)
+    swipe(tab, x, y, path)
+    expect is_scrolled(tab) and laundry(tab) == before
+  }
 }

@@ -21,6 +21,8 @@ It's a web page of HTML and SVG, written in Stet. Stet's pages are experimental,
 | Carry it straight to the next line | "Move up" and "Move down", the arrows beside "Take in" | Shift+↑, Shift+↓ |
 | Pause or carry on, or change the pace | The pause button | P |
 
+A swipe that scrolls the page changes nothing in the game, wherever it starts. So a finger chooses a line only when it's lifted, or once it has set off sideways.
+
 Sun dries four times as fast as shade, and its patch is 260 wide on the windy top line, 200 on the middle and 140 on the bottom, out of 480. Towels, sheets and trousers drip at first, and wet what's under them. Hanging a garment uses a pin if you have one, and otherwise it's just draped. A gust has a force for each line, and while it's in sight a red tag says how many more pins a garment needs. Whatever flies takes its pins with it.
 
 A line bears a weight of 7, counting both its strands. A garment weighs more while it's wet enough to drip, on a line or in its basket, and being dripped on never makes it heavier.
@@ -126,6 +128,7 @@ Besides what's named above:
 - the stars, the notices and the saved progress, including that a day's stars are saved as soon as it's over
 - that every day can be won with three stars, by a simulated player who makes a move every second and a half, and that the same player misses them on Tuesday, Wednesday and Friday if kept to any one line, and on Saturday if kept to any two
 - the controls, the pace, and pausing, including when the window loses the focus, which the test brings about by hiding the tab
+- that scrolling changes nothing, with Chromium's imitation of a finger
 - the figures and drawings that the page shows, including the red tags, the loads, the cards' weights and marks and the sag, and that the loads, the wind's labels and the strays on the wire cover no laundry
 - the layout on phones from 360 to 430 pixels across, including the buttons for moving and the gaps between a card's labels, and what notices cover there and on a laptop
 

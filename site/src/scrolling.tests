@@ -98,3 +98,23 @@ test "wherever a swipe starts and however it bends, it changes nothing if it scr
     expect is_scrolled(tab) and laundry(tab) == before
   }
 }
+
+test "a finger's drag reels the line even if it's short, or turns upward once it has begun" {
+  set_time_limit(2m)
+  tab = wednesday_on_a_phone()
+  choose(tab, [0])
+  tab.tap("Bottom")
+  scroll_to_top(tab)
+  swipe(tab, 220.0, 280.0, [(24.0 / pixel, 0.0)])
+  expect is_red(tab, :top) and drawn_x(tab, 0) == 244
+  swipe(tab, 244.0, 280.0, [(100.0 / pixel, -10.0), (100.0 / pixel, -100.0)])
+  expect not is_scrolled(tab) and drawn_x(tab, 0) == 344
+}
+
+test "the arrow keys choose a line without scrolling the page" {
+  tab = wednesday_on_a_phone()
+  scroll_to_top(tab)
+  tab.press("down")
+  wait(800ms)
+  expect is_red(tab, :middle) and not is_scrolled(tab)
+}

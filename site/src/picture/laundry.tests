@@ -1,5 +1,6 @@
 import test_tabs { BoundingBox, BrowserTab, css, wait }
 import ../playing { choose, drawn_x, start, wait_until }
+import ../rules/rope { Line }
 
 with test_tabs
 
@@ -56,4 +57,61 @@ test "where two shirts pass on one line, each has its own tag and badge" {
   expect drawn_x(tab, 0) == 160 + 324 and drawn_x(tab, 1) == 160 + 300
   expect tab.texts(css(".warning")) == ["+1", "+1"] and tab.count(css(".exposed-sun .dial")) == 2
   expect has_own_labels(tab, 0, 1) and has_own_labels(tab, 1, 0)
+}
+
+fn middle_of(box: BoundingBox) -> BoundingBox {
+  BoundingBox { x: box.x + box.width / 2.0, y: box.y + box.height / 2.0, width: 1.0, height: 1.0 }
+}
+
+// Everywhere that a line's labels and its laundry go in a whole turn.
+data Sweep { labels: List<BoundingBox> = [], laundry: List<BoundingBox> = [] }
+
+// Every garment has a tag here, so each has two labels. They come in the order that they're drawn.
+fn sweep(tab: BrowserTab, line: Line) -> Sweep {
+  var found = Sweep {}
+  tab.click(line.label)
+  for _ in 0..rope.length / 24 {
+    tab.press("right")
+    cloths = tab.bounding_boxes(css("#line-{line.name} .hem"))
+    shown = labels(tab, "#line-{line.name}")
+    expect shown.size == 2 * cloths.size
+    for i, label in shown {
+      expect label.overlaps(cloths[i / 2]) and are_apart([label], shown[..i])
+      expect are_apart([middle_of(label)], cloths[i / 2 + 1..])
+    }
+
+    found.labels.extend(shown)
+    found.laundry.extend(cloths + tab.bounding_boxes(css("#line-{line.name} .missing-pin")))
+  }
+
+  found
+}
+
+// Between them the two days have every kind of garment, with a sheet on a full top line.
+test "wherever the lines are reeled, a label is on its own garment and clear of all the others" {
+  set_time_limit(3m)
+  weekday = each("wednesday", "friday")
+  hung: List<List<Int>> = if weekday == "friday" {
+    [[4, 6], [5, 2, 3], [1, 0]]
+  } else {
+    [[0, 2, 3], [1, 6, 7], [4, 5]]
+  }
+
+  tab = start(weekday: weekday)
+  wait(19s)
+  for line in Line.all {
+    tab.click(line.label)
+    for id in hung[Int(line)] {
+      tab.click(css("#garment-{id}"))
+      tab.press("a")
+    }
+  }
+
+  sweeps = Line.all.map(line => sweep(tab, line))
+  for i, lower in sweeps {
+    for upper in sweeps[..i] {
+      expect are_apart(lower.labels, upper.laundry + upper.labels)
+      expect are_apart(upper.labels, lower.laundry)
+    }
+  }
 }

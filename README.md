@@ -25,6 +25,8 @@ A swipe that scrolls the page changes nothing in the game, wherever it starts. S
 
 Sun dries four times as fast as shade, and its patch is 260 wide on the windy top line, 200 on the middle and 140 on the bottom, out of 480. Towels, sheets and trousers drip at first, and wet what's under them. Hanging a garment uses a pin if you have one, and otherwise it's just draped. A gust has a force for each line, and while it's in sight a red tag says how many more pins a garment needs. Whatever flies takes its pins with it.
 
+A garment on a front strand has its tag and its badge at its hem. One on a back strand has them on its own cloth, between the two strands. They never lie on each other, or on anything of another line's.
+
 A line bears a weight of 7, counting both its strands. A garment weighs more while it's wet enough to drip, on a line or in its basket, and being dripped on never makes it heavier.
 
 | | Sock | Shirt | Dress | Trousers | Towel | Sheet |
@@ -130,6 +132,7 @@ Besides what's named above:
 - the controls, the pace, and pausing, including when the window loses the focus, which the test brings about by hiding the tab
 - that scrolling changes nothing, with Chromium's imitation of a finger
 - the figures and drawings that the page shows, including the red tags, the loads, the cards' weights and marks and the sag, and that the loads, the wind's labels and the strays on the wire cover no laundry
+- that a tag or a badge is on its own garment and clear of the others, for every kind, place and load, and all the way round the page's lines
 - the layout on phones from 360 to 430 pixels across, including the buttons for moving and the gaps between a card's labels, and what notices cover there and on a laptop
 
 The sounds are tested to play without a fault, and fake speakers show when they're silenced, but nobody has listened to them.

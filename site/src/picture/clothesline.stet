@@ -11,9 +11,10 @@ pub view Clothesline(line: Line) {
   live reeled = game.today.distance_reeled(line)
 
   <g id="line-{line.name}" class.current={game.today.line == line}>
-    <Strand line={line} is_in_front={false} reeled={@reeled}/>
+    // The pulleys go behind both strands, so that they hide no tag or badge.
     <Pulley x={near_axle} y={y_of(line)} to_wall={-44.0} reeled={@reeled}/>
     <Pulley x={far_axle} y={y_of(line)} to_wall={44.0} reeled={@reeled}/>
+    <Strand line={line} is_in_front={false} reeled={@reeled}/>
     <Strand line={line} is_in_front={true} reeled={@reeled}/>
   </g>
 }

@@ -17,7 +17,8 @@
 .progress { fill: none; stroke: var(--tone); stroke-width: 3.5; rotate: -90deg; }
 .symbol { fill: var(--tone); stroke: var(--tone); stroke-width: 1.4; stroke-linecap: round; }
 
-.dry { animation: pop 0.4s; }
+/* It swells upward, away from the next line. */
+.dry { animation: pop 0.4s; transform-origin: 0 14px; }
 .dry circle { fill: var(--good); stroke: #fff; stroke-width: 2; }
 .dry path { fill: none; stroke: #fff; stroke-width: 3; stroke-linecap: round; stroke-linejoin: round; }
 

@@ -6,6 +6,7 @@ import ../rules/rope
 import ./cloth { Cloth }
 import ./dragging
 import ./gusts
+import ./labels { Spot }
 import ./layout { rope_y, x_of }
 
 // The back strand is further away, so what hangs there is drawn a little shorter.
@@ -19,6 +20,7 @@ pub view Hung(id: Int, item: Garment, hanging: Hanging) {
   live y = rope_y(hanging.line, hanging.position, game.load(hanging.line)).round_to(1)
   live exposed = game.exposure(item, hanging)
   live missing = game.today.yard.missing_pins(item)
+  live spots = labels.place(item.kind, hanging.position, game.load(hanging.line), @missing > 0)
 
   <g
     id="hung-{id}"
@@ -37,12 +39,12 @@ pub view Hung(id: Int, item: Garment, hanging: Hanging) {
         missing={@missing}
       />
     </g>
-    // The two strands keep their labels on opposite sides, so that they don't cover each other.
-    is_in_front = rope.is_in_front(hanging.position)
-    <g transform="translate(0 {if is_in_front { height + 10.0 } else { -25.0 }})">
-      if game.phase != :morning { <Badge damp={item.percent_damp()} exposed={@exposed}/> }
-      if @missing > 0 { <Warning missing={@missing}/> }
-    </g>
+    if game.phase != :morning {
+      <g transform="translate({@spots.badge.x} {@spots.badge.y})">
+        <Badge damp={item.percent_damp()} exposed={@exposed}/>
+      </g>
+    }
+    if @missing > 0 { <Warning missing={@missing} spot={@spots.tag}/> }
   </g>
 }
 
@@ -86,9 +88,9 @@ pub view Pin(x: F64, is_missing: Bool = false) {
   />
 }
 
-view Warning(missing: Int) {
-  <g class="warning">
-    <rect x="-15" y="-36" width="30" height="21" rx="8"/><text y="-20">"+{missing}"</text>
+view Warning(missing: Int, spot: Spot) {
+  <g class="warning" transform="translate({spot.x} {spot.y})">
+    <rect x="-13" y="-10.5" width="26" height="21" rx="8"/><text y="5.5">"+{missing}"</text>
   </g>
 }
 

@@ -59,16 +59,13 @@ test "where two shirts pass on one line, each has its own tag and badge" {
   expect has_own_labels(tab, 0, 1) and has_own_labels(tab, 1, 0)
 }
 
-fn middle_of(box: BoundingBox) -> BoundingBox {
-  BoundingBox { x: box.x + box.width / 2.0, y: box.y + box.height / 2.0, width: 1.0, height: 1.0 }
-}
-
 // Everywhere that a line's labels and its laundry go in a whole turn.
 data Sweep { labels: List<BoundingBox> = [], laundry: List<BoundingBox> = [] }
 
 // Every garment has a tag here, so each has two labels. They come in the order that they're drawn.
-fn sweep(tab: BrowserTab, line: Line) -> Sweep {
+fn sweep(tab: BrowserTab, line: Line, ids: [Int]) -> Sweep {
   var found = Sweep {}
+  axle = tab.bounding_boxes(css("#line-{line.name} .axle"))[0]
   tab.click(line.label)
   for _ in 0..rope.length / 24 {
     tab.press("right")
@@ -77,7 +74,11 @@ fn sweep(tab: BrowserTab, line: Line) -> Sweep {
     expect shown.size == 2 * cloths.size
     for i, label in shown {
       expect label.overlaps(cloths[i / 2]) and are_apart([label], shown[..i])
-      expect are_apart([middle_of(label)], cloths[i / 2 + 1..])
+    }
+
+    // The pointer can't reach the middle of something that's covered, as a back strand's may be.
+    for id in ids.filter(it => cloth_of(tab, it).y < axle.y) {
+      for label in [".warning", "> g:has(> .dial)"] { tab.hover(css("#hung-{id} {label}")) }
     }
 
     found.labels.extend(shown)
@@ -89,7 +90,7 @@ fn sweep(tab: BrowserTab, line: Line) -> Sweep {
 
 // Between them the two days have every kind of garment, with a sheet on a full top line.
 test "wherever the lines are reeled, a label is on its own garment and clear of all the others" {
-  set_time_limit(3m)
+  set_time_limit(5m)
   weekday = each("wednesday", "friday")
   hung: List<List<Int>> = if weekday == "friday" {
     [[4, 6], [5, 2, 3], [1, 0]]
@@ -107,7 +108,7 @@ test "wherever the lines are reeled, a label is on its own garment and clear of 
     }
   }
 
-  sweeps = Line.all.map(line => sweep(tab, line))
+  sweeps = Line.all.map(line => sweep(tab, line, hung[Int(line)]))
   for i, lower in sweeps {
     for upper in sweeps[..i] {
       expect are_apart(lower.labels, upper.laundry + upper.labels)

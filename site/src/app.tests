@@ -1,5 +1,5 @@
 import test_tabs { BoundingBox, BrowserTab, css, open_tab, wait }
-import ./playing { choose, clock, is_within, laundry_space, junos_wash, loads, start }
+import ./playing { choose, clock, is_within, laundry_space, junos_wash, loads, start, wait_until }
 
 with test_tabs
 
@@ -194,4 +194,28 @@ test "clicking about at random breaks nothing" {
   set_time_limit(3m)
   tab = start(weekday: "friday")
   tab.run_random_steps(60)
+}
+
+// The left column has the same boxes after it's been scrolled as far as it can go.
+fn left_column_fits(tab: BrowserTab, width: Int, height: Int) -> Bool {
+  parts = css(".yours > *, .yours button, .pin-bag")
+  boxes = tab.bounding_boxes(parts)
+  tab.scroll_by(css(".hands"), 0.0, 1000.0)
+  boxes.all(it => is_within(it, screen(width, height))) and tab.bounding_boxes(parts) == boxes
+}
+
+test "a short sideways phone shows the whole hint, and its courtyard is no smaller for that" {
+  set_time_limit(3m)
+  tab = start()
+  choose(tab, [0])
+  for _ in 0..3 { tab.press("right") }
+  for (time, hint) in [("8:05", "Click a wet garment"), ("10:45", "Wind is coming!")] {
+    wait_until(tab, time)
+    expect tab.has_text(css(".hint"), hint)
+    for (width, height, courtyard) in [(568, 320, 208.0), (667, 331, 301.0), (750, 342, 311.0)] {
+      tab.resize(width, height)
+      expect left_column_fits(tab, width, height)
+      expect tab.bounding_box(css(".stage")).width.round() >= courtyard
+    }
+  }
 }

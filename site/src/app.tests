@@ -219,3 +219,19 @@ test "a short sideways phone shows the whole hint, and its courtyard is no small
     }
   }
 }
+
+// The column is narrowest at 568, and its styles may change at any height.
+test "from 568 by 320 up, a sideways phone's left column never scrolls or takes from the courtyard" {
+  set_time_limit(3m)
+  tab = start()
+  choose(tab, [0])
+  for height in 320..=520 {
+    if height > 364 and height % 20 != 0 { continue }
+    width = [568, 667, 750, 932][height % 4]
+    tab.resize(width, height)
+    expect left_column_fits(tab, width, height)
+    beside_narrowest_columns = min(F64(height) * 800.0 / 880.0, F64(width - 2 * 180))
+    expect tab.bounding_box(css(".stage")).width > beside_narrowest_columns - 0.5
+    expect tab.bounding_boxes(css(".touches button")).all(it => it.height >= 32.0)
+  }
+}

@@ -65,7 +65,7 @@ A day earns one star if half the baskets go back, two if all do, and three if no
 
 Turning the sound off, pausing or leaving the day silences whatever is playing, and it doesn't come back.
 
-A sideways phone shows the clock, the forecast, the whole courtyard, your pins and the baskets together, and only the baskets scroll. A notice covers no line, garment or tag. On a laptop, up to three are stacked in the sky. On a phone held either way they go on the cobbles, where there's room for one, so a new notice lies on top of the last.
+A sideways phone, from 568 pixels wide and 320 high, shows the clock, the forecast, the whole courtyard, the buttons, your pins, the hint and the baskets together, and only the baskets scroll. A notice covers no line, garment or tag. On a laptop, up to three are stacked in the sky. On a phone held either way they go on the cobbles, where there's room for one, so a new notice lies on top of the last.
 
 ## The rules that it keeps
 

@@ -101,6 +101,12 @@ main.light { background: none; color: var(--ink); outline: none; }
   .toasts { width: min(100dvh * 800 / 880, 100vw - 2 * 180px); }
 }
 
+/* Under a browser's bars it can be as little as 320 high, and the left column still has to fit. */
+@media (height < 400px) and (min-width: 521px) {
+  .yours { gap: 3px; padding-block: 2px; }
+  .yours .paper { padding-block: 3px; }
+}
+
 /* On an upright phone or tablet, the cards go above and below the courtyard. */
 @media (max-width: 520px), (max-width: 700px) and (min-height: 521px), (max-width: 1000px) and (min-height: 900px) {
   .game { display: flex; flex-direction: column; justify-content: start; align-items: center; gap: 6px; min-height: 100dvh; padding-block: 6px; }

@@ -78,7 +78,7 @@ test "a sideways phone of any size shows the whole game, and only its baskets sc
 
 test "on a sideways phone, the longest clock and forecast don't move the pin buttons" {
   set_time_limit(2m)
-  tab = start(weekday: "wednesday")
+  tab = start(weekday: "wednesday", has_touch_screen: each(false, true))
   tab.resize(667, 375)
   buttons = tab.bounding_box(css(".touches"))
   wait(68s)
@@ -223,11 +223,11 @@ test "a short sideways phone shows the whole hint, and its courtyard is no small
 // The column is narrowest at 568, and its styles may change at any height.
 test "from 568 by 320 up, a sideways phone's left column never scrolls or takes from the courtyard" {
   set_time_limit(3m)
-  tab = start()
+  tab = start(has_touch_screen: each(false, true))
   choose(tab, [0])
   for height in 320..=520 {
-    if height > 364 and height % 20 != 0 { continue }
-    width = [568, 667, 750, 932][height % 4]
+    if height > 324 and height % 10 is not (0 | 9) { continue }
+    width = [568, 667, 932][height % 3]
     tab.resize(width, height)
     expect left_column_fits(tab, width, height)
     beside_narrowest_columns = min(F64(height) * 800.0 / 880.0, F64(width - 2 * 180))

@@ -21,6 +21,18 @@ button { flex: 1 1 auto; gap: 2px; padding-inline: 6px; white-space: nowrap; tou
   button { padding-inline: 3px; font-size: 0.8rem; }
 }
 
+@media (height < 400px) and (min-width: 521px) {
+  .hands { gap: 2px; }
+  .pin-bag svg { height: 20px; }
+}
+
+/* A touch screen has taller buttons. Their three rows share what the rest of the column leaves. */
+@media (height < 400px) and (min-width: 521px) and (pointer: coarse) {
+  .hands { --row: clamp(32px, (100dvh - 224px) / 3, 44px); }
+  .touches button { min-height: var(--row); }
+  .segmented button { min-height: calc(var(--row) - 6px); }
+}
+
 @media (max-width: 520px), (max-width: 700px) and (min-height: 521px), (max-width: 1000px) and (min-height: 900px) {
   .hands { grid-template: "line bag" "hand hand" "touches touches" / minmax(0, 1fr) minmax(0, 1fr); gap: 2px 8px; align-items: center; padding-block: 4px; }
   .pin-bag { grid-area: bag; }

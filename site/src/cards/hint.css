@@ -6,6 +6,10 @@
   .hint { height: 4.4rem; font-size: 0.78rem; line-height: 1.15; }
 }
 
+@media (height < 400px) and (min-width: 521px) {
+  .hint { height: 4rem; }
+}
+
 @media (max-width: 520px), (max-width: 700px) and (min-height: 521px), (max-width: 1000px) and (min-height: 900px) {
   .hint { order: 1; height: 2.6rem; font-size: 0.82rem; line-height: 1.2; }
   .familiar { display: none; }

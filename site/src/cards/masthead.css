@@ -15,3 +15,12 @@ progress { width: 100%; height: 5px; }
   p { font-size: 0.68rem; white-space: nowrap; }
   strong { font-size: 1rem; }
 }
+
+/* A touch screen has larger buttons, which mustn't crowd out the clock or the hint. */
+@media (max-height: 520px) and (min-width: 521px) and (pointer: coarse) {
+  button { width: min(36px, (var(--column) - 128px) / 2); }
+}
+
+@media (height < 400px) and (min-width: 521px) and (pointer: coarse) {
+  button { min-height: 32px; }
+}

@@ -235,3 +235,24 @@ test "from 568 by 320 up, a sideways phone's left column never scrolls or takes 
     expect tab.bounding_boxes(css(".touches button")).all(it => it.height >= 32.0)
   }
 }
+
+fn expect_playable(tab: BrowserTab, width: Int, height: Int, least_courtyard: F64) {
+  tab.resize(width, height)
+  expect tab.bounding_box(css(".stage")).width.round() >= least_courtyard
+  needed = tab.bounding_boxes(css(".stage, [role=timer], .forecast, .yours button"))
+  expect needed.size == 13 and needed.all(it => is_within(it, screen(width, height)))
+  expect not tab.bounding_boxes(css(".paper")).any(it => it.overlaps(laundry_space(tab)))
+  expect not tab.overflows_horizontally(css("html"))
+}
+
+test "a narrow window has a courtyard that's about as large as a phone's, or larger" {
+  set_time_limit(2m)
+  tab = start()
+  for (width, height) in [(701, 640), (701, 730), (712, 890), (768, 730)] {
+    expect_playable(tab, width, height, 340.0)
+  }
+
+  for (width, height, courtyard) in [(360, 640, 360.0), (700, 730, 438.0), (1366, 768, 698.0)] {
+    expect_playable(tab, width, height, courtyard)
+  }
+}

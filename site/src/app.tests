@@ -256,3 +256,13 @@ test "a narrow window has a courtyard that's about as large as a phone's, or lar
     expect_playable(tab, width, height, courtyard)
   }
 }
+
+// The widths are every 40, and both sides of each one at which the cards move.
+test "any window from 360 by 640 up has a courtyard of 340, with the clock and the buttons in sight" {
+  set_time_limit(3m)
+  tab = start(has_touch_screen: each(false, true))
+  widths = List.filled_by(20, i => 360 + 40 * i) + [521, 700, 701, 803, 804, 1001, 1920]
+  for height in [640, 701, 899, 900, 1400] {
+    for width in widths { expect_playable(tab, width, height, 340.0) }
+  }
+}

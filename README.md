@@ -65,7 +65,9 @@ A day earns one star if half the baskets go back, two if all do, and three if no
 
 Turning the sound off, pausing or leaving the day silences whatever is playing, and it doesn't come back.
 
-A sideways phone, from 568 pixels wide and 320 high, shows the clock, the forecast, the whole courtyard, the buttons, your pins, the hint and the baskets together, and only the baskets scroll. A notice covers no line, garment or tag. On a laptop, up to three are stacked in the sky. On a phone held either way they go on the cobbles, where there's room for one, so a new notice lies on top of the last.
+A sideways phone, from 568 pixels wide and 320 high, shows the clock, the forecast, the whole courtyard, the buttons, your pins, the hint and the baskets together, and only the baskets scroll. Any window from 360 wide and 640 high has a courtyard at least 340 wide, with the clock, the forecast and the buttons in sight. For that, one that's under 804 wide is laid out like an upright phone, with the cards above and below.
+
+A notice covers no line, garment or tag. On a laptop, up to three are stacked in the sky. On a phone held either way they go on the cobbles, where there's room for one, so a new notice lies on top of the last.
 
 ## The rules that it keeps
 
@@ -133,7 +135,7 @@ Besides what's named above:
 - that scrolling changes nothing, with Chromium's imitation of a finger
 - the figures and drawings that the page shows, including the red tags, the loads, the cards' weights and marks and the sag, and that the loads, the wind's labels and the strays on the wire cover no laundry
 - that a tag or a badge is on its own garment and clear of the others, for every kind, place and load, and all the way round the page's lines
-- the layout on phones from 360 to 430 pixels across, including the buttons for moving and the gaps between a card's labels, and what notices cover there and on a laptop
+- the layout on upright phones from 360 pixels wide, on sideways ones from 320 high and in narrow windows, including the buttons for moving and the gaps between a card's labels, and what notices cover there and on a laptop
 
 The sounds are tested to play without a fault, and fake speakers show when they're silenced, but nobody has listened to them.
 

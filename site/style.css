@@ -86,7 +86,7 @@ main.light { background: none; color: var(--ink); outline: none; }
 }
 
 /* A phone's sky is too small for notices. They go below the bottom line, the newest on top. */
-@media (max-height: 520px), (max-width: 700px), (max-width: 1000px) and (min-height: 900px) {
+@media (max-height: 520px), (max-width: 700px), (width < 804px) and (min-height: 640px), (max-width: 1000px) and (min-height: 900px) {
   .toasts { --toasts-inset: auto auto 2px 50%; display: grid; width: min(100vw - 12px, 400px); }
   .toast { grid-area: 1 / 1; height: auto; min-height: 30px; font-size: 0.78rem; }
   .toast:first-child { z-index: 1; }
@@ -107,8 +107,9 @@ main.light { background: none; color: var(--ink); outline: none; }
   .yours .paper { padding-block: 3px; }
 }
 
-/* On an upright phone or tablet, the cards go above and below the courtyard. */
-@media (max-width: 520px), (max-width: 700px) and (min-height: 521px), (max-width: 1000px) and (min-height: 900px) {
+/* On an upright phone or tablet, the cards go above and below the courtyard. So they do in a window
+   that's under 804 wide, where two columns would leave it less than 340. */
+@media (max-width: 520px), (max-width: 700px) and (min-height: 521px), (width < 804px) and (min-height: 640px), (max-width: 1000px) and (min-height: 900px) {
   .game { display: flex; flex-direction: column; justify-content: start; align-items: center; gap: 6px; min-height: 100dvh; padding-block: 6px; }
   .stage { width: min(100%, 60dvh); margin-block: -10px -18px; anchor-name: --stage; }
   .yours { display: contents; }

@@ -49,7 +49,7 @@ button.at-risk { box-shadow: inset 0 0 0 2px var(--alarm); }
   .contents { grid-template-columns: repeat(auto-fill, minmax(34px, 1fr)); gap: 14px 6px; }
 }
 
-@media (max-width: 520px), (max-width: 700px) and (min-height: 521px), (max-width: 1000px) and (min-height: 900px) {
+@media (max-width: 520px), (max-width: 700px) and (min-height: 521px), (width < 804px) and (min-height: 640px), (max-width: 1000px) and (min-height: 900px) {
   .basket { display: none; }
   .basket.open { display: flex; justify-content: space-between; align-items: center; gap: 8px; padding: 4px 10px; }
   header { display: block; margin: 0; }

@@ -33,7 +33,7 @@ button { flex: 1 1 auto; gap: 2px; padding-inline: 6px; white-space: nowrap; tou
   .segmented button { min-height: calc(var(--row) - 6px); }
 }
 
-@media (max-width: 520px), (max-width: 700px) and (min-height: 521px), (max-width: 1000px) and (min-height: 900px) {
+@media (max-width: 520px), (max-width: 700px) and (min-height: 521px), (width < 804px) and (min-height: 640px), (max-width: 1000px) and (min-height: 900px) {
   .hands { grid-template: "line bag" "hand hand" "touches touches" / minmax(0, 1fr) minmax(0, 1fr); gap: 2px 8px; align-items: center; padding-block: 4px; }
   .pin-bag { grid-area: bag; }
   .touches { grid-area: touches; }

@@ -10,7 +10,7 @@
   .hint { height: 4rem; }
 }
 
-@media (max-width: 520px), (max-width: 700px) and (min-height: 521px), (max-width: 1000px) and (min-height: 900px) {
+@media (max-width: 520px), (max-width: 700px) and (min-height: 521px), (width < 804px) and (min-height: 640px), (max-width: 1000px) and (min-height: 900px) {
   .hint { order: 1; height: 2.6rem; font-size: 0.82rem; line-height: 1.2; }
   .familiar { display: none; }
 }

@@ -5,7 +5,7 @@ strong { font-size: 1.15rem; }
 button[aria-pressed]:not(:hover) { background: none; }
 progress { width: 100%; height: 5px; }
 
-@media (max-height: 700px), (max-width: 700px), (max-width: 1000px) and (min-height: 900px) {
+@media (max-height: 700px), (max-width: 700px), (width < 804px) and (min-height: 640px), (max-width: 1000px) and (min-height: 900px) {
   h1 { position: absolute; width: 1px; height: 1px; overflow: hidden; clip-path: inset(50%); }
 }
 

@@ -132,6 +132,34 @@ def check_the_clock_card(tab):
     assert 0.18 < filled < 0.22, f"The day's bar is {filled:.0%} full, and not a fifth."
 
 
+def unseen(tab, screen, selectors):
+    """Those of a screen's parts that are blank within their borders."""
+    blank = []
+    for selector in selectors:
+        boxes = tab.boxes(selector)
+        assert boxes, f"{screen} has no {selector}."
+        for box in boxes:
+            # A garment's weight lies over the foot of its picture, and would be seen in its place.
+            part = {**box, "height": box["height"] / 2} if selector.endswith(".picture") else box
+            if not shows_something(tab.pixels(part, inset=min(part["width"], part["height"]) // 6)):
+                blank.append(f"{screen}: {selector} at {box['x']:.0f}, {box['y']:.0f}")
+    return blank
+
+
+def check_every_screen(tab):
+    blank = unseen(tab, "The morning", ["button"])
+    tab.click("#play-wednesday")
+    tab.click("#garment-0")
+    tab.run("play(150)")
+    blank += unseen(tab, "The day", ["button:enabled", "progress", ".mark", ".too-heavy .picture", ".pin-bag svg"])
+    tab.click("[aria-label='Pause and help']")
+    blank += unseen(tab, "The pause", ["dialog button"])
+    tab.click("dialog .primary")
+    tab.run("play(1700)")
+    blank += unseen(tab, "The evening", [".evening button", ".stars"])
+    assert not blank, f"These can't be seen: {blank}"
+
+
 class Site(http.server.SimpleHTTPRequestHandler):
     def log_message(self, *_):
         pass
@@ -142,7 +170,7 @@ def main():
     server = http.server.ThreadingHTTPServer(("127.0.0.1", 0), site)
     threading.Thread(target=server.serve_forever, daemon=True).start()
     for theme in ["light", "dark"]:
-        for check in [check_the_clock_card]:
+        for check in [check_every_screen, check_the_clock_card]:
             print(f"{check.__name__}, in the {theme} theme", flush=True)
             with tempfile.TemporaryDirectory(ignore_cleanup_errors=True) as profile:
                 tab = Tab(profile)

@@ -5,7 +5,7 @@ A small game about drying a whole building's laundry on three pulley lines, with
 It's a web page of HTML and SVG, written in Stet. Stet's pages are experimental, and this one has been tried only in Chromium.
 
     stet run --watch    # serves the page, and prints its address
-    stet test           # runs the tests
+    stet test           # runs the tests, and with --scripts the one for high contrast too
     stet prove          # proves the claims
 
 ## How to play
@@ -62,6 +62,8 @@ Until then, even during the warning, sharing out the pins is your job.
 The wind is judged once a tick, so a quick flick of the line can carry a garment through a gust unharmed. That's a fair trick. It keeps its tag until the gust has gone, but the hint never asks you to fetch it back. A garment with no tag holds anywhere on its line, so the hint may still ask for that one when it's dry.
 
 A day earns one star if half the baskets go back, two if all do, and three if none is late. The browser remembers your settings, and your stars as soon as a day is over, but not a day that's half played, and "Give up" and "Start over" drop one without asking. A dry garment that you click before sunset still counts, even if it reaches your window just after.
+
+With forced colors, as in Windows' contrast themes, the Sound button is filled while the sound is on, and its speaker is crossed out while it's off.
 
 Turning the sound off, pausing or leaving the day silences whatever is playing, and it doesn't come back.
 
@@ -136,6 +138,7 @@ Besides what's named above:
 - the figures and drawings that the page shows, including the red tags, the loads, the cards' weights and marks and the sag, and that the loads, the wind's labels and the strays on the wire cover no laundry
 - that a tag or a badge is on its own garment and clear of the others, for every kind, place and load, and all the way round the page's lines
 - the layout on upright phones from 360 pixels wide, on sideways ones from 320 high and in narrow windows, including the buttons for moving and the gaps between a card's labels, and what notices cover there and on a laptop
+- that the buttons, the day's bar and the cards' marks can be seen with forced colors, in both themes. A test's tab can't turn those on, so test/high_contrast.py does, and needs Python 3 and Chromium
 
 The sounds are tested to play without a fault, and fake speakers show when they're silenced, but nobody has listened to them.
 

@@ -25,6 +25,10 @@ button.at-risk { box-shadow: inset 0 0 0 2px var(--alarm); }
 .too-heavy .picture :global(svg) { opacity: 0.4; }
 .too-heavy .picture::after { content: ""; position: absolute; inset: 0; background: linear-gradient(135deg, #0000 46%, var(--ink) 47% 53%, #0000 54%); }
 
+@media (forced-colors: active) {
+  .too-heavy .picture::after { --ink: CanvasText; forced-color-adjust: none; }
+}
+
 .mark { position: absolute; right: -1px; bottom: -3px; display: flex; padding: 2px 3px; border-radius: 9px; background: var(--faded-ink); color: #fff; font-size: 0.66rem; font-weight: 700; line-height: 1; }
 .drying { inset-inline: 0; justify-content: center; padding-inline: 0; border-radius: 5px; font-size: min(0.66rem, 26cqw); letter-spacing: -0.02em; word-spacing: -0.08em; white-space: nowrap; }
 .weight { align-items: center; gap: 1px; padding: 1px 4px 1px 3px; background: #1f62a8; font-size: 0.78rem; }

@@ -15,11 +15,13 @@ It's a web page of HTML and SVG, written in Stet. Stet's pages are experimental,
 | Choose a line | Click it, and it turns red | ↑ ↓ |
 | Hang a garment | Click it in its basket, or click its owner | W |
 | Reel a line | Drag it sideways | ← → |
-| Bring a garment to your window | Click it. If it's dry, it comes in too | |
+| Bring a garment to your window | Click it. If it's still dry when it gets there, it comes in too | |
 | Move pins | "− Pin" and "+ Pin", for the garment at your window | A, D |
 | Take a garment in, even a damp one | "Take in" | S |
 | Carry it straight to the next line | "Move up" and "Move down", the arrows beside "Take in" | Shift+↑, Shift+↓ |
 | Pause or carry on, or change the pace | The pause button | P |
+
+The letter keys need a Latin keyboard layout. The buttons do every job without one.
 
 A swipe that scrolls the page changes nothing in the game, wherever it starts. So a finger chooses a line only when it's lifted, or once it has set off sideways.
 
@@ -45,6 +47,7 @@ A line bears a weight of 7, counting both its strands. A garment weighs more whi
 
 - Any reeling is finished first. If that brings the garment in dry, or a gust keeps it in its basket, nothing is carried.
 - It hangs at the new line's window with the pins that it had, even if it's draped or dry. That line turns red and is reeled just enough to make room, and the old one stays where it is.
+- It never takes pins from the bag. During a gust's warning it's allowed even with too few, and the garment just gets a tag.
 - With nothing at hand, or no line that way, the button is disabled and the key does nothing. Neither works during a pause.
 - A move is refused if it would take the new line past 7, or else if a gust is on the lines and the garment has too few pins for it there. A notice says why, the garment stays on its line, and the red line doesn't change. The morning's lines can also run out of room.
 
@@ -59,9 +62,9 @@ A gust is *on the lines* for as long as the forecast says "Here it comes!". Duri
 
 Until then, even during the warning, sharing out the pins is your job.
 
-The wind is judged once a tick, so a quick flick of the line can carry a garment through a gust unharmed. That's a fair trick. It keeps its tag until the gust has gone, but the hint never asks you to fetch it back. A garment with no tag holds anywhere on its line, so the hint may still ask for that one when it's dry.
+The wind is judged once a tick, so a quick flick of the line can carry a garment through a gust unharmed. That's a fair trick. It keeps its tag until the gust has gone, but the hint never asks you to fetch it back. A garment with no tag holds anywhere on its line, so the hint may still ask for that one when it's dry. Any reeling may carry another garment back into a gust, and the hint doesn't warn of that.
 
-A day earns one star if half the baskets go back, two if all do, and three if none is late. The browser remembers your settings, and your stars as soon as a day is over, but not a day that's half played, and "Give up" and "Start over" drop one without asking. A dry garment that you click before sunset still counts, even if it reaches your window just after.
+A day earns one star if half the baskets go back, two if all do, and three if none is late. The browser remembers your settings, and your stars as soon as a day is over, but not a day that's half played, and "Give up" and "Start over" drop one without asking. A dry garment that you click before sunset still counts, even if it reaches your window just after. But one that a drip wets on its way in stays out, at any time of day.
 
 With forced colors, as in Windows' contrast themes, the Sound button is filled while the sound is on, and its speaker is crossed out while it's off.
 

@@ -12,7 +12,11 @@ pub fn open_with(saved_text: Str, has_touch_screen: Bool = false) -> BrowserTab 
 }
 
 // Sound would move a test from the simulated browser to Chromium, which is much slower.
-pub fn start(weekday: Str = "monday", has_sound: Bool = false, has_touch_screen: Bool = false) -> BrowserTab {
+pub fn start(
+  weekday: Str = "monday",
+  has_sound: Bool = false,
+  has_touch_screen: Bool = false,
+) -> BrowserTab {
   tab = open_with("\{\"has_sound\": {has_sound}}", has_touch_screen: has_touch_screen)
   tab.click(css("#play-{weekday}"))
   tab

@@ -1,10 +1,8 @@
-import ./basket { Basket }
-import ./day { Plan }
+import ./washing { day_with, pass }
 import ./wind { Gust }
 
 test "the last pin isn't counted on twice while a sock is on its way out" {
-  socks = Basket { owner: :pia, arrives: 0, wanted_by: 900, kinds: [:sock, :sock, :sock] }
-  var today = Day(Plan { pins: 2, baskets: [socks], gusts: [Gust { arrives: 0, top: :breeze }] })
+  var today = day_with([:sock, :sock, :sock], pins: 2, gusts: [Gust { arrives: 0, top: :breeze }])
   today.choose(0)
   expect Advice.of(today) == :hang
   today.choose(1)
@@ -13,16 +11,15 @@ test "the last pin isn't counted on twice while a sock is on its way out" {
 
 // Two shirts are each a pin short. Thirty ticks into the gust, it reaches from 180 to 380.
 fn shirts_in_a_gust(pins: Size, arrives: Int = 10) -> Day {
-  shirts = Basket { owner: :pia, arrives: 0, wanted_by: 1500, kinds: [:shirt, :shirt] }
   gust = Gust { arrives, top: :gust, middle: :gust }
-  var today = Day(Plan { pins, baskets: [shirts], gusts: [gust] })
+  var today = day_with([:shirt, :shirt], pins: pins, gusts: [gust])
   for id, line in [Line.middle, Line.top] {
     today.go_to(line)
     today.choose(id)
   }
 
   today.finish_errand()
-  for _ in 0..arrives + 30 { today.advance() }
+  pass(edit today, arrives + 30)
   today
 }
 
@@ -56,12 +53,8 @@ test "a dry shirt that's flicked through a gust isn't sent for until the gust ha
   expect Advice.of(today) == :take_in
 }
 
-fn day_with(kinds: [Kind], pins: Size, gusts: [Gust] = []) -> Day {
-  Day(Plan { pins, baskets: [Basket { owner: :pia, arrives: 0, wanted_by: 900, kinds }], gusts })
-}
-
 test "a sheet that the line can't bear doesn't make it too windy for a sock" {
-  var today = day_with([:sheet, :sheet, :sock], 3, gusts: [Gust { arrives: 0, top: :gust }])
+  var today = day_with([:sheet, :sheet, :sock], pins: 3, gusts: [Gust { arrives: 0, top: :gust }])
   today.choose(0)
   expect Advice.of(today) == :hang
   today.choose(2)
@@ -69,7 +62,7 @@ test "a sheet that the line can't bear doesn't make it too windy for a sock" {
 }
 
 test "when no line can bear what's waiting, the hint goes on to the sun and the drying" {
-  var today = day_with(List.filled(4, Kind.sheet), 3)
+  var today = day_with(List.filled(4, Kind.sheet), pins: 3)
   for id, line in Line.all {
     today.go_to(line)
     today.choose(id)

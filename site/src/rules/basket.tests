@@ -1,4 +1,5 @@
 import ./rope { Line }
+import ./washing { pass }
 import ./wind { Gust }
 
 const socks = Basket { owner: :pia, arrives: 5, wanted_by: 900, kinds: [:sock, :sock] }
@@ -11,10 +12,6 @@ fn three_socks(gusts: [Gust] = []) -> Yard {
   pass(edit yard, 5)
   for id, line in Line.all { yard.hang(id, line) }
   yard
-}
-
-fn pass(edit yard: Yard, ticks: Int) {
-  for _ in 0..ticks { yard.advance() }
 }
 
 test "a basket is complete when the last of its own garments comes in, and another's won't do" {

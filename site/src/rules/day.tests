@@ -1,29 +1,14 @@
-fn day_with(kinds: [Kind], strength: Strength = 7) -> Day {
-  Day(Plan {
-    pins: 5,
-    strength,
-    gusts: [],
-    baskets: [Basket { owner: :pia, arrives: 0, wanted_by: 900, kinds }],
-  })
-}
+import ./washing { day_with, pass, positions }
 
 fn choose_all(edit day: Day) {
   for id in 0..day.yard.garments.size { day.choose(id) }
   day.finish_errand()
 }
 
-fn positions(day: Day) -> List<Int> {
-  day.yard.garments.filter_map(it => it.hanging()).map(it => Int(it.position))
-}
-
-fn pass(edit day: Day, ticks: Int) {
-  for _ in 0..ticks { day.advance() }
-}
-
 test "garments that are chosen one after another hang side by side" {
   var day = day_with([:shirt, :sock, :sock])
   choose_all(edit day)
-  expect positions(day) == [143, 90, 60] and day.at_hand() == 2
+  expect positions(day.yard) == [143, 90, 60] and day.at_hand() == 2
 }
 
 // Only the morning's lines are strong enough to run out of room.
@@ -45,9 +30,9 @@ test "choosing a damp garment takes you to its line, and reels it in a step at a
   expect day.at_hand() is none
   day.choose(0)
   day.continue_errand(100)
-  expect day.line == :top and positions(day) == [213, 160]
+  expect day.line == :top and positions(day.yard) == [213, 160]
   day.continue_errand(200)
-  expect positions(day) == [60, 7]
+  expect positions(day.yard) == [60, 7]
 }
 
 fn sock_on_each_line() -> Day {
@@ -66,7 +51,7 @@ test "pulling any line leaves the other two alone" {
   pulled = each(Line.top, Line.middle, Line.bottom)
   day.go_to(pulled)
   day.pull(-100)
-  expect positions(day) == Line.all.map(line => if line == pulled { 920 } else { 60 })
+  expect positions(day.yard) == Line.all.map(line => if line == pulled { 920 } else { 60 })
 }
 
 test "an errand stays on its own line when you go and pull another" {
@@ -75,9 +60,9 @@ test "an errand stays on its own line when you go and pull another" {
   day.choose(2)
   day.go_to(:top)
   day.continue_errand(100)
-  expect positions(day) == [60, 60, 260]
+  expect positions(day.yard) == [60, 60, 260]
   day.pull(10)
-  expect positions(day) == [70, 60, 60]
+  expect positions(day.yard) == [70, 60, 60]
 }
 
 test "your hands work at your own window, even while another line is being reeled" {
@@ -95,7 +80,7 @@ test "of two garments within reach, the nearer is at hand" {
   var day = day_with([:sock, :sock])
   choose_all(edit day)
   day.pull(-14)
-  expect positions(day) == [76, 46] and day.at_hand() == 1
+  expect positions(day.yard) == [76, 46] and day.at_hand() == 1
   day.pull(-2)
   expect day.at_hand() == 0
 }
@@ -112,7 +97,7 @@ test "a dry sock that's dripped on while it's being fetched stays on the line" {
   expect day.yard.garments[0].is_dry()
   day.advance()
   day.finish_errand()
-  expect not day.yard.garments[0].is_dry() and positions(day) == [60, 60]
+  expect not day.yard.garments[0].is_dry() and positions(day.yard) == [60, 60]
 }
 
 test "a pin that's added in mid-reel goes on the garment that was chosen" {
@@ -129,20 +114,14 @@ test "taking in a dry sock that's already on its way in leaves its neighbor alon
   pass(edit day, 480)
   day.choose(0)
   day.touch(:take_in)
-  expect day.yard.garments[0].place == :folded(480) and positions(day) == [30]
+  expect day.yard.garments[0].place == :folded(480) and positions(day.yard) == [30]
 }
 
 // A shirt needs two pins in this gust, which is on the lines from tick 10 to tick 78.
-fn gusty_day(kinds: [Kind], pins: Size) -> Day {
-  Day(Plan {
-    pins,
-    gusts: [wind.Gust { arrives: 10, top: :gust }],
-    baskets: [Basket { owner: :pia, arrives: 0, wanted_by: 900, kinds }],
-  })
-}
+const early_gust = wind.Gust { arrives: 10, top: :gust }
 
 test "a shirt gets a second pin from a gust's first tick to its last, and at no other time" {
-  var day = gusty_day([:shirt], 5)
+  var day = day_with([:shirt], pins: 5, gusts: [early_gust])
   (tick, pins) = each((9, 1), (10, 2), (78, 2), (79, 1))
   pass(edit day, tick)
   choose_all(edit day)
@@ -150,16 +129,16 @@ test "a shirt gets a second pin from a gust's first tick to its last, and at no 
 }
 
 test "a click in a gust doesn't count on the pins that the last click will take" {
-  var day = gusty_day([:shirt, :shirt], 3)
+  var day = day_with([:shirt, :shirt], pins: 3, gusts: [early_gust])
   pass(edit day, 10)
   day.choose(0)
   expect day.choose(1) fails Refusal.too_few_pins(TooFewPins { kind: :shirt, needed: 2, spare: 1 })
   day.finish_errand()
-  expect positions(day) == [60] and day.late_refusals == []
+  expect positions(day.yard) == [60] and day.late_refusals == []
 }
 
 test "an order isn't lost when the one that it hurries is refused" {
-  var day = gusty_day([:sock, :shirt, :sock], 2)
+  var day = day_with([:sock, :shirt, :sock], pins: 2, gusts: [early_gust])
   for id in [0, 1] { day.choose(id) }
   pass(edit day, 10)
   day.choose(2)
@@ -169,14 +148,14 @@ test "an order isn't lost when the one that it hurries is refused" {
 }
 
 test "in a gust a pin too many comes off, and asking for another doesn't even hurry the line" {
-  var day = gusty_day([:shirt], 3)
+  var day = day_with([:shirt], pins: 3, gusts: [early_gust])
   pass(edit day, 10)
   day.choose(0)
   for touch in [Touch.add_pin, Touch.remove_pin] { day.touch(touch) }
   day.pull(200)
   day.choose(0)
   day.touch(:remove_pin)
-  expect positions(day) == [260] and day.yard.spare_pins == 1
+  expect positions(day.yard) == [260] and day.yard.spare_pins == 1
   day.touch(:take_in)
   expect day.yard.spare_pins == 3
 }
@@ -192,20 +171,20 @@ test "a click counts the weight of the last, and reels nothing if it's refused" 
   })
 
   day.finish_errand()
-  expect positions(day) == [133, 60] and day.yard.spare_pins == 3
+  expect positions(day.yard) == [133, 60] and day.yard.spare_pins == 3
   day.choose(3)
   expect day.choose(4) fails Refusal.too_heavy(TooHeavy { weight: 1, spare: 0, .. })
 }
 
 test "a garment that's too heavy and short of pins is refused for its weight" {
-  var day = gusty_day([:sheet, :sheet], 3)
+  var day = day_with([:sheet, :sheet], pins: 3, gusts: [early_gust])
   pass(edit day, 10)
   day.choose(0)
   expect day.choose(1) fails Refusal.too_heavy(_)
 }
 
 test "the next garment is the first that the line can bear, even if it's short of pins" {
-  var day = gusty_day([:sheet, :towel, :shirt, :sock], 3)
+  var day = day_with([:sheet, :towel, :shirt, :sock], pins: 3, gusts: [early_gust])
   pass(edit day, 10)
   day.hang_next(:pia)
   expect day.hang_next(:pia) fails Refusal.too_few_pins(TooFewPins { kind: :shirt, .. })
@@ -216,7 +195,7 @@ test "if the line can bear nothing, the first garment that's waiting is refused"
   for _ in 0..2 { day.hang_next(none) }
   expect day.hang_next(none) fails Refusal.too_heavy(TooHeavy { kind: :towel, spare: 0, .. })
   day.hang_next(:rao)
-  expect positions(day).size == 2
+  expect positions(day.yard).size == 2
 }
 
 fn spots(day: Day) -> List<(Line, Int)> {
@@ -254,7 +233,7 @@ test "a dry sock that's on its way in is folded, and its neighbor isn't carried 
 }
 
 test "nothing is carried if a gust keeps the garment in its basket" {
-  var day = gusty_day([:sock, :shirt], 2)
+  var day = day_with([:sock, :shirt], pins: 2, gusts: [early_gust])
   for id in [0, 1] { day.choose(id) }
   pass(edit day, 10)
   day.carry(:down)
@@ -288,7 +267,7 @@ test "a move may fill a line but not overload it, counting what's still on its w
 }
 
 test "a shirt with one pin isn't carried into a gust, from its first tick to its last" {
-  var day = gusty_day([:shirt], 5)
+  var day = day_with([:shirt], pins: 5, gusts: [early_gust])
   day.go_to(:middle)
   choose_all(edit day)
   tick = each(9, 10, 78, 79)
@@ -305,7 +284,7 @@ test "a shirt with one pin isn't carried into a gust, from its first tick to its
 }
 
 test "a shirt that's short of pins can be carried out of a gust" {
-  var day = gusty_day([:shirt], 5)
+  var day = day_with([:shirt], pins: 5, gusts: [early_gust])
   choose_all(edit day)
   pass(edit day, 40)
   day.carry(:down)
@@ -375,7 +354,8 @@ test "whatever was interrupted before, a chosen garment ends up at hand or folde
   expect if item.is_dry() { item.place is :folded(_) } else { day.at_hand() == id }
 }
 
-// This is the ticket's table, written out again.
+// This is README.md's table of weights. It's written out again so that it shares no slip with
+// Kind's.
 fn plain_weight(item: Garment) -> Int {
   match item.kind {
     :sock => 1

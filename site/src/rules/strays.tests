@@ -1,3 +1,4 @@
+import ./washing { pass }
 import ./wind { Gust }
 
 test "the first to fly gets the first perch, and the wire takes what's left over" {
@@ -10,7 +11,7 @@ test "the first to fly gets the first perch, and the wire takes what's left over
 
   // Now they're all on the front strand, and the last one is nearest to the wind.
   laundry.reel(:top, 300)
-  for _ in 0..70 { laundry.advance() }
+  pass(edit laundry, 70)
   lost = strays(laundry)
   expect lost.map(it => it.id) == [8, 7, 6, 5, 4, 3, 2, 1, 0]
   expect sightings(lost[6..])

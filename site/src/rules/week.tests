@@ -3,6 +3,7 @@ import ./drying
 import ./garment { Garment }
 import ./rope { Line }
 import ./score { Score }
+import ./washing { pass }
 
 // The player makes one move every second and a half, as a practiced person could.
 const ticks_a_move = 15
@@ -103,7 +104,7 @@ fn play(weekday: Weekday, lines: [Line] = Line.all, minds_wind: Bool = true) -> 
   while not today.is_over() {
     make_move(edit today, lines, minds_wind)
     today.finish_errand()
-    for _ in 0..ticks_a_move { today.advance() }
+    pass(edit today, ticks_a_move)
   }
 
   Score.of(today)
@@ -156,7 +157,7 @@ test "no gust hides the warning of the next" {
 // Mrs. Okafor's shirt needs two pins on the top line in Monday's first gust.
 fn shirt_hung_at(tick: Int) -> Day {
   var today = Day(monday)
-  for _ in 0..tick { today.advance() }
+  pass(edit today, tick)
   today.choose(0)
   today.finish_errand()
   today

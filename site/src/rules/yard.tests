@@ -1,15 +1,9 @@
+import ./washing { pass, positions }
+
 fn yard_with(kinds: [Kind], pins: Size = 5, gusts: [Gust] = []) -> Yard {
   var yard = Yard(pins, gusts: gusts)
   for kind in kinds { yard.add(kind, :pia, 0) }
   yard
-}
-
-fn positions(yard: Yard) -> List<Int> {
-  yard.garments.filter_map(it => it.hanging()).map(it => Int(it.position))
-}
-
-fn pass(edit yard: Yard, ticks: Int) {
-  for _ in 0..ticks { yard.advance() }
 }
 
 test "reeling moves everything on one line, and nothing on the others" {

@@ -1,5 +1,5 @@
 import test_tabs { BrowserTab, css, role, wait }
-import ./playing { choose, clock, start, wait_until }
+import ./playing { choose, clock, press_times, start, wait_until }
 
 with test_tabs
 
@@ -18,7 +18,7 @@ test "every sound plays without a fault, and a finished basket is announced" {
   tab = start(weekday: "thursday", has_sound: true)
   tab.click("Bottom")
   choose(tab, [0, 1, 2, 3])
-  for _ in 0..11 { tab.press("right") }
+  press_times(tab, "right", 11)
   wait(10s)
   tab.click("Top")
   choose(tab, [4])

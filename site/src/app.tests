@@ -1,5 +1,6 @@
-import test_tabs { BoundingBox, BrowserTab, css, open_tab, wait }
-import ./playing { choose, clock, is_within, laundry_space, junos_wash, loads, start, wait_until }
+import test_tabs { BrowserTab, css, open_tab, wait }
+import ./measuring { are_all_apart, are_apart, boxes, is_within, laundry_space, screen }
+import ./playing { choose, clock, junos_wash, loads, press_times, start, wait_until }
 
 with test_tabs
 
@@ -9,16 +10,8 @@ test "a phone shows the clock, the courtyard and the first baskets without scrol
   expect not tab.overflows_horizontally(css("html"))
   tab.click(css("#play-friday"))
   expect not tab.overflows_horizontally(css("html"))
-  boxes = tab.bounding_boxes(css(".masthead, .stage, .hands, .basket.open"))
-  expect boxes.size == 5 and boxes.all(box => box.y >= 0.0 and box.y + box.height <= 740.0)
-}
-
-fn screen(width: Int, height: Int) -> BoundingBox {
-  BoundingBox { x: 0.0, y: 0.0, width: F64(width), height: F64(height) }
-}
-
-fn is_clear_of_notices(tab: BrowserTab, box: BoundingBox) -> Bool {
-  not tab.bounding_boxes(css(".toast")).any(it => it.overlaps(box))
+  parts = boxes(tab, ".masthead, .stage, .hands, .basket.open")
+  expect parts.size == 5 and parts.all(box => box.y >= 0.0 and box.y + box.height <= 740.0)
 }
 
 test "a small sideways phone shows all that two tagged sheets call for, and a notice hides none" {
@@ -39,9 +32,9 @@ test "a small sideways phone shows all that two tagged sheets call for, and a no
     (".touches button", 5),
     (".basket.owner-pia", 1),
   ] {
-    boxes = tab.bounding_boxes(css(selector))
-    expect boxes.size == count and boxes.all(it => is_within(it, screen(667, 375)))
-    expect boxes.all(it => is_clear_of_notices(tab, it))
+    parts = boxes(tab, selector)
+    expect parts.size == count and parts.all(it => is_within(it, screen(667, 375)))
+    expect are_apart(parts, boxes(tab, ".toast"))
   }
 }
 
@@ -65,12 +58,9 @@ test "a sideways phone of any size shows the whole game, and only its baskets sc
   tab = busy_moment(each("monday", "friday"))
   for (width, height) in [(640, 360), (667, 375), (740, 360), (844, 390), (932, 430)] {
     tab.resize(width, height)
-    parts = tab.bounding_boxes(css(".masthead, .forecast, .hands, .hint, .stage, .theirs"))
+    parts = boxes(tab, ".masthead, .forecast, .hands, .hint, .stage, .theirs")
     expect parts.size == 6 and is_within(tab.bounding_box(css("body")), screen(width, height))
-    for i, part in parts {
-      expect is_within(part, screen(width, height)) and not parts[..i].any(it => it.overlaps(part))
-    }
-
+    expect parts.all(it => is_within(it, screen(width, height))) and are_all_apart(parts)
     expect tab.bounding_box(css(".stage")).height >= 0.85 * F64(height)
     expect not tab.overflows_horizontally(css("html, .yours, .theirs, .paper, .touches"))
   }
@@ -104,12 +94,12 @@ test "on a phone, the buttons for moving fit beside Take in, and take nothing fr
     tab.resize(width, height)
     panel = tab.bounding_box(css(".hands"))
     buttons = ["Take in", "Move up", "Move down"].map(it => tab.bounding_box(it))
-    for i, button in buttons {
+    for button in buttons {
       expect is_within(button, panel) and min(button.width, button.height) >= 32.0
-      expect button.y == buttons[0].y and not buttons[..i].any(it => it.overlaps(button))
+      expect button.y == buttons[0].y
     }
 
-    expect is_within(panel, screen(width, height))
+    expect are_all_apart(buttons) and is_within(panel, screen(width, height))
     expect not tab.overflows_horizontally(css("html, .hands, .touches button, .words strong"))
     expect tab.bounding_box(css(".stage")).width == courtyard
   }
@@ -123,9 +113,9 @@ test "on a phone held either way, notices hide no laundry and nothing that you p
       tab.resize(width, height)
       for scroll in [1000.0, -1000.0] {
         tab.scroll_by(css(".hands"), 0.0, scroll)
-        expect tab.bounding_boxes(css(".toast")).all(it => is_within(it, screen(width, height)))
-        expect is_clear_of_notices(tab, laundry_space(tab))
-        expect tab.bounding_boxes(css(".paper")).all(it => is_clear_of_notices(tab, it))
+        shown = boxes(tab, ".toast")
+        expect shown.all(it => is_within(it, screen(width, height)))
+        expect are_apart(shown, [laundry_space(tab)]) and are_apart(shown, boxes(tab, ".paper"))
       }
     }
   }
@@ -145,11 +135,9 @@ test "on a phone held either way, Saturday's three loads can be read without scr
   expect loads(tab) == ["5 of 7", "0 of 7", "0 of 7"] and tab.count(css(".toast")) == 1
   for (width, height) in [(667, 375), (390, 800), (640, 360), (360, 640)] {
     tab.resize(width, height)
-    covers = tab.bounding_boxes(css(".paper, .toast"))
-    for figures in tab.bounding_boxes(css(".load text")) {
-      expect is_within(figures, screen(width, height)) and figures.height >= 13.0
-      expect not covers.any(it => it.overlaps(figures))
-    }
+    figures = boxes(tab, ".load text")
+    expect figures.all(it => is_within(it, screen(width, height)) and it.height >= 13.0)
+    expect are_apart(figures, boxes(tab, ".paper, .toast"))
   }
 }
 
@@ -172,22 +160,17 @@ test "on a laptop, three notices in a squall can all be read, and hide no line, 
     (1366, 768), (1366, 600), (1280, 530), (1920, 1080), (1024, 768), (720, 600),
   ] {
     tab.resize(width, height)
-    notices = tab.bounding_boxes(css(".toast"))
-    for i, notice in notices {
-      expect is_within(notice, screen(width, height))
-        and not notices[..i].any(it => it.overlaps(notice))
-    }
-
-    expect not tab.overflows_horizontally(css(".toast"))
-      and is_clear_of_notices(tab, laundry_space(tab))
-    expect tab.bounding_boxes(css(".load, .wind-tag")).all(it => is_clear_of_notices(tab, it))
+    shown = boxes(tab, ".toast")
+    expect shown.all(it => is_within(it, screen(width, height))) and are_all_apart(shown)
+    expect not tab.overflows_horizontally(css(".toast")) and are_apart(shown, [laundry_space(tab)])
+    expect are_apart(shown, boxes(tab, ".load, .wind-tag"))
   }
 }
 
 test "a small laptop shows all of Friday's baskets" {
   tab = start(weekday: "friday")
   tab.resize(1366, 600)
-  expect tab.bounding_boxes(css(".paper")).all(box => box.y >= 0.0 and box.y + box.height <= 600.0)
+  expect boxes(tab, ".paper").all(box => box.y >= 0.0 and box.y + box.height <= 600.0)
 }
 
 test "clicking about at random breaks nothing" {
@@ -198,17 +181,17 @@ test "clicking about at random breaks nothing" {
 
 // The left column has the same boxes after it's been scrolled as far as it can go.
 fn left_column_fits(tab: BrowserTab, width: Int, height: Int) -> Bool {
-  parts = css(".yours > *, .yours button, .pin-bag")
-  boxes = tab.bounding_boxes(parts)
+  parts = ".yours > *, .yours button, .pin-bag"
+  before = boxes(tab, parts)
   tab.scroll_by(css(".hands"), 0.0, 1000.0)
-  boxes.all(it => is_within(it, screen(width, height))) and tab.bounding_boxes(parts) == boxes
+  before.all(it => is_within(it, screen(width, height))) and boxes(tab, parts) == before
 }
 
 test "a short sideways phone shows the whole hint, and its courtyard is no smaller for that" {
   set_time_limit(3m)
   tab = start()
   choose(tab, [0])
-  for _ in 0..3 { tab.press("right") }
+  press_times(tab, "right", 3)
   for (time, hint) in [("8:05", "Click a wet garment"), ("10:45", "Wind is coming!")] {
     wait_until(tab, time)
     expect tab.has_text(css(".hint"), hint)
@@ -232,16 +215,16 @@ test "from 568 by 320 up, a sideways phone's left column never scrolls or takes 
     expect left_column_fits(tab, width, height)
     beside_narrowest_columns = min(F64(height) * 800.0 / 880.0, F64(width - 2 * 180))
     expect tab.bounding_box(css(".stage")).width > beside_narrowest_columns - 0.5
-    expect tab.bounding_boxes(css(".touches button")).all(it => it.height >= 32.0)
+    expect boxes(tab, ".touches button").all(it => it.height >= 32.0)
   }
 }
 
 fn expect_playable(tab: BrowserTab, width: Int, height: Int, least_courtyard: F64) {
   tab.resize(width, height)
   expect tab.bounding_box(css(".stage")).width.round() >= least_courtyard
-  needed = tab.bounding_boxes(css(".stage, [role=timer], .forecast, .yours button"))
+  needed = boxes(tab, ".stage, [role=timer], .forecast, .yours button")
   expect needed.size == 13 and needed.all(it => is_within(it, screen(width, height)))
-  expect not tab.bounding_boxes(css(".paper")).any(it => it.overlaps(laundry_space(tab)))
+  expect are_apart(boxes(tab, ".paper"), [laundry_space(tab)])
   expect not tab.overflows_horizontally(css("html"))
 }
 

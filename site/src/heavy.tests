@@ -1,5 +1,5 @@
 // Playing with lines that bear only so much.
-import test_tabs { BrowserTab, css, wait }
+import test_tabs { BrowserTab, css }
 import ./playing { choose, drag, drawn_x, loads, notices, start, wait_until }
 
 with test_tabs

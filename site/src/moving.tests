@@ -1,6 +1,8 @@
 // Moving a garment straight to the next line.
 import test_tabs { BrowserTab, css, wait }
-import ./playing { choose, drag, drawn_x, loads, notices, pins_on, start, wait_until }
+import ./playing {
+  choose, drag, drawn_x, loads, notices, pins_on, press_times, red_line, start, wait_until,
+}
 
 with test_tabs
 
@@ -9,8 +11,6 @@ fn spot(tab: BrowserTab, id: Int) -> Text {
   lines = ["top", "middle", "bottom"].filter(it => tab.count(css("#line-{it} #hung-{id}")) == 1)
   "{lines.join(" and ")} {drawn_x(tab, id) - 160}"
 }
-
-fn red_line(tab: BrowserTab) -> Text? { tab.attribute(css(".current"), "id") }
 
 test "a shirt is moved down with its pins, as dry as it was" {
   tab = start()
@@ -21,7 +21,7 @@ test "a shirt is moved down with its pins, as dry as it was" {
   tab.click("Move down")
   expect spot(tab, 0) == "middle 60" and pins_on(tab, 0) == 2 and tab.is_visible("6 spare pins")
   expect tab.texts(css("#garment-0")) == ["11% dry"]
-  expect red_line(tab) == "line-middle" and loads(tab) == ["0 of 7", "2 of 7", "0 of 7"]
+  expect red_line(tab) == :middle and loads(tab) == ["0 of 7", "2 of 7", "0 of 7"]
 }
 
 test "the new line is reeled to make room, and the old one stays where it is" {
@@ -66,12 +66,12 @@ test "quick presses carry a draped sock to the bottom line, where a plain arrow 
   tab.click("Remove a pin")
   expect tab.is_disabled("Move up") and tab.is_enabled("Move down")
   tick = tab.attribute(css("progress"), "value")
-  for _ in 0..3 { tab.press("shift+down") }
+  press_times(tab, "shift+down", 3)
   expect tab.attribute(css("progress"), "value") == tick
   expect spot(tab, 1) == "bottom 60" and pins_on(tab, 1) == 0 and tab.is_visible("8 spare pins")
   expect tab.is_enabled("Move up") and tab.is_disabled("Move down")
   tab.press("up")
-  expect red_line(tab) == "line-middle" and spot(tab, 1) == "bottom 60"
+  expect red_line(tab) == :middle and spot(tab, 1) == "bottom 60"
 }
 
 test "nothing moves with nothing at hand, but a sock that's on its way does" {
@@ -81,7 +81,7 @@ test "nothing moves with nothing at hand, but a sock that's on its way does" {
   for _ in 0..5 { drag(tab, 320.0, 250.0, 290.0) }
   expect tab.is_disabled("Move up") and tab.is_disabled("Move down")
   tab.press("shift+down")
-  expect [0, 1].map(id => spot(tab, id)) == ["top 313", "top 260"] and red_line(tab) == "line-top"
+  expect [0, 1].map(id => spot(tab, id)) == ["top 313", "top 260"] and red_line(tab) == :top
   tab.click(css("#garment-1"))
   expect spot(tab, 1) == "top 260"
   tab.press("shift+down")
@@ -95,7 +95,7 @@ test "a dry sock isn't moved during a break, and afterward is moved but stays ou
   wait_until(tab, "10:40")
   for key in ["p", "shift+down"] { tab.press(key) }
   tab.click("Carry on")
-  expect spot(tab, 1) == "top 60" and red_line(tab) == "line-top"
+  expect spot(tab, 1) == "top 60" and red_line(tab) == :top
   tab.press("shift+down")
   wait(1s)
   expect spot(tab, 1) == "middle 60" and pins_on(tab, 1) == 1
@@ -110,7 +110,7 @@ test "a sheet isn't moved to a line that can't bear it" {
   tab.press("shift+up")
   expect notices(tab) == ["The sheet weighs 5, and the top line can take 2 more."]
   expect [0, 1].map(id => spot(tab, id)) == ["top 60", "middle 60"]
-  expect red_line(tab) == "line-middle" and loads(tab) == ["5 of 7", "5 of 7", "0 of 7"]
+  expect red_line(tab) == :middle and loads(tab) == ["5 of 7", "5 of 7", "0 of 7"]
 }
 
 test "a shirt isn't moved into a squall until it has the pins for it" {

@@ -1,5 +1,6 @@
 // Steps and questions that the page tests share.
-import test_tabs { BoundingBox, BrowserTab, css, open_blank_tab, role, wait }
+import test_tabs { BrowserTab, css, open_blank_tab, role, wait }
+import ./rules/rope { Line }
 
 // A low frame rate keeps a whole day quick to play.
 pub fn open_with(saved_text: Str, has_touch_screen: Bool = false) -> BrowserTab {
@@ -41,6 +42,15 @@ pub fn notices(tab: BrowserTab) -> List<Text> {
 
 pub fn pins_on(tab: BrowserTab, id: Int) -> Int { tab.count(css("#hung-{id} .pin")) }
 
+pub fn red_line(tab: BrowserTab) -> Line {
+  id = tab.attribute(css(".current"), "id") else panic("the red line has no id")
+  Line.all.first_where(line => id == "line-{line.name}") else panic("{id} isn't a line")
+}
+
+pub fn press_times(tab: BrowserTab, key: Str, times: Int) {
+  for _ in 0..times { tab.press(key) }
+}
+
 // Clicks garments in their baskets' cards, and lets the reeling finish.
 pub fn choose(tab: BrowserTab, ids: [Int]) {
   for id in ids { tab.click(css("#garment-{id}")) }
@@ -79,24 +89,3 @@ pub fn translation(tab: BrowserTab, selector: Str) -> F64 {
 
 // Where a garment is drawn. Your window's spot on a line is at 220.
 pub fn drawn_x(tab: BrowserTab, id: Int) -> Int { translation(tab, "#hung-{id}").to_int_clamped() }
-
-pub fn is_within(box: BoundingBox, frame: BoundingBox) -> Bool {
-  frame.x <= box.x
-    and frame.y <= box.y
-    and box.x + box.width <= frame.x + frame.width
-    and box.y + box.height <= frame.y + frame.height
-}
-
-// All that the lines, their laundry and its tags can cover, wherever they've been reeled to.
-pub fn laundry_space(tab: BrowserTab) -> BoundingBox {
-  stage = tab.bounding_box(css(".stage"))
-  unit = stage.height / 880.0
-  BoundingBox { ..stage, y: stage.y + 105.0 * unit, height: 675.0 * unit }
-}
-
-// This measures a garment's parts, since its own box includes some shading that's clipped away.
-pub fn loads_are_clear(tab: BrowserTab) -> Bool {
-  plaques = tab.bounding_boxes(css(".load"))
-  parts = tab.bounding_boxes(css(".hung .hem, .halo, .dial, .warning"))
-  plaques.size == 3 and not parts.any(part => plaques.any(it => it.overlaps(part)))
-}

@@ -1,5 +1,5 @@
 import test_tabs { BrowserTab, css, role, wait }
-import ./playing { choose, open_with, wait_until }
+import ./playing { choose, open_with, press_times, wait_until }
 
 with test_tabs
 
@@ -21,7 +21,7 @@ fn dry(tab: BrowserTab, socks: [Int], rest: [Int], pulls: Int) {
   choose(tab, socks)
   tab.click("Bottom")
   choose(tab, rest)
-  for _ in 0..pulls { tab.press("right") }
+  press_times(tab, "right", pulls)
   wait(31s)
 }
 
@@ -49,7 +49,7 @@ test "a star is kept if the sock that earns it is still being reeled in at sunse
   dry(tab, [5, 6], [3, 4], 7)
   wait(48s)
   choose(tab, [3, 4, 5])
-  for _ in 0..20 { tab.press("right") }
+  press_times(tab, "right", 20)
   wait_until(tab, "17:59")
   tab.click(css("#garment-6"))
   wait_until(tab, "18:00")

@@ -1,6 +1,8 @@
 // Scrolling on an upright phone, where the baskets are below the window.
 import test_tabs { BrowserTab, css, wait }
-import ./playing { choose, courtyard, drawn_x, loads, pins_on, start, wait_until }
+import ./playing {
+  choose, courtyard, drawn_x, loads, pins_on, press_times, red_line, start, wait_until,
+}
 import ./rules/rope { Line }
 
 with test_tabs
@@ -13,8 +15,6 @@ fn wednesday_on_a_phone() -> BrowserTab {
   tab.resize(375, 553)
   tab
 }
-
-fn is_red(tab: BrowserTab, line: Line) -> Bool { tab.count(css("#line-{line.name}.current")) == 1 }
 
 fn is_scrolled(tab: BrowserTab) -> Bool { tab.bounding_box(css(".game")).y < 0.0 }
 
@@ -41,7 +41,7 @@ test "a swipe down to the baskets leaves the red line, so the sheet is hung wher
   tab.tap("Bottom")
   scroll_to_top(tab)
   swipe(tab, 400.0, 260.0, [(0.0, -100.0)])
-  expect is_scrolled(tab) and is_red(tab, :bottom)
+  expect is_scrolled(tab) and red_line(tab) == :bottom
   tab.tap(css("#garment-0"))
   wait(800ms)
   expect loads(tab) == ["0 of 7", "0 of 7", "5 of 7"]
@@ -53,20 +53,20 @@ test "a slanting swipe from a sheet only scrolls, but a tap chooses a line and a
   set_time_limit(2m)
   tab = wednesday_on_a_phone()
   choose(tab, [0])
-  for _ in 0..7 { tab.press("right") }
+  press_times(tab, "right", 7)
   tab.tap("Bottom")
   scroll_to_top(tab)
   swipe(tab, 388.0, 290.0, [(15.0, -100.0)])
-  expect is_scrolled(tab) and is_red(tab, :bottom) and drawn_x(tab, 0) == 160 + 228
+  expect is_scrolled(tab) and red_line(tab) == :bottom and drawn_x(tab, 0) == 160 + 228
   swipe(tab, 500.0, 430.0, [])
-  expect is_red(tab, :middle)
+  expect red_line(tab) == :middle
   swipe(tab, 388.0, 320.0, [(100.0 / pixel, 0.0)])
-  expect is_red(tab, :top) and drawn_x(tab, 0) == 160 + 328
+  expect red_line(tab) == :top and drawn_x(tab, 0) == 160 + 328
 }
 
 // The red line, and where everything hangs.
-fn laundry(tab: BrowserTab) -> (List<Bool>, List<Text>, List<Int>) {
-  (Line.all.map(it => is_red(tab, it)), loads(tab), [0, 2].map(id => drawn_x(tab, id)))
+fn laundry(tab: BrowserTab) -> (Line, List<Text>, List<Int>) {
+  (red_line(tab), loads(tab), [0, 2].map(id => drawn_x(tab, id)))
 }
 
 // The browser decides which swipes scroll, and a finger may wander before it has made up its mind.
@@ -84,7 +84,7 @@ test "wherever a swipe starts and however it bends, it changes nothing if it scr
   choose(tab, [2])
   for key in ["right", "right", "down"] { tab.press(key) }
   choose(tab, [0])
-  for _ in 0..16 { tab.press("left") }
+  press_times(tab, "left", 16)
   tab.press("down")
   before = laundry(tab)
 
@@ -106,7 +106,7 @@ test "a finger's drag reels the line even if it's short, or turns upward once it
   tab.tap("Bottom")
   scroll_to_top(tab)
   swipe(tab, 220.0, 280.0, [(24.0 / pixel, 0.0)])
-  expect is_red(tab, :top) and drawn_x(tab, 0) == 244
+  expect red_line(tab) == :top and drawn_x(tab, 0) == 244
   swipe(tab, 244.0, 280.0, [(100.0 / pixel, -10.0), (100.0 / pixel, -100.0)])
   expect not is_scrolled(tab) and drawn_x(tab, 0) == 344
 }
@@ -116,5 +116,5 @@ test "the arrow keys choose a line without scrolling the page" {
   scroll_to_top(tab)
   tab.press("down")
   wait(800ms)
-  expect is_red(tab, :middle) and not is_scrolled(tab)
+  expect red_line(tab) == :middle and not is_scrolled(tab)
 }

@@ -1,4 +1,5 @@
 import test_tabs { BoundingBox, BrowserTab, css, wait }
+import ../measuring { are_apart, boxes }
 import ../playing { choose, junos_wash, start, wait_until }
 
 with test_tabs
@@ -30,8 +31,8 @@ test "every percentage says that it's dryness, and fits its own button on any sc
   expect tab.count(css(".mark", showing: "% dry")) == 4
   for (width, height) in [(1920, 1080), (1024, 600), (740, 360), (667, 375), (360, 740)] {
     tab.resize(width, height)
-    buttons = tab.bounding_boxes(css(".basket button"))
-    for mark in tab.bounding_boxes(css(".mark:not(.wanted)")) {
+    buttons = boxes(tab, ".basket button")
+    for mark in boxes(tab, ".mark:not(.wanted)") {
       expect buttons.count(it => it.overlaps(mark)) == 1 and mark.height < 20.0
     }
   }
@@ -53,11 +54,9 @@ test "on a phone, there's a clear gap between any two labels on a card" {
   for labels_shown in [6, 10] {
     for (width, height) in [(360, 640), (390, 800), (667, 375), (640, 360), (844, 390)] {
       tab.resize(width, height)
-      labels = tab.bounding_boxes(css(".basket.owner-juno .mark"))
+      labels = boxes(tab, ".basket.owner-juno .mark")
       expect labels.size == labels_shown and not tab.overflows_horizontally(css(".basket, .drying"))
-      for i, label in labels {
-        expect not labels[..i].any(it => it.overlaps(grown(label, 5.0)))
-      }
+      for i, label in labels { expect are_apart([grown(label, 5.0)], labels[..i]) }
     }
 
     for id in 8..12 {

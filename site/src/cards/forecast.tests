@@ -1,5 +1,5 @@
 import test_tabs { css, wait }
-import ../playing { choose, start, translation, wait_until }
+import ../playing { choose, press_times, start, translation, wait_until }
 
 with test_tabs
 
@@ -39,7 +39,7 @@ test "a shirt on the back strand is tagged as soon as the wind is seen, and then
   set_time_limit(2m)
   tab = start(weekday: "thursday")
   choose(tab, [0])
-  for _ in 0..10 { tab.press("left") }
+  press_times(tab, "left", 10)
   wait_until(tab, "8:05")
   expect tab.count(css(".warning")) == 0
   wait_until(tab, "8:07")

@@ -1,5 +1,5 @@
 import test_tabs { BrowserTab, css, wait }
-import ../playing { choose, clock, start, wait_until }
+import ../playing { choose, clock, press_times, start, wait_until }
 
 with test_tabs
 
@@ -11,7 +11,7 @@ test "doing what each hint says leads to the next" {
   expect advises(tab, :hang)
   choose(tab, [0, 1, 2])
   expect advises(tab, :find_sun)
-  for _ in 0..10 { tab.press("right") }
+  press_times(tab, "right", 10)
   expect advises(tab, :watch)
   wait_until(tab, "9:20")
   expect advises(tab, :take_in) and tab.count(css(".hung .dry")) == 3
@@ -68,7 +68,7 @@ test "the hint doesn't send you for a shirt that you've flicked through a gust" 
   wait_until(tab, "11:00")
   choose(tab, [0])
   wait_until(tab, "11:28")
-  for _ in 0..11 { tab.press("right") }
+  press_times(tab, "right", 11)
   while tab.is_visible("Here it comes!") {
     expect tab.texts(css("#hung-0 .warning")) == ["+1"] and advises(tab, :leave_be)
     wait(200ms)

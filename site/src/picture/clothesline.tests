@@ -1,5 +1,6 @@
 import test_tabs { BrowserTab, css }
-import ../playing { choose, drag, start }
+import ../measuring { boxes }
+import ../playing { choose, drag, press_times, start }
 
 with test_tabs
 
@@ -34,10 +35,10 @@ test "a full line's laundry stays above the next line's, wherever they're reeled
   choose(tab, [2, 3, 0])
   tab.click("Middle")
   choose(tab, [1])
-  for _ in 0..5 { tab.press("left") }
+  press_times(tab, "left", 5)
   for _ in 0..17 {
-    lowest = tab.bounding_boxes(css("#line-top .hem, #line-top .dial")).map(it => it.y + it.height)
-    highest = tab.bounding_boxes(css("#line-middle .hem, #line-middle .pin")).map(it => it.y)
+    lowest = boxes(tab, "#line-top .hem, #line-top .dial").map(it => it.y + it.height)
+    highest = boxes(tab, "#line-middle .hem, #line-middle .pin").map(it => it.y)
     expect lowest.all(above => highest.all(below => above < below))
     for key in ["left", "up", "right", "down"] { tab.press(key) }
   }

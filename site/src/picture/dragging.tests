@@ -1,5 +1,5 @@
 import test_tabs { BrowserTab, css, wait }
-import ../playing { choose, courtyard, drag, drawn_x, start }
+import ../playing { choose, courtyard, drag, drawn_x, red_line, start }
 
 with test_tabs
 
@@ -16,7 +16,7 @@ test "a drag carries a whole line into the sun, and leaves the other lines alone
   choose(tab, [2])
   drag(tab, 260.0, 275.0, 495.0)
   expect [0, 1, 2].map(id => drawn_x(tab, id)) == [493, 440, 220]
-  expect tab.count(css(".exposed-sun")) == 2 and tab.count(css("#line-top.current")) == 1
+  expect tab.count(css(".exposed-sun")) == 2 and red_line(tab) == :top
 
   tab.point_at(courtyard(), 300.0, 260.0)
   expect drawn_x(tab, 0) == 493

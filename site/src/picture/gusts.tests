@@ -1,5 +1,6 @@
 import test_tabs { BrowserTab, css, wait }
-import ../playing { choose, is_within, laundry_space, loads_are_clear, start }
+import ../measuring { are_apart, boxes, is_within, laundry_space, loads_are_clear }
+import ../playing { choose, press_times, start }
 import ../rules/rope
 
 with test_tabs
@@ -12,17 +13,12 @@ fn wind_in_sight() -> BrowserTab {
   tab
 }
 
-fn labels_are_clear(tab: BrowserTab) -> Bool {
-  labels = tab.bounding_boxes(css(".wind-tag"))
-  not tab.bounding_boxes(css(".hung")).any(item => labels.any(it => it.overlaps(item)))
-}
-
 test "the wind's label is clear of a sheet at the far end of its line" {
   set_time_limit(2m)
   tab = wind_in_sight()
   choose(tab, [0])
-  for _ in 0..14 { tab.press("right") }
-  expect labels_are_clear(tab)
+  press_times(tab, "right", 14)
+  expect are_apart(boxes(tab, ".wind-tag"), boxes(tab, ".hung"))
 }
 
 // A sheet reaches furthest down, and a sock's tag furthest toward the wall.
@@ -39,7 +35,7 @@ test "all the way round any line, laundry and its tags are clear of labels and o
   space = laundry_space(tab)
   for _ in 0..rope.length / 24 {
     tab.press("right")
-    expect labels_are_clear(tab) and loads_are_clear(tab)
-    expect tab.bounding_boxes(css(".hung")).all(it => is_within(it, space))
+    expect are_apart(boxes(tab, ".wind-tag"), boxes(tab, ".hung")) and loads_are_clear(tab)
+    expect boxes(tab, ".hung").all(it => is_within(it, space))
   }
 }

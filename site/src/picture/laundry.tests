@@ -1,23 +1,16 @@
 import test_tabs { BoundingBox, BrowserTab, css, wait }
-import ../playing { choose, drawn_x, start, wait_until }
+import ../measuring { are_all_apart, are_apart, boxes }
+import ../playing { choose, drawn_x, press_times, start, wait_until }
 import ../rules/rope { Line }
 
 with test_tabs
 
-fn press_times(tab: BrowserTab, key: Str, times: Int) {
-  for _ in 0..times { tab.press(key) }
-}
-
 // The tags and badges that are inside what a selector matches.
 fn labels(tab: BrowserTab, selector: Str) -> List<BoundingBox> {
-  tab.bounding_boxes(css("{selector} :is(.warning rect, .dial, .dry circle)"))
+  boxes(tab, "{selector} :is(.warning rect, .dial, .dry circle)")
 }
 
 fn cloth_of(tab: BrowserTab, id: Int) -> BoundingBox { tab.bounding_box(css("#hung-{id} .hem")) }
-
-fn are_apart(these: [BoundingBox], those: [BoundingBox]) -> Bool {
-  not these.any(one => those.any(it => it.overlaps(one)))
-}
 
 // Whether a garment's labels touch it, and touch neither the other garment nor that one's labels.
 fn has_own_labels(tab: BrowserTab, id: Int, other: Int) -> Bool {
@@ -65,16 +58,14 @@ data Sweep { labels: List<BoundingBox> = [], laundry: List<BoundingBox> = [] }
 // Every garment has a tag here, so each has two labels. They come in the order that they're drawn.
 fn sweep(tab: BrowserTab, line: Line, ids: [Int]) -> Sweep {
   var found = Sweep {}
-  axle = tab.bounding_boxes(css("#line-{line.name} .axle"))[0]
+  axle = boxes(tab, "#line-{line.name} .axle")[0]
   tab.click(line.label)
   for _ in 0..rope.length / 24 {
     tab.press("right")
-    cloths = tab.bounding_boxes(css("#line-{line.name} .hem"))
+    cloths = boxes(tab, "#line-{line.name} .hem")
     shown = labels(tab, "#line-{line.name}")
-    expect shown.size == 2 * cloths.size
-    for i, label in shown {
-      expect label.overlaps(cloths[i / 2]) and are_apart([label], shown[..i])
-    }
+    expect shown.size == 2 * cloths.size and are_all_apart(shown)
+    for i, label in shown { expect label.overlaps(cloths[i / 2]) }
 
     // The pointer can't reach the middle of something that's covered, as a back strand's may be.
     for id in ids.filter(it => cloth_of(tab, it).y < axle.y) {
@@ -82,7 +73,7 @@ fn sweep(tab: BrowserTab, line: Line, ids: [Int]) -> Sweep {
     }
 
     found.labels.extend(shown)
-    found.laundry.extend(cloths + tab.bounding_boxes(css("#line-{line.name} .missing-pin")))
+    found.laundry.extend(cloths + boxes(tab, "#line-{line.name} .missing-pin"))
   }
 
   found

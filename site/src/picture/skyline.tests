@@ -1,4 +1,5 @@
 import test_tabs { css, wait }
+import ../measuring { are_all_apart, boxes }
 import ../playing { start }
 
 // Nothing is pinned, so Wednesday's first three gusts take everything between them.
@@ -14,9 +15,9 @@ test "on the telephone wire, no sheet hides what's beside it" with test_tabs {
   }
 
   wait(25s)
-  on_wire = tab.bounding_boxes(css(".perch-wire .hem"))
+  on_wire = boxes(tab, ".perch-wire .hem")
   expect on_wire.size == 11 and tab.count(css(".perch-wire .cut-sheet")) > 0
-  for i, box in on_wire { expect not on_wire[..i].any(it => it.overlaps(box)) }
+  expect are_all_apart(on_wire)
 }
 
 // The church and the town hall stand 250 from the wire's middle.

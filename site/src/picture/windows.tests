@@ -1,12 +1,13 @@
-import test_tabs { css, role, wait }
-import ../playing { loads_are_clear, start, wait_until }
+import test_tabs { css, wait }
+import ../measuring { loads_are_clear }
+import ../playing { courtyard, red_line, start, wait_until }
 
 with test_tabs
 
 test "a click on a neighbor hangs their next garment on your line" {
   tab = start()
   tab.click("Bottom")
-  tab.point_at(role(:img, "The courtyard"), 745.0, 120.0)
+  tab.point_at(courtyard(), 745.0, 120.0)
   for _ in 0..4 {
     tab.pointer_down()
     tab.pointer_up()
@@ -32,7 +33,7 @@ test "a neighbor opens their shutters with a full basket, and hands over only th
 test "a click on a line's load chooses that line" {
   tab = start()
   tab.click(css("#load-bottom"))
-  expect tab.count(css("#line-bottom.current")) == 1
+  expect red_line(tab) == :bottom
 }
 
 // Friday's gale is on the top two lines from 15:10, and blows laundry furthest over your wall.

@@ -1,5 +1,5 @@
 import test_tabs { BrowserTab, css, role, wait }
-import ../playing { choose, start, wait_until }
+import ../playing { choose, press_times, start, wait_until }
 
 with test_tabs
 
@@ -7,7 +7,7 @@ with test_tabs
 // Mr. Lindqvist's is left on the lower lines, where one pin is enough for it.
 fn dry_the_morning_wash(tab: BrowserTab) {
   choose(tab, [0, 1, 2])
-  for _ in 0..10 { tab.press("right") }
+  press_times(tab, "right", 10)
   wait_until(tab, "9:20")
   choose(tab, [0, 1])
   wait_until(tab, "9:30")
@@ -18,7 +18,7 @@ fn dry_the_morning_wash(tab: BrowserTab) {
   wait_until(tab, "10:00")
   tab.click("Bottom")
   choose(tab, [3, 4, 5])
-  for _ in 0..7 { tab.press("right") }
+  press_times(tab, "right", 7)
   tab.click("Middle")
   choose(tab, [6])
   wait_until(tab, "12:00")

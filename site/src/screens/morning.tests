@@ -1,4 +1,5 @@
 import test_tabs { css, open_tab, role, wait }
+import ../measuring { boxes }
 
 with test_tabs
 
@@ -16,6 +17,6 @@ test "the day waits until you start it, and then has what its card promised" {
 test "a small laptop shows all six washdays" {
   tab = open_tab("/")
   tab.resize(1366, 600)
-  boxes = tab.bounding_boxes(css(".weekday"))
-  expect boxes.size == 6 and boxes.all(box => box.y >= 0.0 and box.y + box.height <= 600.0)
+  cards = boxes(tab, ".weekday")
+  expect cards.size == 6 and cards.all(box => box.y >= 0.0 and box.y + box.height <= 600.0)
 }

@@ -1,5 +1,5 @@
 import test_tabs { BrowserTab, css, role, wait }
-import ../playing { choose, clock, drawn_x, open_with, start, wait_until }
+import ../playing { choose, clock, courtyard, drawn_x, open_with, press_times, start, wait_until }
 
 with test_tabs
 
@@ -28,7 +28,7 @@ test "nothing moves during a break" {
   expect is_paused(tab)
   tab.press("escape")
   expect clock(tab) == "8:10"
-  for _ in 0..2 { tab.press("p") }
+  press_times(tab, "p", 2)
   wait_until(tab, "8:20")
   expect tab.count(css(".hung")) == 0
 }
@@ -117,12 +117,12 @@ test "starting over empties the lines and turns back the clock" {
 test "a break in the middle of a drag lets go of the line" {
   tab = start()
   choose(tab, [0])
-  tab.point_at(role(:img, "The courtyard"), 330.0, 320.0)
+  tab.point_at(courtyard(), 330.0, 320.0)
   tab.pointer_down()
-  tab.point_at(role(:img, "The courtyard"), 440.0, 320.0)
+  tab.point_at(courtyard(), 440.0, 320.0)
   tab.press("p")
   tab.pointer_up()
   tab.click("Carry on")
-  tab.point_at(role(:img, "The courtyard"), 600.0, 320.0)
+  tab.point_at(courtyard(), 600.0, 320.0)
   expect drawn_x(tab, 0) == 330
 }

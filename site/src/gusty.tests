@@ -1,6 +1,6 @@
 // Playing while a gust is on the lines.
 import test_tabs { BrowserTab, css, wait }
-import ./playing { choose, clock, drawn_x, pins_on, start, wait_until }
+import ./playing { across, choose, clock, pins_on, start, wait_until }
 
 with test_tabs
 
@@ -54,7 +54,7 @@ test "in a squall, a shirt that there are too few pins for stays in its basket" 
   expect pins_on(tab, 0) == 2 and pins_on(tab, 4) == 3
   choose(tab, [1])
   expect tab.texts(css(".toast")) == ["The shirt needs 2 pins in this wind, and 1 is spare. ×"]
-  expect [0, 4].map(id => drawn_x(tab, id)) == [290, 220] and tab.count(css(".hung")) == 2
+  expect [0, 4].map(id => across(tab, id)) == [130, 60] and tab.count(css(".hung")) == 2
   choose(tab, [2])
   expect pins_on(tab, 2) == 1 and tab.is_visible("0 spare pins")
   tab.click("Bottom")

@@ -1,6 +1,6 @@
 // Playing with lines that bear only so much.
 import test_tabs { BrowserTab, css }
-import ./playing { choose, drag, drawn_x, loads, notices, start, wait_until }
+import ./playing { across, choose, drag, loads, notices, start, wait_until }
 
 with test_tabs
 
@@ -8,7 +8,7 @@ test "of two sheets that are clicked at once, the second has to go on another li
   tab = start(weekday: "wednesday")
   choose(tab, [0, 1])
   expect notices(tab) == ["The sheet weighs 5, and the top line can take 2 more."]
-  expect tab.count(css(".hung")) == 1 and drawn_x(tab, 0) == 220 and tab.is_visible("9 spare pins")
+  expect tab.count(css(".hung")) == 1 and across(tab, 0) == 60 and tab.is_visible("9 spare pins")
   expect loads(tab) == ["5 of 7", "0 of 7", "0 of 7"]
     and tab.count(css("#garment-1.too-heavy")) == 1
   choose(tab, [2, 3])
@@ -49,7 +49,7 @@ test "a towel that has stopped dripping leaves the strength for another" {
   set_time_limit(2m)
   tab = start(weekday: "tuesday")
   tab.click(css("#garment-0"))
-  drag(tab, 320.0, 250.0, 560.0)
+  drag(tab, 320.0, 90, 400)
   wait_until(tab, "8:45")
   choose(tab, [1])
   expect loads(tab)[0] == "4 of 7"
@@ -72,7 +72,7 @@ test "a towel that's dripped on gets damper, but no heavier" {
   tab = start(weekday: "tuesday")
   tab.click("Middle")
   tab.click(css("#garment-0"))
-  drag(tab, 525.0, 250.0, 590.0)
+  drag(tab, 525.0, 90, 430)
   wait_until(tab, "8:55")
   before = percent_dry(tab, 0)
   tab.click(css("#garment-0"))

@@ -1,5 +1,5 @@
 import test_tabs { css, wait }
-import ./playing { drawn_x, start }
+import ./playing { across, start }
 
 with test_tabs
 
@@ -12,7 +12,7 @@ test "the keys hang, reel, pin and take in" {
   }
 
   wait(1s)
-  expect [0, 1, 2].map(id => drawn_x(tab, id)) == [297, 244, 220]
+  expect [0, 1, 2].map(id => across(tab, id)) == [137, 84, 60]
   expect tab.count(css("#line-top .pin")) == 2 and tab.count(css("#line-bottom .pin")) == 2
   tab.press("s")
   expect tab.count(css("#line-bottom .hung")) == 0 and tab.is_visible("6 spare pins")

@@ -71,11 +71,19 @@ pub fn junos_wash() -> BrowserTab {
 
 pub fn courtyard() -> Text { role(:img, "The courtyard") }
 
-pub fn drag(tab: BrowserTab, y: F64, from: F64, to: F64) {
-  tab.point_at(courtyard(), from, y)
+// The tests say where laundry is as the rules do: by how far it is across the courtyard from your
+// pulley, out of 480. Your window is at 60. This is where that pulley is in the picture.
+const your_pulley = 160.0
+
+// The picture's x for a place across the courtyard.
+pub fn x_at(place: Int) -> F64 { your_pulley + F64(place) }
+
+// Drags from one place across the courtyard to another, at the picture's height `y`.
+pub fn drag(tab: BrowserTab, y: F64, from: Int, to: Int) {
+  tab.point_at(courtyard(), x_at(from), y)
   tab.pointer_down()
-  tab.point_at(courtyard(), (from + to) / 2.0, y)
-  tab.point_at(courtyard(), to, y)
+  tab.point_at(courtyard(), (x_at(from) + x_at(to)) / 2.0, y)
+  tab.point_at(courtyard(), x_at(to), y)
   tab.pointer_up()
   wait(800ms)
 }
@@ -87,5 +95,14 @@ pub fn translation(tab: BrowserTab, selector: Str) -> F64 {
   x.to_float() else panic("its transform is {transform}")
 }
 
-// Where a garment is drawn. Your window's spot on a line is at 220.
-pub fn drawn_x(tab: BrowserTab, id: Int) -> Int { translation(tab, "#hung-{id}").to_int_clamped() }
+// How far across the courtyard a garment is drawn.
+pub fn across(tab: BrowserTab, id: Int) -> Int {
+  (translation(tab, "#hung-{id}") - your_pulley).to_int_clamped()
+}
+
+// The line that a garment is drawn on, and how far across it.
+pub fn spot(tab: BrowserTab, id: Int) -> (Line, Int) {
+  lines = Line.all.filter(line => tab.count(css("#line-{line.name} #hung-{id}")) == 1)
+  [line] = lines else panic("garment {id} is on {lines.size} lines")
+  (line, across(tab, id))
+}

@@ -1,7 +1,7 @@
 // Scrolling on an upright phone, where the baskets are below the window.
 import test_tabs { BrowserTab, css, wait }
 import ./playing {
-  choose, courtyard, drawn_x, loads, pins_on, press_times, red_line, start, wait_until,
+  across, choose, courtyard, loads, pins_on, press_times, red_line, start, wait_until, x_at,
 }
 import ./rules/rope { Line }
 
@@ -40,7 +40,7 @@ test "a swipe down to the baskets leaves the red line, so the sheet is hung wher
   tab = wednesday_on_a_phone()
   tab.tap("Bottom")
   scroll_to_top(tab)
-  swipe(tab, 400.0, 260.0, [(0.0, -100.0)])
+  swipe(tab, x_at(240), 260.0, [(0.0, -100.0)])
   expect is_scrolled(tab) and red_line(tab) == :bottom
   tab.tap(css("#garment-0"))
   wait(800ms)
@@ -56,17 +56,17 @@ test "a slanting swipe from a sheet only scrolls, but a tap chooses a line and a
   press_times(tab, "right", 7)
   tab.tap("Bottom")
   scroll_to_top(tab)
-  swipe(tab, 388.0, 290.0, [(15.0, -100.0)])
-  expect is_scrolled(tab) and red_line(tab) == :bottom and drawn_x(tab, 0) == 160 + 228
-  swipe(tab, 500.0, 430.0, [])
+  swipe(tab, x_at(228), 290.0, [(15.0, -100.0)])
+  expect is_scrolled(tab) and red_line(tab) == :bottom and across(tab, 0) == 228
+  swipe(tab, x_at(340), 430.0, [])
   expect red_line(tab) == :middle
-  swipe(tab, 388.0, 320.0, [(100.0 / pixel, 0.0)])
-  expect red_line(tab) == :top and drawn_x(tab, 0) == 160 + 328
+  swipe(tab, x_at(228), 320.0, [(100.0 / pixel, 0.0)])
+  expect red_line(tab) == :top and across(tab, 0) == 328
 }
 
 // The red line, and where everything hangs.
 fn laundry(tab: BrowserTab) -> (Line, List<Text>, List<Int>) {
-  (red_line(tab), loads(tab), [0, 2].map(id => drawn_x(tab, id)))
+  (red_line(tab), loads(tab), [0, 2].map(id => across(tab, id)))
 }
 
 // The browser decides which swipes scroll, and a finger may wander before it has made up its mind.
@@ -105,10 +105,10 @@ test "a finger's drag reels the line even if it's short, or turns upward once it
   choose(tab, [0])
   tab.tap("Bottom")
   scroll_to_top(tab)
-  swipe(tab, 220.0, 280.0, [(24.0 / pixel, 0.0)])
-  expect red_line(tab) == :top and drawn_x(tab, 0) == 244
-  swipe(tab, 244.0, 280.0, [(100.0 / pixel, -10.0), (100.0 / pixel, -100.0)])
-  expect not is_scrolled(tab) and drawn_x(tab, 0) == 344
+  swipe(tab, x_at(60), 280.0, [(24.0 / pixel, 0.0)])
+  expect red_line(tab) == :top and across(tab, 0) == 84
+  swipe(tab, x_at(84), 280.0, [(100.0 / pixel, -10.0), (100.0 / pixel, -100.0)])
+  expect not is_scrolled(tab) and across(tab, 0) == 184
 }
 
 test "the arrow keys choose a line without scrolling the page" {

@@ -21,7 +21,7 @@ test "a line sags more with each garment, and takes its laundry down with it" {
   expect depths(tab) == [44.0, 9.0, 9.0]
 
   // The first sock has gone 103 along by now, and 77 more brings it to the middle.
-  drag(tab, 320.0, 330.0, 407.0)
+  drag(tab, 320.0, 170, 247)
   expect tab.attribute(css("#hung-2"), "transform") == "translate(400 253)"
   tab.click(css("#garment-0"))
   tab.click("Take in")

@@ -1,15 +1,15 @@
 import test_tabs { css, wait }
-import ../playing { choose, clock, drag, drawn_x, start, wait_until }
+import ../playing { across, choose, clock, drag, start, wait_until }
 
 with test_tabs
 
 test "garments go on the line side by side, and reeling one in moves them all" {
   tab = start()
   choose(tab, [0, 1, 2])
-  expect [0, 1, 2].map(id => drawn_x(tab, id)) == [303, 250, 220]
+  expect [0, 1, 2].map(id => across(tab, id)) == [143, 90, 60]
   expect tab.count(css("#line-top .pin")) == 3
   choose(tab, [1])
-  expect [0, 1, 2].map(id => drawn_x(tab, id)) == [273, 220, 190]
+  expect [0, 1, 2].map(id => across(tab, id)) == [113, 60, 30]
 }
 
 test "the beam is drawn where the lines are lit" {
@@ -27,15 +27,15 @@ test "at 13:00, a sock has to go further out for the sun on each lower line" {
   wait(90100ms)
   expect clock(tab) == "13:00"
   for (line, y, distance, exposed) in [
-    ("Top", 320.0, 60.0, "sun"),
-    ("Middle", 525.0, 60.0, "shade"),
-    ("Middle", 525.0, 100.0, "sun"),
-    ("Bottom", 730.0, 100.0, "shade"),
+    ("Top", 320.0, 60, "sun"),
+    ("Middle", 525.0, 60, "shade"),
+    ("Middle", 525.0, 100, "sun"),
+    ("Bottom", 730.0, 100, "shade"),
   ] {
     tab.click(line)
     tab.click(css("#garment-1"))
-    drag(tab, y, 330.0, 330.0 + distance)
-    expect F64(drawn_x(tab, 1)) == 220.0 + distance
+    drag(tab, y, 170, 170 + distance)
+    expect across(tab, 1) == 60 + distance
     expect tab.count(css("#hung-1.exposed-{exposed}")) == 1
     tab.click(css("#garment-1"))
     tab.click("Take in")

@@ -1,6 +1,6 @@
 import test_tabs { BoundingBox, BrowserTab, css, wait }
 import ../measuring { are_all_apart, are_apart, boxes }
-import ../playing { choose, drawn_x, press_times, start, wait_until }
+import ../playing { across, choose, press_times, start, wait_until }
 import ../rules/rope { Line }
 
 with test_tabs
@@ -32,7 +32,7 @@ test "a sheet on a back strand keeps its tag and badge off the sheet above it" {
   choose(tab, [1])
   press_times(tab, "left", 12)
   wait_until(tab, "8:45")
-  expect drawn_x(tab, 0) == 160 + 228 and drawn_x(tab, 1) == 160 + 228
+  expect across(tab, 0) == 228 and across(tab, 1) == 228
   expect tab.count(css("#hung-0 .warning")) == 0 and tab.count(css("#hung-1 .warning")) == tags
   expect tab.count(css("#hung-0.exposed-{if line == "Top" { "sun" } else { "shade" }}")) == 1
   expect tab.count(css("#hung-1.exposed-drip")) == 1
@@ -47,7 +47,7 @@ test "where two shirts pass on one line, each has its own tag and badge" {
   choose(tab, [1])
   press_times(tab, "right", 10)
   wait_until(tab, "8:30")
-  expect drawn_x(tab, 0) == 160 + 324 and drawn_x(tab, 1) == 160 + 300
+  expect across(tab, 0) == 324 and across(tab, 1) == 300
   expect tab.texts(css(".warning")) == ["+1", "+1"] and tab.count(css(".exposed-sun .dial")) == 2
   expect has_own_labels(tab, 0, 1) and has_own_labels(tab, 1, 0)
 }

@@ -1,5 +1,7 @@
 import test_tabs { BrowserTab, css, role, wait }
-import ../playing { choose, clock, courtyard, drawn_x, open_with, press_times, start, wait_until }
+import ../playing {
+  across, choose, clock, courtyard, open_with, press_times, start, wait_until, x_at,
+}
 
 with test_tabs
 
@@ -117,12 +119,12 @@ test "starting over empties the lines and turns back the clock" {
 test "a break in the middle of a drag lets go of the line" {
   tab = start()
   choose(tab, [0])
-  tab.point_at(courtyard(), 330.0, 320.0)
+  tab.point_at(courtyard(), x_at(170), 320.0)
   tab.pointer_down()
-  tab.point_at(courtyard(), 440.0, 320.0)
+  tab.point_at(courtyard(), x_at(280), 320.0)
   tab.press("p")
   tab.pointer_up()
   tab.click("Carry on")
-  tab.point_at(courtyard(), 600.0, 320.0)
-  expect drawn_x(tab, 0) == 330
+  tab.point_at(courtyard(), x_at(440), 320.0)
+  expect across(tab, 0) == 170
 }

@@ -1,5 +1,5 @@
 import test_tabs { BrowserTab, css, role, wait }
-import ./playing { choose, clock, press_times, start, wait_until }
+import ./playing { choose, press_times, start, wait_until }
 
 with test_tabs
 
@@ -19,10 +19,10 @@ test "every sound plays without a fault, and a finished basket is announced" {
   tab.click("Bottom")
   choose(tab, [0, 1, 2, 3])
   press_times(tab, "right", 11)
-  wait(10s)
+  wait_until(tab, "8:36")
   tab.click("Top")
   choose(tab, [4])
-  wait(15s)
+  wait_until(tab, "9:28")
   choose(tab, [0, 1, 2, 3])
   expect tab.is_disabled("Mrs. Okafor’s dress, blown away")
   expect tab.is_visible("Juno’s basket is done!")
@@ -52,8 +52,8 @@ test "muting or pausing stops the howl for good, and the next sound still plays"
   (stop, go_on) =
     each((role(:button, "Sound"), role(:button, "Sound")), ("Pause and help", "Carry on"))
   tab = start(has_sound: true)
-  wait(60100ms)
-  expect clock(tab) == "11:20" and Speakers.playing.has(:gust_struck)
+  wait_until(tab, "11:20")
+  expect Speakers.playing.has(:gust_struck)
   tab.click(stop)
   expect Speakers.playing == []
   wait(1500ms)
@@ -104,7 +104,8 @@ test "whatever you do, a sound goes on just if the day is being worked with the 
 test "the evening is quiet" with Speakers = FakeSpeakers {} {
   set_time_limit(3m)
   tab = start(has_sound: true)
-  wait(181s)
+  wait_until(tab, "18:00")
+  wait(1s)
   expect Speakers.playing.has(:gust_struck)
   wait(2s)
   expect tab.is_visible("Choose a day") and Speakers.playing == []

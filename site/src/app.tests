@@ -1,6 +1,6 @@
-import test_tabs { BrowserTab, css, open_tab, wait }
+import test_tabs { BrowserTab, css, open_tab }
 import ./measuring { are_all_apart, are_apart, boxes, is_within, laundry_space, screen }
-import ./playing { choose, clock, junos_wash, loads, press_times, start, wait_until }
+import ./playing { choose, junos_wash, loads, press_times, start, wait_until }
 
 with test_tabs
 
@@ -21,8 +21,7 @@ test "a small sideways phone shows all that two tagged sheets call for, and a no
   choose(tab, [0])
   tab.click("Middle")
   choose(tab, [1])
-  wait(17400ms)
-  expect clock(tab) == "9:03"
+  wait_until(tab, "9:03")
   expect tab.is_visible("Mr. Lindqvist has a basket for you.")
   for (selector, count) in [
     ("[role=timer]", 1),
@@ -42,10 +41,10 @@ test "a small sideways phone shows all that two tagged sheets call for, and a no
 fn busy_moment(weekday: Str) -> BrowserTab {
   tab = start(weekday: weekday)
   if weekday == "monday" {
-    wait(36500ms)
+    wait_until(tab, "10:01")
     choose(tab, [3])
   } else {
-    wait(94s)
+    wait_until(tab, "13:13")
     choose(tab, [4, 6, 13, 13, 18])
   }
 
@@ -71,7 +70,7 @@ test "on a sideways phone, the longest clock and forecast don't move the pin but
   tab = start(weekday: "wednesday", has_touch_screen: each(false, true))
   tab.resize(667, 375)
   buttons = tab.bounding_box(css(".touches"))
-  wait(68s)
+  wait_until(tab, "11:46")
   for (line, ids) in [("Top", [5, 10, 2, 3, 6]), ("Middle", [0, 7]), ("Bottom", [1])] {
     tab.click(line)
     for id in ids {
@@ -80,7 +79,7 @@ test "on a sideways phone, the longest clock and forecast don't move the pin but
     }
   }
 
-  wait(4s)
+  wait_until(tab, "12:00")
   expect tab.texts(css(".forecast header")) == ["Here it comes! 13 pins short"]
   expect tab.bounding_box(css(".touches")) == buttons
   expect not tab.overflows_horizontally(css(".masthead, .masthead p, .forecast header"))
@@ -145,8 +144,7 @@ test "on a laptop, three notices in a squall can all be read, and hide no line, 
   set_time_limit(2m)
   tab = start(weekday: "thursday")
   tab.resize(1366, 768)
-  wait(19s)
-  expect clock(tab) == "9:03"
+  wait_until(tab, "9:03")
   choose(tab, [0, 4])
   expect loads(tab)[0] == "4 of 7" and tab.is_visible("1 spare pin")
   choose(tab, [6, 5, 1])

@@ -25,13 +25,30 @@ pub fn start(
 
 pub fn clock(tab: BrowserTab) -> Text { tab.texts(css("[role=timer] strong")).join("") }
 
+fn in_minutes(time: Str) -> Int {
+  (hours, minutes) = time.cut(':')
+  (some(hour), some(minute)) = (hours.to_int(), minutes?.to_int()) else panic("{time} isn't a time")
+  60 * hour + minute
+}
+
+// No pace gets through a minute of the day sooner than this.
+const shortest_minute = 200ms
+
+// Waits until the clock first shows a time. It seldom looks, since that's slow in Chromium.
 pub fn wait_until(tab: BrowserTab, time: Str) {
-  for _ in 0..1000 {
-    if clock(tab) == time { return }
-    wait(200ms)
+  for _ in 0..100 {
+    to_go = in_minutes(time) - in_minutes(clock(tab))
+    if to_go == 0 { return }
+    wait(shortest_minute * max(to_go - 1, 1))
   }
 
   panic("the clock never showed {time}")
+}
+
+// The courtyard stays up for two seconds after sunset, or less at the brisk pace.
+pub fn wait_until_evening(tab: BrowserTab) {
+  wait_until(tab, "18:00")
+  wait(2500ms)
 }
 
 pub fn loads(tab: BrowserTab) -> List<Text> { tab.texts(css(".load")) }
@@ -60,12 +77,10 @@ pub fn choose(tab: BrowserTab, ids: [Int]) {
 // Friday at 10:30, with all five of Juno's garments on the middle line.
 pub fn junos_wash() -> BrowserTab {
   tab = start(weekday: "friday")
-  wait(33100ms)
-  expect clock(tab) == "9:50"
+  wait_until(tab, "9:50")
   tab.click("Middle")
   choose(tab, [7, 8, 9, 10, 11])
-  wait(11200ms)
-  expect clock(tab) == "10:30"
+  wait_until(tab, "10:30")
   tab
 }
 

@@ -1,5 +1,5 @@
 import test_tabs { BrowserTab, css, role, wait }
-import ./playing { choose, open_with, press_times, wait_until }
+import ./playing { choose, open_with, press_times, wait_until, wait_until_evening }
 
 with test_tabs
 
@@ -47,7 +47,7 @@ test "a star is kept if the sock that earns it is still being reeled in at sunse
   dry(tab, [1, 2], [0], 13)
   choose(tab, [0, 1, 2])
   dry(tab, [5, 6], [3, 4], 7)
-  wait(48s)
+  wait_until(tab, "17:30")
   choose(tab, [3, 4, 5])
   press_times(tab, "right", 20)
   wait_until(tab, "17:59")
@@ -65,7 +65,7 @@ test "a bad day doesn't take away the stars of a good one" {
   tab = open_with(`{"best": {"monday": 2, "tuesday": 3}, "pace": "brisk", "has_sound": false}`)
   expect stars_shown(tab) == [2, 3, 0, 0, 0, 0] and tab.is_visible("Start Wednesday")
   tab.click(css("#play-monday"))
-  wait(125s)
+  wait_until_evening(tab)
   expect tab.is_visible(role(:img, "0 of 3 stars"))
   tab.click("Choose a day")
   expect stars_shown(tab) == [2, 3, 0, 0, 0, 0]

@@ -25,7 +25,7 @@ test "every percentage says that it's dryness, and fits its own button on any sc
   choose(tab, [0, 2, 3])
   tab.click("Middle")
   choose(tab, [1])
-  wait(15s)
+  wait_until(tab, "8:55")
   figures = tab.screen().split('%').list()
   expect figures[1..].all(after => after.starts_with(" dry"))
   expect tab.count(css(".mark", showing: "% dry")) == 4

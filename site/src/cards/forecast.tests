@@ -1,4 +1,4 @@
-import test_tabs { css, wait }
+import test_tabs { css }
 import ../playing { choose, press_times, start, translation, wait_until }
 
 with test_tabs
@@ -29,7 +29,7 @@ test "the wind takes just the garments that it warned of" {
   expect 110.0 <= translation(tab, "#ripples-top") <= 130.0
   expect tab.count(css("#window-okafor .mood-sorry, #window-lindqvist .mood-hopeful")) == 2
   expect tab.count(css(".flight")) == 1 and tab.is_disabled("Mrs. Okafor’s shirt, blown away")
-  wait(5s)
+  wait_until(tab, "11:48")
   expect [0, 1, 4].map(id => tab.count(css("#hung-{id}"))) == [0, 1, 1]
   expect tab.count(css(".flight, .ripples")) == 0 and tab.is_visible("4 spare pins")
 }

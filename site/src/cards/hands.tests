@@ -1,5 +1,5 @@
 import test_tabs { css, wait }
-import ../playing { choose, start }
+import ../playing { choose, start, wait_until }
 
 with test_tabs
 
@@ -23,8 +23,8 @@ test "a damp sock can be taken in, and is just as damp when it's hung on another
   tab = start()
   tab.click(css("#garment-1"))
 
-  // In the shade a sock loses 10 of its 456 drops a second.
-  wait(12100ms)
+  // In the shade a sock loses 30 of its 456 drops in ten minutes.
+  wait_until(tab, "8:40")
   expect tab.texts(css(".at-hand")) == ["Mrs. Okafor’s sock 26% dry, in the shade, 1 pin"]
   expect tab.texts(css("#garment-1")) == ["26% dry"]
   expect tab.attribute(css("#hung-1 .progress"), "stroke-dasharray") == "26 100"
@@ -33,7 +33,7 @@ test "a damp sock can be taken in, and is just as damp when it's hung on another
   expect tab.attribute(css("#hung-1 .damp"), "y") == "11.96"
   expect tab.attribute(css("#hung-1 .damp"), "height") == "34.04"
   tab.click("Take in")
-  wait(5s)
+  wait_until(tab, "8:57")
   tab.click("Middle")
   tab.click(css("#garment-1"))
   wait(200ms)

@@ -1,5 +1,5 @@
-import test_tabs { css, wait }
-import ../playing { across, choose, clock, drag, start, wait_until }
+import test_tabs { css }
+import ../playing { across, choose, drag, start, wait_until }
 
 with test_tabs
 
@@ -24,8 +24,7 @@ test "the beam is drawn where the lines are lit" {
 test "at 13:00, a sock has to go further out for the sun on each lower line" {
   set_time_limit(2m)
   tab = start()
-  wait(90100ms)
-  expect clock(tab) == "13:00"
+  wait_until(tab, "13:00")
   for (line, y, distance, exposed) in [
     ("Top", 320.0, 60, "sun"),
     ("Middle", 525.0, 60, "shade"),

@@ -1,6 +1,6 @@
-import test_tabs { BrowserTab, css, wait }
+import test_tabs { BrowserTab, css }
 import ../measuring { are_apart, boxes, is_within, laundry_space, loads_are_clear }
-import ../playing { choose, press_times, start }
+import ../playing { choose, press_times, start, wait_until }
 import ../rules/rope
 
 with test_tabs
@@ -8,7 +8,7 @@ with test_tabs
 // Wednesday's first wind has a label for every line, and is in sight from 8:37.
 fn wind_in_sight() -> BrowserTab {
   tab = start(weekday: "wednesday")
-  wait(12s)
+  wait_until(tab, "8:40")
   expect tab.count(css(".wind-tag")) == 3
   tab
 }

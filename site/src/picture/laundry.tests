@@ -1,4 +1,4 @@
-import test_tabs { BoundingBox, BrowserTab, css, wait }
+import test_tabs { BoundingBox, BrowserTab, css }
 import ../measuring { are_all_apart, are_apart, boxes }
 import ../playing { across, choose, press_times, start, wait_until }
 import ../rules/rope { Line }
@@ -90,7 +90,7 @@ test "wherever the lines are reeled, a label is on its own garment and clear of 
   }
 
   tab = start(weekday: weekday)
-  wait(19s)
+  wait_until(tab, "9:03")
   for line in Line.all {
     tab.click(line.label)
     for id in hung[Int(line)] {

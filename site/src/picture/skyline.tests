@@ -1,20 +1,22 @@
 import test_tabs { css, wait }
 import ../measuring { are_all_apart, boxes }
-import ../playing { start }
+import ../playing { start, wait_until }
 
 // Nothing is pinned, so Wednesday's first three gusts take everything between them.
 test "on the telephone wire, no sheet hides what's beside it" with test_tabs {
   set_time_limit(2m)
   tab = start(weekday: "wednesday")
-  for pause in [20s, 40s, 40s] {
-    wait(pause)
+  for time in ["9:06", "11:20", "13:33"] {
+    wait_until(tab, time)
     for line in ["Top", "Middle", "Bottom"] {
       tab.click(line)
       for key in ["w", "a", "w", "a", "w", "a"] { tab.press(key) }
     }
   }
 
-  wait(25s)
+  // The day ends early, when the gust at 14:15 has taken the last of them.
+  wait_until(tab, "14:15")
+  wait(12s)
   on_wire = boxes(tab, ".perch-wire .hem")
   expect on_wire.size == 11 and tab.count(css(".perch-wire .cut-sheet")) > 0
   expect are_all_apart(on_wire)

@@ -40,13 +40,15 @@ test "a click on a line's load chooses that line" {
 test "the loads are clear of laundry that's flapping at your pulleys" {
   set_time_limit(3m)
   tab = start(weekday: "friday")
-  wait(129500ms)
+  wait_until(tab, "15:11")
   for (line, id) in [("Top", 4), ("Middle", 12), ("Bottom", 19)] {
     tab.click(line)
     tab.click(css("#garment-{id}"))
   }
 
-  wait(4500ms)
+  // By the end of this minute, the gale's front has just passed your pulleys.
+  wait_until(tab, "15:26")
+  wait(200ms)
   expect tab.count(css(".hung")) == 3 and tab.is_visible("Here it comes!")
   for line in ["Top", "Middle", "Bottom"] {
     tab.click(line)

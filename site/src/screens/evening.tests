@@ -1,5 +1,5 @@
 import test_tabs { BrowserTab, css, role, wait }
-import ../playing { choose, press_times, start, wait_until }
+import ../playing { choose, press_times, start, wait_until, wait_until_evening }
 
 with test_tabs
 
@@ -39,8 +39,9 @@ test "the evening tells of a basket on time, a late one, and one that blew away"
   tab.click("Take in")
   expect tab.texts(css(".basket p")) == ["Returned", "Returned late", "Incomplete"]
   expect tab.count(css(".mood-delighted")) == 2
-  wait(4s)
 
+  // Nothing is left to do, so the evening comes early.
+  wait(4s)
   expect tab.texts(css(".dusk p"))
     == ["You returned 2 of 3 baskets, 1 of them late. 2 garments now decorate the neighborhood."]
   expect tab.is_visible(role(:img, "1 of 3 stars"))
@@ -63,10 +64,10 @@ test "at sunset, laundry that's dry but still outside doesn't count" {
   tab = start()
   for button in ["Pause and help", "Brisk", "Carry on", "Bottom"] { tab.click(button) }
   choose(tab, [0, 1, 2])
-  wait(110s)
+  wait_until(tab, "17:14")
   choose(tab, [0, 1])
   expect tab.texts(css("#garment-2")) == ["Dry"]
-  wait(15s)
+  wait_until_evening(tab)
   expect tab.is_visible("You returned 0 of 3 baskets. Not so much as a sock got away.")
   expect tab.texts(css(".street li"))[0]
     == "Mrs. Okafor 2 of 3 back and dry The sun set with 1 still to do."
@@ -77,8 +78,8 @@ test "Friday's evening leads on to Saturday, whose own evening ends the week" {
   set_time_limit(3m)
   tab = start(weekday: "friday")
   for button in ["Pause and help", "Brisk", "Carry on"] { tab.click(button) }
-  wait(125s)
+  wait_until_evening(tab)
   tab.click("On to Saturday")
-  wait(125s)
+  wait_until_evening(tab)
   expect tab.texts(css("nav button")) == ["Choose a day", "Play Saturday again"]
 }

@@ -97,6 +97,15 @@ test "the gentle pace takes thirty seconds over an hour" {
   expect clock(tab) == "9:00"
 }
 
+test "the steady pace takes ninety seconds over five hours, and the brisk one takes sixty" {
+  set_time_limit(2m)
+  (pace, duration) = each(("Steady", 90100ms), ("Brisk", 60100ms))
+  tab = start()
+  for button in ["Pause and help", pace, "Carry on"] { tab.click(button) }
+  wait(duration)
+  expect clock(tab) == "13:00"
+}
+
 test "the help explains weight and the sun" {
   tab = start()
   tab.click("Pause and help")
@@ -107,7 +116,7 @@ test "the help explains weight and the sun" {
 test "starting over empties the lines and turns back the clock" {
   tab = start(weekday: "thursday")
   choose(tab, [0, 1])
-  wait(3s)
+  wait_until(tab, "8:12")
   for button in ["Pause and help", "Start over"] { tab.click(button) }
   expect tab.texts(role(:timer)) == ["Thursday 8:00"] and tab.is_visible("6 spare pins")
   wait_until(tab, "8:02")

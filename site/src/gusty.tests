@@ -1,6 +1,6 @@
 // Playing while a gust is on the lines.
 import test_tabs { BrowserTab, css, wait }
-import ./playing { across, choose, clock, pins_on, start, wait_until }
+import ./playing { across, choose, clock, notices, pins_on, press_times, start, wait_until }
 
 with test_tabs
 
@@ -90,4 +90,20 @@ test "a sheet that's hung in a squall gets three pins, and stays on" {
   tab.click("Hang Auntie Mei’s sheet, weight 5")
   wait_until(tab, "11:30")
   expect tab.count(css(".hung .pin")) == 3 and tab.is_visible("9 spare pins")
+}
+
+test "with no pin to spare in a gust, trousers stay in their basket" {
+  set_time_limit(2m)
+  tab = start(weekday: "friday")
+  tab.click("Bottom")
+  for id in [0, 2, 3] {
+    choose(tab, [id])
+    press_times(tab, "d", 3)
+  }
+
+  tab.click("Top")
+  wait_until(tab, "9:25")
+  choose(tab, [1])
+  expect notices(tab) == ["The trousers need 1 pin in this wind, and 0 are spare."]
+  expect tab.count(css("#hung-1")) == 0 and tab.count(css("#garment-1.waiting")) == 1
 }

@@ -22,6 +22,42 @@ fn busy_moment(weekday: Str) -> BrowserTab {
 
 // --- Any window
 
+fn where_the_cards_are(tab: BrowserTab) -> Str {
+  clock = tab.bounding_box(css(".masthead"))
+  stage = tab.bounding_box(css(".stage"))
+  baskets = tab.bounding_box(css(".theirs"))
+  if clock.x + clock.width <= stage.x and stage.x + stage.width <= baskets.x {
+    return "at the sides"
+  }
+
+  is_stacked = clock.y + clock.height <= stage.y and stage.y + stage.height <= baskets.y
+  if is_stacked { "above and below" } else { "elsewhere" }
+}
+
+test "each layout begins where it should" {
+  set_time_limit(2m)
+  tab = start()
+  for (width, height, cards, courtyard, has_list, has_title) in [
+    (520, 400, "above and below", 240.0, false, false),
+    (700, 600, "above and below", 360.0, false, false),
+    (803, 640, "above and below", 384.0, false, false),
+    (804, 640, "at the sides", 340.0, true, false),
+    (900, 520, "at the sides", 473.0, false, false),
+    (900, 521, "at the sides", 436.0, true, false),
+    (1000, 899, "at the sides", 536.0, true, true),
+    (1000, 900, "above and below", 540.0, false, false),
+    (1001, 900, "at the sides", 537.0, true, true),
+  ] {
+    tab.resize(width, height)
+    expect where_the_cards_are(tab) == cards
+    expect tab.bounding_box(css(".stage")).width.round() == courtyard
+    expect tab.is_visible(css(".forecast dl")) == has_list
+
+    // A hidden title is kept for screen readers, in a box of one pixel.
+    expect (tab.bounding_box(css(".masthead h1")).width > 1.0) == has_title
+  }
+}
+
 fn expect_playable(tab: BrowserTab, width: Int, height: Int, least_courtyard: F64) {
   tab.resize(width, height)
   expect tab.bounding_box(css(".stage")).width.round() >= least_courtyard

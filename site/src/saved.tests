@@ -88,3 +88,10 @@ test "a week's stars from before there was a Saturday are kept, and it's offered
   tab.click("Start Saturday")
   expect tab.texts(role(:timer)) == ["Saturday 8:00"] and tab.count(css(".basket")) == 6
 }
+
+test "once every day has a star, the first of those with the fewest is offered" {
+  tab = open_with(
+    `{"best": {"monday": 3, "tuesday": 2, "wednesday": 1, "thursday": 3, "friday": 1, "saturday": 2}}`
+  )
+  expect stars_shown(tab) == [3, 2, 1, 3, 1, 2] and tab.is_visible("Start Wednesday")
+}

@@ -52,3 +52,13 @@ test "a shirt on the back strand is tagged as soon as the wind is seen, and then
   wait_until(tab, "9:11")
   expect tab.count(css("#hung-0")) == 0 and tab.count(css(".flight")) == 1
 }
+
+test "the seconds until the wind comes follow the pace" {
+  tab = start(weekday: "thursday")
+  wait_until(tab, "8:30")
+  expect tab.attribute(css("progress"), "value") == "90" and tab.is_visible("Wind in 9 s")
+  for (pace, forecast) in [("Gentle", "Wind in 15 s"), ("Brisk", "Wind in 6 s")] {
+    for button in ["Pause and help", pace, "Carry on"] { tab.click(button) }
+    expect tab.is_visible(forecast)
+  }
+}

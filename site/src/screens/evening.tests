@@ -74,6 +74,21 @@ test "at sunset, laundry that's dry but still outside doesn't count" {
   expect tab.is_visible(role(:img, "0 of 3 stars")) and tab.count(css(".stray")) == 0
 }
 
+test "the evening tells of one lost pair of trousers, and the day can be played again" {
+  set_time_limit(3m)
+  tab = start(weekday: "friday")
+  choose(tab, [1])
+  tab.press("a")
+  wait_until_evening(tab)
+  expect tab.texts(css(".dusk p"))
+    == ["You returned 0 of 6 baskets. One garment now decorates the neighborhood."]
+  expect tab.texts(css(".street li"))[0]
+    == "Mr. Lindqvist 0 of 4 back and dry A pair of trousers is on the general’s sword. The sun set with 3 still to do."
+  tab.click("Play Friday again")
+  expect tab.texts(role(:timer)) == ["Friday 8:00"] and tab.count(css(".hung")) == 0
+  expect tab.is_visible("12 spare pins")
+}
+
 test "Friday's evening leads on to Saturday, whose own evening ends the week" {
   set_time_limit(3m)
   tab = start(weekday: "friday")

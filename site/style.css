@@ -85,43 +85,37 @@ main.light { background: none; color: var(--ink); outline: none; }
   box-shadow: 0 2px 0 #0002, 0 6px 16px #2a102022;
 }
 
+/* src/layouts.stet says which windows get the classes below. `:where` leaves a card's own sheet
+   the last word. */
+
 /* A phone's sky is too small for notices. They go below the bottom line, the newest on top. */
-@media (max-height: 520px), (max-width: 700px), (width < 804px) and (min-height: 640px), (max-width: 1000px) and (min-height: 900px) {
-  .toasts { --toasts-inset: auto auto 2px 50%; display: grid; width: min(100vw - 12px, 400px); }
-  .toast { grid-area: 1 / 1; height: auto; min-height: 30px; font-size: 0.78rem; }
-  .toast:first-child { z-index: 1; }
-  .toast button { height: 24px; }
-}
+:where(.compact) .toasts { --toasts-inset: auto auto 2px 50%; display: grid; width: min(100vw - 12px, 400px); }
+:where(.compact) .toast { grid-area: 1 / 1; height: auto; min-height: 30px; font-size: 0.78rem; }
+:where(.compact) .toast:first-child { z-index: 1; }
+:where(.compact) .toast button { height: 24px; }
 
 /* On a sideways phone, the columns give up what width they can to the courtyard. */
-@media (max-height: 520px) and (min-width: 521px) {
-  .game { --column: clamp(180px, (100vw - 100dvh * 800 / 880) / 2, 232px); }
-  .yours, .theirs { gap: 4px; padding: 4px; }
-  .paper { padding: 5px 7px; }
-  .toasts { width: min(100dvh * 800 / 880, 100vw - 2 * 180px); }
-}
+:where(.sideways) .game { --column: clamp(180px, (100vw - 100dvh * 800 / 880) / 2, 232px); }
+:where(.sideways) .yours, :where(.sideways) .theirs { gap: 4px; padding: 4px; }
+:where(.sideways) .paper { padding: 5px 7px; }
+:where(.sideways) .toasts { width: min(100dvh * 800 / 880, 100vw - 2 * 180px); }
 
-/* Under a browser's bars it can be as little as 320 high, and the left column still has to fit. */
-@media (height < 400px) and (min-width: 521px) {
-  .yours { gap: 3px; padding-block: 2px; }
-  .yours .paper { padding-block: 3px; }
-}
+/* The left column has to fit even the shortest of them. */
+:where(.cramped) .yours { gap: 3px; padding-block: 2px; }
+:where(.cramped) .yours .paper { padding-block: 3px; }
 
-/* On an upright phone or tablet, the cards go above and below the courtyard. So they do in a window
-   that's under 804 wide, where two columns would leave it less than 340. */
-@media (max-width: 520px), (max-width: 700px) and (min-height: 521px), (width < 804px) and (min-height: 640px), (max-width: 1000px) and (min-height: 900px) {
-  .game { display: flex; flex-direction: column; justify-content: start; align-items: center; gap: 6px; min-height: 100dvh; padding-block: 6px; }
-  .stage { width: min(100%, 60dvh); margin-block: -10px -18px; anchor-name: --stage; }
-  .yours { display: contents; }
-  .yours > *, .theirs { z-index: 1; width: min(100% - 12px, 640px); }
-  .paper { padding: 6px 10px; }
-  .hands, .theirs { order: 1; }
-  .theirs { padding: 0; overflow: visible; }
+/* The cards go above and below the courtyard. */
+:where(.stacked) .game { display: flex; flex-direction: column; justify-content: start; align-items: center; gap: 6px; min-height: 100dvh; padding-block: 6px; }
+:where(.stacked) .stage { width: min(100%, 60dvh); margin-block: -10px -18px; anchor-name: --stage; }
+:where(.stacked) .yours { display: contents; }
+:where(.stacked) .yours > *, :where(.stacked) .theirs { z-index: 1; width: min(100% - 12px, 640px); }
+:where(.stacked) .paper { padding: 6px 10px; }
+:where(.stacked) .hands, :where(.stacked) .theirs { order: 1; }
+:where(.stacked) .theirs { padding: 0; overflow: visible; }
 
-  /* The baskets are at the foot of the window here, so notices keep to the cobbles as the page scrolls. */
-  @supports (anchor-name: --stage) {
-    .toasts { --toasts-inset: anchor(89%, calc(100dvh - 40px)) auto auto 50%; position-anchor: --stage; position-visibility: always; }
-  }
+/* The baskets are at the foot of the window here, so notices keep to the cobbles as the page scrolls. */
+@supports (anchor-name: --stage) {
+  :where(.stacked) .toasts { --toasts-inset: anchor(89%, calc(100dvh - 40px)) auto auto 50%; position-anchor: --stage; position-visibility: always; }
 }
 
 @media (prefers-reduced-motion: reduce) {

@@ -7,6 +7,7 @@ import ./cards/hint { Hint }
 import ./cards/masthead { Masthead }
 import ./game
 import ./keys
+import ./layouts
 import ./picture/cloth { Fabrics }
 import ./picture/courtyard { Courtyard }
 import ./screens/evening { Evening }
@@ -24,7 +25,11 @@ task scroll_to_top {
 }
 
 view Page() {
-  <main id="top" class="light" on.keydown={if game.phase != :evening { keys.press(event) }}>
+  <main
+    id="top"
+    class="light {layouts.current.classes}"
+    on.keydown={if game.phase != :evening { keys.press(event) }}
+  >
     <Fabrics/>
     if game.phase == :evening { <div class="evening"><Evening/></div> } else { <Daytime/> }
     if game.phase == :paused { <Pause/> }

@@ -40,23 +40,20 @@ button.at-risk { box-shadow: inset 0 0 0 2px var(--alarm); }
 
 @keyframes arrive { 30% { translate: -8px; } }
 
+/* Friday's six cards have to fit a small laptop. */
 @media (max-height: 640px) {
   .basket { padding-block: 4px 6px; }
   .contents { grid-template-columns: repeat(5, minmax(0, 40px)); }
 }
 
-@media (max-height: 520px) and (min-width: 521px) {
-  .basket { padding-inline: 5px; }
-  header { flex-wrap: wrap; gap: 0 4px; }
-  h2 { font-size: 0.9rem; }
-  p { font-size: 0.72rem; }
-  .contents { grid-template-columns: repeat(auto-fill, minmax(34px, 1fr)); gap: 14px 6px; }
-}
+:global(.sideways) .basket { padding-inline: 5px; }
+:global(.sideways) header { flex-wrap: wrap; gap: 0 4px; }
+:global(.sideways) h2 { font-size: 0.9rem; }
+:global(.sideways) p { font-size: 0.72rem; }
+:global(.sideways) .contents { grid-template-columns: repeat(auto-fill, minmax(34px, 1fr)); gap: 14px 6px; }
 
-@media (max-width: 520px), (max-width: 700px) and (min-height: 521px), (width < 804px) and (min-height: 640px), (max-width: 1000px) and (min-height: 900px) {
-  .basket { display: none; }
-  .basket.open { display: flex; justify-content: space-between; align-items: center; gap: 8px; padding: 4px 10px; }
-  header { display: block; margin: 0; }
-  .contents { display: flex; gap: 6px; }
-  button { width: 40px; }
-}
+:global(.stacked) .basket { display: none; }
+:global(.stacked) .basket.open { display: flex; justify-content: space-between; align-items: center; gap: 8px; padding: 4px 10px; }
+:global(.stacked) header { display: block; margin: 0; }
+:global(.stacked) .contents { display: flex; gap: 6px; }
+:global(.stacked) button { width: 40px; }

@@ -10,11 +10,7 @@ dd { margin: 0; border-radius: 1em; background: var(--force); color: #fff; font-
 .force-calm dd { color: var(--faded-ink); font-weight: 400; }
 
 /* The picture has a tag for each line's force, so a phone can do without this list. */
-@media (max-height: 520px), (max-width: 700px), (width < 804px) and (min-height: 640px), (max-width: 1000px) and (min-height: 900px) {
-  dl { display: none; }
-}
+:global(.compact) dl { display: none; }
 
-@media (max-height: 520px) and (min-width: 521px) {
-  h2, p { font-size: 0.73rem; line-height: 1.4; white-space: nowrap; }
-  h2 :global(svg) { display: none; }
-}
+:global(.sideways) h2, :global(.sideways) p { font-size: 0.73rem; line-height: 1.4; white-space: nowrap; }
+:global(.sideways) h2 :global(svg) { display: none; }

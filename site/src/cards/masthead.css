@@ -17,22 +17,23 @@ progress { width: 100%; height: 5px; }
   progress::-moz-progress-bar { background: CanvasText; }
 }
 
-@media (max-height: 700px), (max-width: 700px), (width < 804px) and (min-height: 640px), (max-width: 1000px) and (min-height: 900px) {
+/* The title is left to screen readers on a phone, and in any window that's too low to spare it. */
+:global(.compact) h1 { position: absolute; width: 1px; height: 1px; overflow: hidden; clip-path: inset(50%); }
+
+@media (max-height: 700px) {
   h1 { position: absolute; width: 1px; height: 1px; overflow: hidden; clip-path: inset(50%); }
 }
 
-@media (max-height: 520px) and (min-width: 521px) {
-  .masthead { display: grid; grid-template-columns: minmax(0, 1fr) auto; gap: 0; }
-  progress { grid-column: 1 / -1; }
-  p { font-size: 0.68rem; white-space: nowrap; }
-  strong { font-size: 1rem; }
-}
+:global(.sideways) .masthead { display: grid; grid-template-columns: minmax(0, 1fr) auto; gap: 0; }
+:global(.sideways) progress { grid-column: 1 / -1; }
+:global(.sideways) p { font-size: 0.68rem; white-space: nowrap; }
+:global(.sideways) strong { font-size: 1rem; }
 
 /* A touch screen has larger buttons, which mustn't crowd out the clock or the hint. */
-@media (max-height: 520px) and (min-width: 521px) and (pointer: coarse) {
-  button { width: min(36px, (var(--column) - 128px) / 2); }
+@media (pointer: coarse) {
+  :global(.sideways) button { width: min(36px, (var(--column) - 128px) / 2); }
 }
 
-@media (height < 400px) and (min-width: 521px) and (pointer: coarse) {
-  button { min-height: 32px; }
+@media (pointer: coarse) {
+  :global(.cramped) button { min-height: 32px; }
 }

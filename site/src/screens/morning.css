@@ -10,6 +10,7 @@ p { margin: 0; line-height: 1.35; }
 .outlook { grid-column: 1 / -1; font-size: 0.86rem; line-height: 1.25; }
 small { color: var(--faded-ink); }
 
+/* All six days have to fit a small laptop. */
 @media (max-height: 700px) {
   .weekday { gap: 0; padding-block: 4px; }
 }

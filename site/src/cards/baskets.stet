@@ -11,40 +11,44 @@ live next_yard = game.today.after_errand().yard
 
 pub view Baskets() {
   <div class="theirs" role="group" aria-label="Baskets" tabindex="-1">
-    for load in game.today.baskets { <BasketCard load={load}/> }
+    for basket in game.today.baskets { <BasketCard basket={basket}/> }
   </div>
 }
 
-view BasketCard(load: Basket) {
-  live status = load.status(game.today.yard)
-  live is_overdue = @status == :open and load.is_late_at(game.today.yard.tick)
+view BasketCard(basket: Basket) {
+  live status = basket.status(game.today.yard)
+  live is_overdue = @status == :open and basket.is_late_at(game.today.yard.tick)
 
   <article
-    class="paper basket owner-{load.owner.name}"
+    class="paper basket owner-{basket.owner.name}"
     class.open={@status == :open}
     class.complete={@status is :complete(_)}
     class.overdue={@is_overdue}
   >
     <header>
-      <h2>{load.owner.title}</h2>
+      <h2>{basket.owner.title}</h2>
       <p>
-        if @is_overdue { "Was due {sun.clock(load.wanted_by)}" } else { {summary(load, @status)} }
+        if @is_overdue {
+          "Was due {sun.clock(basket.wanted_by)}"
+        } else {
+          {summary(basket, @status)}
+        }
       </p>
     </header>
     <div class="contents">
       for id, item in game.today.yard.garments key id {
-        if item.owner == load.owner { <GarmentButton id={id} item={item}/> }
+        if item.owner == basket.owner { <GarmentButton id={id} item={item}/> }
       }
     </div>
   </article>
 }
 
-fn summary(load: Basket, status: Status) -> Text {
+fn summary(basket: Basket, status: Status) -> Text {
   match status {
-    :expected => "Comes at {sun.clock(load.arrives)}"
-    :open => "Due by {sun.clock(load.wanted_by)}"
+    :expected => "Comes at {sun.clock(basket.arrives)}"
+    :open => "Due by {sun.clock(basket.wanted_by)}"
     :short => "Incomplete"
-    :complete(tick) => if load.is_late_at(tick) { "Returned late" } else { "Returned" }
+    :complete(tick) => if basket.is_late_at(tick) { "Returned late" } else { "Returned" }
   }
 }
 

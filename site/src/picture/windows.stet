@@ -42,17 +42,17 @@ pub view LoadPlaque(line: Line) {
 }
 
 pub view NeighborsWindow(owner: Neighbor) {
-  live load = game.today.baskets.first_where(it => {
+  live basket = game.today.baskets.first_where(it => {
     it.owner == owner and it.status(game.today.yard) != :expected
   })
 
   <g id="window-{owner.name}" transform="translate(736 {160 + 116 * Int(owner)})">
     <rect class="room lit" x="-38" y="-86" width="76" height="86"/>
     <rect class="sill" x="-46" width="92" height="8" rx="2"/>
-    if @load is some(load) {
+    if @basket is some(basket) {
       <Shutter x={-56} width={16}/>
       <Shutter x={40} width={16}/>
-      <Caller load={load}/>
+      <Caller basket={basket}/>
     } else {
       <Shutter x={-36} width={36}/>
       <Shutter x={0} width={36}/>
@@ -67,24 +67,24 @@ view Shutter(x: Int, width: Int) {
 
 // A click on a neighbor takes the next wet garment from them, as its button in their card
 // would. It mustn't also grab a line.
-view Caller(load: Basket) {
-  live layers = load.garments(game.today.yard).count(it => it.place is :basket | :folded(_))
+view Caller(basket: Basket) {
+  live layers = basket.garments(game.today.yard).count(it => it.place is :basket | :folded(_))
 
   <g
     class="caller"
     role="presentation"
     on.pointerdown={event.stop_propagation()}
-    on.click={game.hang_next(load.owner)}
+    on.click={game.hang_next(basket.owner)}
   >
     <g transform="translate(9 0)">
-      <Portrait owner={load.owner} mood={mood(load, game.today.yard)}/>
+      <Portrait owner={basket.owner} mood={mood(basket, game.today.yard)}/>
     </g>
-    <g transform="translate(-27 -1) scale(0.85)"><Hamper owner={load.owner} layers={@layers}/></g>
+    <g transform="translate(-27 -1) scale(0.85)"><Hamper owner={basket.owner} layers={@layers}/></g>
   </g>
 }
 
-fn mood(load: Basket, laundry: Yard) -> Mood {
-  if load.status(laundry) is :complete(_) { return :delighted }
-  if load.garments(laundry).any(it => it.is_lost()) { return :sorry }
-  if load.is_late_at(laundry.tick) { :impatient } else { :hopeful }
+fn mood(basket: Basket, laundry: Yard) -> Mood {
+  if basket.status(laundry) is :complete(_) { return :delighted }
+  if basket.garments(laundry).any(it => it.is_lost()) { return :sorry }
+  if basket.is_late_at(laundry.tick) { :impatient } else { :hopeful }
 }

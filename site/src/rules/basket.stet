@@ -1,4 +1,5 @@
 // A neighbor's basket, and how far along it is.
+import ./day { Day }
 import ./garment { Garment, Kind }
 import ./neighbor { Neighbor }
 import ./sun
@@ -86,4 +87,15 @@ pub proof fn all_back_or_fewer(garments: [Garment], owner: Neighbor) {
   }
 
   if garments.size > 0 { all_back_or_fewer(garments[..garments.size - 1], owner) }
+}
+
+// A basket is complete just when everything on its own list is folded and dry.
+pub proof fn complete_means_all_back(today: Day, basket: Basket) {
+  require today.baskets.has(basket)
+
+  spec back = kinds_of(today.yard.garments.filter(is_back_and_dry), basket.owner)
+  claim (basket.status(today.yard) is :complete(_)) == (back == basket.kinds)
+  claim if basket.status(today.yard) is :complete(_) { back.size > 0 }
+
+  all_back_or_fewer(today.yard.garments, basket.owner)
 }

@@ -35,9 +35,9 @@ pub type Day {
   pub readonly late_refusals: List<TooFewPins> = [],
 }
   // A neighbor's garments are just those that their basket lists, whatever has become of them.
-  claim every load in @baskets { kinds_of(@yard.garments, load.owner) == load.kinds }
+  claim every basket in @baskets { kinds_of(@yard.garments, basket.owner) == basket.kinds }
   claim every item in @yard.garments {
-    any load in @baskets { load.owner == item.owner }
+    any basket in @baskets { basket.owner == item.owner }
   }
   // An errand goes the short way round, so it can always be finished in one pull.
   claim if @errand is some(errand) { -rope.span <= errand.distance <= rope.span }
@@ -62,8 +62,8 @@ pub fn Day.new(plan: Plan) -> Day {
   }
 
   var laundry = Yard(plan.pins, gusts: plan.gusts, strength: plan.strength)
-  for load in plan.baskets {
-    for kind in load.kinds { laundry.add(kind, load.owner, load.arrives) }
+  for basket in plan.baskets {
+    for kind in basket.kinds { laundry.add(kind, basket.owner, basket.arrives) }
   }
 
   Day { baskets: plan.baskets, yard: laundry }
@@ -480,15 +480,4 @@ spec fn is_any_handiwork(before: Day, after: Day, touched: Int?, carried: Int?) 
         else => now.place == was.place
       }
     }
-}
-
-// A basket is complete just when everything on its own list is folded and dry.
-pub proof fn complete_means_all_back(today: Day, load: Basket) {
-  require today.baskets.has(load)
-
-  spec back = kinds_of(today.yard.garments.filter(basket.is_back_and_dry), load.owner)
-  claim (load.status(today.yard) is :complete(_)) == (back == load.kinds)
-  claim if load.status(today.yard) is :complete(_) { back.size > 0 }
-
-  basket.all_back_or_fewer(today.yard.garments, load.owner)
 }

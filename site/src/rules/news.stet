@@ -44,10 +44,10 @@ pub fn between(before: Day, after: Day) -> List<News> {
   found
 }
 
-fn of_basket(load: Basket, before: Day, after: Day) -> News? {
-  match (load.status(before.yard), load.status(after.yard)) {
-    (:expected, :open) => News.arrived(load.owner)
-    (:open, :complete(_)) => News.returned(load.owner)
+fn of_basket(basket: Basket, before: Day, after: Day) -> News? {
+  match (basket.status(before.yard), basket.status(after.yard)) {
+    (:expected, :open) => News.arrived(basket.owner)
+    (:open, :complete(_)) => News.returned(basket.owner)
     else => none
   }
 }

@@ -2,8 +2,8 @@ import ./day { Plan }
 import ./wind { Gust }
 
 test "each thing that happens to a sock is told once" {
-  load = Basket { owner: :mei, arrives: 5, wanted_by: 900, kinds: [:sock] }
-  var today = Day(Plan { pins: 1, baskets: [load], gusts: [Gust { arrives: 700, top: :gale }] })
+  basket = Basket { owner: :mei, arrives: 5, wanted_by: 900, kinds: [:sock] }
+  var today = Day(Plan { pins: 1, baskets: [basket], gusts: [Gust { arrives: 700, top: :gale }] })
   var told = List<News>()
   for tick in 0..900 {
     before = copy today

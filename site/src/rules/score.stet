@@ -15,10 +15,10 @@ pub fn Score.of(today: Day) -> Score {
 
   lost_garments = today.yard.garments.count(it => it.is_lost())
   var score = Score { baskets: today.baskets.size, lost_garments }
-  for load in today.baskets {
-    :complete(tick) = load.status(today.yard) else continue
+  for basket in today.baskets {
+    :complete(tick) = basket.status(today.yard) else continue
     score.returned += 1
-    if load.is_late_at(tick) { score.late += 1 }
+    if basket.is_late_at(tick) { score.late += 1 }
   }
 
   score

@@ -29,16 +29,16 @@ pub fn Weekday.plan(self) -> Plan {
   }
 }
 
-fn load(owner: Neighbor, arrives: Int, wanted_by: Int, kinds: Contents) -> Basket {
+fn basket_from(owner: Neighbor, arrives: Int, wanted_by: Int, kinds: Contents) -> Basket {
   Basket { owner, arrives, wanted_by, kinds }
 }
 
 const monday = Plan {
   pins: 8,
   baskets: [
-    load(:okafor, at(8, 0), at(12, 0), [:shirt, :sock, :sock]),
-    load(:lindqvist, at(10, 0), at(15, 0), [:towel, :shirt, :sock, :sock]),
-    load(:pia, at(12, 0), at(17, 0), [:sheet, :dress, :sock, :sock]),
+    basket_from(:okafor, at(8, 0), at(12, 0), [:shirt, :sock, :sock]),
+    basket_from(:lindqvist, at(10, 0), at(15, 0), [:towel, :shirt, :sock, :sock]),
+    basket_from(:pia, at(12, 0), at(17, 0), [:sheet, :dress, :sock, :sock]),
   ],
   gusts: [
     Gust { arrives: at(11, 15), top: :gust, middle: :breeze },
@@ -50,10 +50,10 @@ const monday = Plan {
 const tuesday = Plan {
   pins: 9,
   baskets: [
-    load(:rao, at(8, 0), at(12, 30), [:towel, :towel, :sock, :sock]),
-    load(:mei, at(8, 45), at(13, 30), [:towel, :dress, :shirt]),
-    load(:juno, at(11, 0), at(16, 0), [:trousers, :towel, :shirt, :sock, :sock]),
-    load(:okafor, at(13, 0), at(17, 30), [:towel, :towel, :sock, :sock]),
+    basket_from(:rao, at(8, 0), at(12, 30), [:towel, :towel, :sock, :sock]),
+    basket_from(:mei, at(8, 45), at(13, 30), [:towel, :dress, :shirt]),
+    basket_from(:juno, at(11, 0), at(16, 0), [:trousers, :towel, :shirt, :sock, :sock]),
+    basket_from(:okafor, at(13, 0), at(17, 30), [:towel, :towel, :sock, :sock]),
   ],
   gusts: [
     Gust { arrives: at(10, 0), top: :gust, middle: :gust, bottom: :breeze },
@@ -66,10 +66,10 @@ const tuesday = Plan {
 const wednesday = Plan {
   pins: 10,
   baskets: [
-    load(:pia, at(8, 0), at(12, 30), [:sheet, :sheet, :sock, :sock]),
-    load(:lindqvist, at(9, 0), at(13, 30), [:sheet, :shirt, :sock, :sock]),
-    load(:mei, at(11, 0), at(15, 30), [:sheet, :sheet, :dress, :sock, :sock]),
-    load(:rao, at(13, 0), at(17, 30), [:sheet, :sheet, :trousers, :sock, :sock]),
+    basket_from(:pia, at(8, 0), at(12, 30), [:sheet, :sheet, :sock, :sock]),
+    basket_from(:lindqvist, at(9, 0), at(13, 30), [:sheet, :shirt, :sock, :sock]),
+    basket_from(:mei, at(11, 0), at(15, 30), [:sheet, :sheet, :dress, :sock, :sock]),
+    basket_from(:rao, at(13, 0), at(17, 30), [:sheet, :sheet, :trousers, :sock, :sock]),
   ],
   gusts: [
     Gust { arrives: at(9, 30), top: :gust, middle: :gust, bottom: :breeze },
@@ -82,11 +82,11 @@ const wednesday = Plan {
 const thursday = Plan {
   pins: 6,
   baskets: [
-    load(:juno, at(8, 0), at(11, 30), [:shirt, :shirt, :sock, :sock]),
-    load(:okafor, at(8, 30), at(13, 0), [:dress, :dress, :towel]),
-    load(:rao, at(10, 15), at(14, 30), [:shirt, :trousers, :sock, :sock]),
-    load(:lindqvist, at(12, 0), at(16, 30), [:sheet, :towel, :sock, :sock]),
-    load(:mei, at(13, 30), at(17, 30), [:dress, :shirt, :sock, :sock]),
+    basket_from(:juno, at(8, 0), at(11, 30), [:shirt, :shirt, :sock, :sock]),
+    basket_from(:okafor, at(8, 30), at(13, 0), [:dress, :dress, :towel]),
+    basket_from(:rao, at(10, 15), at(14, 30), [:shirt, :trousers, :sock, :sock]),
+    basket_from(:lindqvist, at(12, 0), at(16, 30), [:sheet, :towel, :sock, :sock]),
+    basket_from(:mei, at(13, 30), at(17, 30), [:dress, :shirt, :sock, :sock]),
   ],
   gusts: [
     Gust { arrives: at(9, 0), top: :squall },
@@ -100,12 +100,12 @@ const thursday = Plan {
 const friday = Plan {
   pins: 12,
   baskets: [
-    load(:lindqvist, at(8, 0), at(11, 30), [:shirt, :trousers, :sock, :sock]),
-    load(:pia, at(8, 0), at(12, 30), [:sheet, :towel, :dress]),
-    load(:juno, at(9, 45), at(13, 30), [:shirt, :sock, :sock, :sock, :sock]),
-    load(:mei, at(11, 15), at(16, 0), [:sheet, :dress, :sock, :sock]),
-    load(:rao, at(12, 30), at(17, 0), [:towel, :shirt, :trousers]),
-    load(:okafor, at(13, 45), at(17, 45), [:sheet, :dress, :sock, :sock]),
+    basket_from(:lindqvist, at(8, 0), at(11, 30), [:shirt, :trousers, :sock, :sock]),
+    basket_from(:pia, at(8, 0), at(12, 30), [:sheet, :towel, :dress]),
+    basket_from(:juno, at(9, 45), at(13, 30), [:shirt, :sock, :sock, :sock, :sock]),
+    basket_from(:mei, at(11, 15), at(16, 0), [:sheet, :dress, :sock, :sock]),
+    basket_from(:rao, at(12, 30), at(17, 0), [:towel, :shirt, :trousers]),
+    basket_from(:okafor, at(13, 45), at(17, 45), [:sheet, :dress, :sock, :sock]),
   ],
   gusts: [
     Gust { arrives: at(9, 20), top: :gust, middle: :gust, bottom: :breeze },
@@ -119,12 +119,12 @@ const friday = Plan {
 const saturday = Plan {
   pins: 12,
   baskets: [
-    load(:mei, at(8, 0), at(11, 30), [:sheet, :towel, :sock, :sock]),
-    load(:rao, at(8, 0), at(12, 30), [:towel, :sheet, :shirt]),
-    load(:okafor, at(9, 45), at(13, 45), [:sheet, :towel, :towel]),
-    load(:juno, at(11, 15), at(15, 15), [:towel, :sheet, :sock, :sock]),
-    load(:pia, at(12, 45), at(16, 45), [:sheet, :sheet, :towel]),
-    load(:lindqvist, at(14, 0), at(17, 45), [:sheet, :towel, :sock, :sock]),
+    basket_from(:mei, at(8, 0), at(11, 30), [:sheet, :towel, :sock, :sock]),
+    basket_from(:rao, at(8, 0), at(12, 30), [:towel, :sheet, :shirt]),
+    basket_from(:okafor, at(9, 45), at(13, 45), [:sheet, :towel, :towel]),
+    basket_from(:juno, at(11, 15), at(15, 15), [:towel, :sheet, :sock, :sock]),
+    basket_from(:pia, at(12, 45), at(16, 45), [:sheet, :sheet, :towel]),
+    basket_from(:lindqvist, at(14, 0), at(17, 45), [:sheet, :towel, :sock, :sock]),
   ],
   gusts: [
     Gust { arrives: at(9, 40), top: :gust, middle: :breeze, bottom: :breeze },

@@ -29,8 +29,8 @@ pub view Evening() {
       }
     </nav>
     <ul>
-      for load in game.today.baskets {
-        <Outcome load={load} lost={@lost.filter(it => it.item.owner == load.owner)}/>
+      for basket in game.today.baskets {
+        <Outcome basket={basket} lost={@lost.filter(it => it.item.owner == basket.owner)}/>
       }
     </ul>
   </div>
@@ -47,33 +47,33 @@ fn tally(result: Score) -> Text {
   "You returned {result.returned} of {result.baskets} baskets{late}. {losses}"
 }
 
-view Outcome(load: Basket, lost: [Stray]) {
-  live status = load.status(game.today.yard)
-  live folded = load.garments(game.today.yard).count(it => it.place is :folded(_))
-  live unfinished = load.kinds.size - @folded - lost.size
+view Outcome(basket: Basket, lost: [Stray]) {
+  live status = basket.status(game.today.yard)
+  live folded = basket.garments(game.today.yard).count(it => it.place is :folded(_))
+  live unfinished = basket.kinds.size - @folded - lost.size
 
   <li class.returned={@status is :complete(_)}>
     <svg viewBox="-58 -78 112 80" aria-hidden="true">
       <g transform="translate(18 0)">
         <Portrait
-          owner={load.owner}
+          owner={basket.owner}
           mood={if @status is :complete(_) { :delighted } else { :sorry }}
         />
       </g>
-      <g transform="translate(-28 -1)"><Hamper owner={load.owner} layers={@folded}/></g>
+      <g transform="translate(-28 -1)"><Hamper owner={basket.owner} layers={@folded}/></g>
     </svg>
-    <h2>{load.owner.title}</h2>
+    <h2>{basket.owner.title}</h2>
     if @status is :complete(tick) {
       <strong>"Returned at {sun.clock(tick)}"</strong>
       <p>
-        if load.is_late_at(tick) {
-          "It was due by {sun.clock(load.wanted_by)}."
+        if basket.is_late_at(tick) {
+          "It was due by {sun.clock(basket.wanted_by)}."
         } else {
-          "You’re given {load.owner.gift}."
+          "You’re given {basket.owner.gift}."
         }
       </p>
     } else {
-      <strong>"{@folded} of {load.kinds.size} back and dry"</strong>
+      <strong>"{@folded} of {basket.kinds.size} back and dry"</strong>
       for sighting in strays.sightings(lost) { <p>{sighting}</p> }
       if @unfinished > 0 { <p>"The sun set with {@unfinished} still to do."</p> }
     }

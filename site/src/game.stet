@@ -126,9 +126,9 @@ pub fn touch(how: Touch) {
   if @can_work { @today.touch(how) }
 }
 
-pub fn carry(direction: Direction) {
+pub fn move(direction: Direction) {
   if @can_work {
-    @today.carry(direction) catch refusal { explain(refusal) }
+    @today.move(direction) catch refusal { explain(refusal) }
   }
 }
 

@@ -54,7 +54,7 @@ test "a sock is moved up from under a drip" {
   expect loads(tab) == ["5 of 7", "0 of 7", "0 of 7"]
 }
 
-test "quick presses carry a draped sock to the bottom line, where a plain arrow leaves it" {
+test "quick presses move a draped sock to the bottom line, where a plain arrow leaves it" {
   tab = start()
   choose(tab, [1])
   tab.click("Remove a pin")

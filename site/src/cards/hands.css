@@ -1,7 +1,7 @@
 .hands { display: grid; grid-template-columns: minmax(0, 1fr); gap: 8px; }
 .segmented, .touches { display: flex; width: 100%; }
 .touches { flex-wrap: wrap; gap: 5px; }
-.pinning, .carrying { display: flex; flex: 1 1 100%; gap: inherit; }
+.pinning, .taking-off { display: flex; flex: 1 1 100%; gap: inherit; }
 button { flex: 1 1 auto; gap: 2px; padding-inline: 6px; white-space: nowrap; touch-action: manipulation; }
 
 .at-hand { display: flex; align-items: center; gap: 8px; height: 46px; font-size: 0.88rem; line-height: 1.2; }
@@ -32,7 +32,7 @@ button { flex: 1 1 auto; gap: 2px; padding-inline: 6px; white-space: nowrap; tou
 :global(.stacked) .hands { grid-template: "line bag" "hand hand" "touches touches" / minmax(0, 1fr) minmax(0, 1fr); gap: 2px 8px; align-items: center; padding-block: 4px; }
 :global(.stacked) .pin-bag { grid-area: bag; }
 :global(.stacked) .touches { grid-area: touches; }
-:global(.stacked) .pinning, :global(.stacked) .carrying { flex-basis: auto; }
+:global(.stacked) .pinning, :global(.stacked) .taking-off { flex-basis: auto; }
 
 /* The garment's words take one line, which leaves the five buttons a row of their own. */
 :global(.stacked) .at-hand { grid-area: hand; height: 16px; font-size: 0.8rem; white-space: nowrap; }

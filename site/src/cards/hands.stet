@@ -40,7 +40,7 @@ pub view Hands() {
           <Icon name={icons.plus}/>"Pin"
         </button>
       </div>
-      <div class="carrying">
+      <div class="taking-off">
         <button
           class.primary={@held?.is_dry() == true}
           disabled={@held is none}
@@ -62,7 +62,7 @@ view MoveButton(direction: Direction) {
     data-tip="Move {direction.name}"
     data-tip-keys={if direction == :up { "Shift+↑" } else { "Shift+↓" }}
     disabled={game.at_hand is none or game.today.line.next(direction) is none}
-    on.click={game.carry(direction)}
+    on.click={game.move(direction)}
   >
     <Icon name={if direction == :up { icons.arrow_up_to_line } else { icons.arrow_down_to_line }}/>
   </button>

@@ -25,7 +25,7 @@ pub view Courtyard() {
       aria-label="The courtyard"
       class.dragging={dragging.is_dragging}
       on.pointerdown={dragging.press(event)}
-      on.pointermove={dragging.move(event)}
+      on.pointermove={dragging.slide(event)}
       on.pointerup={dragging.release(event)}
       on.pointercancel={dragging.cancel(event)}
     >

@@ -62,7 +62,7 @@ fn strand_of(garment: Int?) -> (Line, Bool)? {
   (hanging.line, rope.is_in_front(hanging.position))
 }
 
-pub fn move(event: PointerEvent) {
+pub fn slide(event: PointerEvent) {
   held = @grab else return
   if event.id != held.pointer { return }
 

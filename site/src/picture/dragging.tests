@@ -3,9 +3,9 @@ import ../playing { across, choose, courtyard, drag, red_line, start, x_at }
 
 with test_tabs
 
-fn expect_only_moved(tab: BrowserTab, moved: Int, to: Int) {
+fn expect_only_reeled(tab: BrowserTab, reeled: Int, to: Int) {
   for id in 0..3 {
-    expect across(tab, id) == if id == moved { to } else { 60 }
+    expect across(tab, id) == if id == reeled { to } else { 60 }
   }
 }
 
@@ -31,11 +31,11 @@ test "each line moves alone, whether it's dragged, reeled by a key or fetched fr
 
   for id, y in [320.0, 525.0, 730.0] {
     drag(tab, y, 170, 280)
-    expect_only_moved(tab, id, 170)
+    expect_only_reeled(tab, id, 170)
     tab.press("right")
-    expect_only_moved(tab, id, 194)
+    expect_only_reeled(tab, id, 194)
     choose(tab, [id])
-    expect_only_moved(tab, id, 60)
+    expect_only_reeled(tab, id, 60)
   }
 }
 

@@ -80,7 +80,7 @@ test "a label touches its own garment, and no other label on its line" {
       expect own.all(it => it.overlaps(garment_area(kind, :top, position, load)))
       expect not own[0].overlaps(own[1])
       for distance in room..=rope.length - room {
-        theirs = tagged[rope.moved(position, distance)]
+        theirs = tagged[rope.reeled(position, distance)]
         expect not own.any(label => theirs.any(it => it.overlaps(label)))
       }
     }

@@ -66,7 +66,7 @@ pub spec fn kinds_of(garments: [Garment], owner: Neighbor) -> [Kind] {
 
 pub spec fn is_back_and_dry(item: Garment) -> Bool { item.place is :folded(_) and item.is_dry() }
 
-// Moving and drying garments doesn't change what anyone owns.
+// Handling and drying garments doesn't change what anyone owns.
 pub proof fn kinds_are_kept(before: [Garment], after: [Garment]) {
   require after.size == before.size
   require every id, was in before { after[id].owner == was.owner and after[id].kind == was.kind }

@@ -9,14 +9,14 @@ import ./yard { Strength, TooFewPins, TooHeavy, Yard, at_window, washday_strengt
 
 pub data Plan { pins: Size, baskets: Baskets, gusts: Gusts, strength: Strength = washday_strength }
 
-// Why a garment stays in its basket, or on the line that you wanted to carry it from.
+// Why a garment stays in its basket, or on the line that you wanted to move it from.
 pub type Refusal =
   | too_heavy(TooHeavy)
   | no_room(line: Line, kind: Kind)
   | too_few_pins(TooFewPins)
   | too_windy(TooWindy)
 
-// Why a garment can't be carried to a line in a gust. `pins` is how many it has.
+// Why a garment can't be moved to a line in a gust. `pins` is how many it has.
 pub data TooWindy { line: Line, kind: Kind, needed: Int, pins: Int }
 
 type Purpose = hang | take_in | look
@@ -45,7 +45,7 @@ pub type Day {
   claim if @errand is some(errand) {
     0 <= errand.id < @yard.garments.size
       and if @yard.garments[errand.id].place is :hung(hanging) {
-        hanging.line == errand.line and rope.moved(hanging.position, errand.distance) == at_window
+        hanging.line == errand.line and rope.reeled(hanging.position, errand.distance) == at_window
       }
   }
   // A line that could bear a garment when you clicked it still can when it has made room.
@@ -206,7 +206,7 @@ fn is_offered(item: Garment, owner: Neighbor?) -> Bool {
 // The least reeling that brings a wide enough gap to a line's window.
 fn Day.way_to_room(self, kind: Kind, line: Line) -> Int? {
   claim if result is some(distance) {
-    @yard.has_room(kind, line, rope.moved(at_window, -distance))
+    @yard.has_room(kind, line, rope.reeled(at_window, -distance))
       and distance.abs() <= rope.span
       and is_crowded(@yard, kind, line, distance.abs())
   } else {
@@ -215,7 +215,7 @@ fn Day.way_to_room(self, kind: Kind, line: Line) -> Int? {
 
   for outward in 0..=rope.span {
     for distance in [outward, -outward] {
-      if @yard.has_room(kind, line, rope.moved(at_window, -distance)) { return distance }
+      if @yard.has_room(kind, line, rope.reeled(at_window, -distance)) { return distance }
     }
   }
 
@@ -281,17 +281,17 @@ pub fn Day.touch(edit self, touch: Touch) {
   proof kinds_are_kept(old @yard.garments, @yard.garments)
 }
 
-// Carries the garment at hand to the window of the next line, which becomes yours.
-pub fn Day.carry(edit self, direction: Direction) {
+// Moves the garment at hand to the window of the next line, which becomes yours.
+pub fn Day.move(edit self, direction: Direction) {
   spec found = (old self).after_errand()
   spec order = ((old self).at_hand(), (old @line).next(direction))
   claim is_any_handiwork(old self, self, none, (old self).at_hand())
 
   // With nothing at hand or nowhere to go, nothing happens. Otherwise the last order is finished,
-  // and that's all unless the garment is carried.
+  // and that's all unless the garment is moved.
   claim match order {
     (some(id), some(line)) => if succeeds and found.yard.garments[id].place is :hung(_) {
-      is_carried(found, self, id, line)
+      is_moved(found, self, id, line)
     } else {
       identical(self, found)
     }
@@ -342,7 +342,7 @@ pub fn Day.carry(edit self, direction: Direction) {
   prove @yard.has_room(item.kind, line, at_window)
   prove @yard.can_bear(@yard.garments[id], line)
   prove yard.would_hold(@yard, item.kind, line, pins)
-  @yard.carry(id, line)
+  @yard.move(id, line)
   @line = line
   proof kinds_are_kept(old @yard.garments, @yard.garments)
 }
@@ -425,20 +425,20 @@ proof fn reeling_brings_room(garments: [Garment], kind: Kind, line: Line, distan
   require -rope.span <= distance <= rope.span
   claim every item in garments {
     item.reeled(line, distance).blocks(kind, line, at_window)
-      == item.blocks(kind, line, rope.moved(at_window, -distance))
+      == item.blocks(kind, line, rope.reeled(at_window, -distance))
   }
 }
 
 // Whether no reeling that's shorter than `limit`, either way, would make room at a line's window.
 spec fn is_crowded(laundry: Yard, kind: Kind, line: Line, limit: Int) -> Bool {
   every distance in -rope.span..=rope.span {
-    distance.abs() >= limit or not laundry.has_room(kind, line, rope.moved(at_window, -distance))
+    distance.abs() >= limit or not laundry.has_room(kind, line, rope.reeled(at_window, -distance))
   }
 }
 
 // A garment has gone to a line's window with its pins, and you with it. Only that line has turned,
 // and by no more than it took to make room.
-spec fn is_carried(before: Day, after: Day, id: Int, line: Line) -> Bool {
+spec fn is_moved(before: Day, after: Day, id: Int, line: Line) -> Bool {
   was = before.yard.garments[id]
   distance = turned(before, after, line)
   after.line == line
@@ -457,8 +457,8 @@ spec fn is_handiwork(before: Day, after: Day, touched: Int?) -> Bool {
 
 // This is all that any order of yours can do. It takes no time, dries nothing and loses nothing.
 // It handles just the garment that's `touched`, and the one that an errand was fetching. Only
-// one that's `carried` can change lines.
-spec fn is_any_handiwork(before: Day, after: Day, touched: Int?, carried: Int?) -> Bool {
+// one that's `moved` can change lines.
+spec fn is_any_handiwork(before: Day, after: Day, touched: Int?, moved: Int?) -> Bool {
   after.baskets == before.baskets
     and after.yard.tick == before.yard.tick
     and after.yard.gusts == before.yard.gusts
@@ -469,7 +469,7 @@ spec fn is_any_handiwork(before: Day, after: Day, touched: Int?, carried: Int?) 
     and every id, was in before.yard.garments {
       now = after.yard.garments[id]
       now == Garment { ..was, place: now.place } and match (was.place, now.place) {
-        (:hung(from), :hung(to)) if carried == id and to.line != from.line => to.pins == from.pins
+        (:hung(from), :hung(to)) if moved == id and to.line != from.line => to.pins == from.pins
         // Whatever else stays out goes just as far as its own line's pulleys have turned.
         (:hung(from), :hung(to)) => to.line == from.line
           and (to.pins == from.pins or touched == id)

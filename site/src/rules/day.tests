@@ -202,7 +202,7 @@ fn spots(day: Day) -> List<(Line, Int)> {
   day.yard.garments.filter_map(it => it.hanging()).map(it => (it.line, Int(it.position)))
 }
 
-test "a carried garment's new line makes room the shorter way, and its old line stays put" {
+test "a moved garment's new line makes room the shorter way, and its old line stays put" {
   var day = day_with([:sock, :sock, :shirt])
   day.go_to(:middle)
   day.choose(0)
@@ -211,32 +211,32 @@ test "a carried garment's new line makes room the shorter way, and its old line 
   day.go_to(:top)
   for id in [1, 2] { day.choose(id) }
   day.pull(20)
-  day.carry(:down)
+  day.move(:down)
   expect spots(day) == [(:middle, ends_at), (:top, 133), (:middle, 60)] and day.line == :middle
 }
 
-test "a garment that's still on its way from its basket is hung, and then carried" {
+test "a garment that's still on its way from its basket is hung, and then moved" {
   var day = day_with([:sock, :shirt])
   for id in [0, 1] { day.choose(id) }
-  day.carry(:down)
+  day.move(:down)
   expect spots(day) == [(:top, 113), (:middle, 60)] and day.yard.spare_pins == 3
 }
 
-test "a dry sock that's on its way in is folded, and its neighbor isn't carried in its place" {
+test "a dry sock that's on its way in is folded, and its neighbor isn't moved in its place" {
   var day = day_with([:sock, :sock])
   choose_all(edit day)
   pass(edit day, 480)
   day.choose(0)
-  day.carry(:down)
+  day.move(:down)
   expect day.yard.garments[0].place == :folded(480)
   expect spots(day) == [(:top, 30)] and day.line == :top
 }
 
-test "nothing is carried if a gust keeps the garment in its basket" {
+test "nothing is moved if a gust keeps the garment in its basket" {
   var day = day_with([:sock, :shirt], pins: 2, gusts: [early_gust])
   for id in [0, 1] { day.choose(id) }
   pass(edit day, 10)
-  day.carry(:down)
+  day.move(:down)
   expect spots(day) == [(:top, 113)] and day.line == :top and day.late_refusals.size == 1
 }
 
@@ -246,7 +246,7 @@ test "a move with no line to go to doesn't even hurry the reeling" {
   day.pull(200)
   day.choose(0)
   before = copy day
-  day.carry(:up)
+  day.move(:up)
   expect day == before
 }
 
@@ -258,15 +258,15 @@ test "a move may fill a line but not overload it, counting what's still on its w
   day.go_to(:middle)
   day.choose(0)
   day.go_to(:top)
-  day.carry(:down)
+  day.move(:down)
   expect day.yard.load(:middle) == 7
   day.go_to(:bottom)
   before = copy day
-  expect day.carry(:up) fails Refusal.too_heavy(TooHeavy { line: :middle, weight: 1, spare: 0, .. })
+  expect day.move(:up) fails Refusal.too_heavy(TooHeavy { line: :middle, weight: 1, spare: 0, .. })
   expect day == before
 }
 
-test "a shirt with one pin isn't carried into a gust, from its first tick to its last" {
+test "a shirt with one pin isn't moved into a gust, from its first tick to its last" {
   var day = day_with([:shirt], pins: 5, gusts: [early_gust])
   day.go_to(:middle)
   choose_all(edit day)
@@ -274,31 +274,31 @@ test "a shirt with one pin isn't carried into a gust, from its first tick to its
   pass(edit day, tick)
   if tick is 10 | 78 {
     before = copy day
-    expect day.carry(:up) fails Refusal.too_windy(TooWindy { line: :top, needed: 2, pins: 1, .. })
+    expect day.move(:up) fails Refusal.too_windy(TooWindy { line: :top, needed: 2, pins: 1, .. })
     expect day == before
     day.touch(:add_pin)
   }
 
-  day.carry(:up)
+  day.move(:up)
   expect spots(day) == [(:top, 60)]
 }
 
-test "a shirt that's short of pins can be carried out of a gust" {
+test "a shirt that's short of pins can be moved out of a gust" {
   var day = day_with([:shirt], pins: 5, gusts: [early_gust])
   choose_all(edit day)
   pass(edit day, 40)
-  day.carry(:down)
+  day.move(:down)
   pass(edit day, 60)
   expect spots(day) == [(:middle, 60)] and day.yard.spare_pins == 4
 }
 
-test "a garment isn't carried to a line that has no room for it" {
+test "a garment isn't moved to a line that has no room for it" {
   var day = day_with(List.filled(9, Kind.sheet), strength: 100)
   for id in 0..8 { day.choose(id) }
   day.go_to(:middle)
   day.choose(8)
   found = day.after_errand()
-  expect day.carry(:up) fails Refusal.no_room(:top, :sheet)
+  expect day.move(:up) fails Refusal.no_room(:top, :sheet)
   expect day == found
 }
 
@@ -326,7 +326,7 @@ type Order =
   | go_to(Line)
   | pull(i16)
   | touch(Touch)
-  | carry(Direction)
+  | move(Direction)
   | reel_on(u8)
   | pass(u8)
 
@@ -336,7 +336,7 @@ fn obey(edit day: Day, order: Order) {
     :go_to(line) => day.go_to(line)
     :pull(distance) => day.pull(distance)
     :touch(touch) => day.touch(touch)
-    :carry(direction) => day.carry(direction)
+    :move(direction) => day.move(direction)
     :reel_on(most) => day.continue_errand(most)
     :pass(ticks) => pass(edit day, ticks)
   }
@@ -375,7 +375,7 @@ fn plain_arrival(day: Day, order: Order) -> (Garment, Line)? {
   garments = day.after_errand().yard.garments
   match order {
     :choose(id) if garments[id].place == :basket => (garments[id], day.line)
-    :carry(direction) => {
+    :move(direction) => {
       item = garments[try day.at_hand()]
       below = if direction == :down { 1 } else { -1 }
       (item, try Line.all.get(Int((try item.hanging()).line) + below))
@@ -419,15 +419,15 @@ fn expect_same_as_by_hand(orders: [Order], id: Id, direction: Direction) {
   for order in orders { obey(edit day, order) }
   day.choose(id)
   var by_hand = day.after_errand()
-  (held, arrival) = (day.at_hand(), plain_arrival(day, :carry(direction)))
-  day.carry(direction)
-  if (held, arrival) is (some(carried), some((item, line))) {
+  (held, arrival) = (day.at_hand(), plain_arrival(day, :move(direction)))
+  day.move(direction)
+  if (held, arrival) is (some(moved), some((item, line))) {
     if item.is_dry() {
-      expect day.yard.garments[carried].hanging()?.line == line
+      expect day.yard.garments[moved].hanging()?.line == line
       return
     }
 
-    carry_by_hand(edit by_hand, carried, line)
+    carry_by_hand(edit by_hand, moved, line)
   }
 
   expect day.after_errand() == by_hand.after_errand()

@@ -87,7 +87,7 @@ pub fn Garment.overlaps(self, other: Garment) -> Bool {
 pub fn Garment.reeled(self, line: Line, distance: Int) -> Garment {
   hanging = @hanging() else return self
   if hanging.line != line { return self }
-  position = rope.moved(hanging.position, distance)
+  position = rope.reeled(hanging.position, distance)
   Garment { ..self, place: :hung(Hanging { ..hanging, position }) }
 }
 

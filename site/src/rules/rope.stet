@@ -36,20 +36,21 @@ pub data Stretch { left: Int, right: Int }
 pub fn Stretch.middle(self) -> Int { (@left + @right) / 2 }
 pub fn Stretch.has(self, x: Int) -> Bool { @left <= x <= @right }
 
-pub fn moved(position: Position, distance: Int) -> Position {
+// Where a position comes to when its line is reeled.
+pub fn reeled(position: Position, distance: Int) -> Position {
   (position + distance.floor_mod(length)) % length
 }
 
 // How much rope there is from one position to another, going outward.
 pub fn gap(from: Position, to: Position) -> Position {
-  claim moved(from, result) == to
+  claim reeled(from, result) == to
 
   if from <= to { to - from } else { to - from + length }
 }
 
 // How far to reel so that what's at `from` comes to `to`. It's negative if inward is shorter.
 pub fn shortest_way(from: Position, to: Position) -> Int {
-  claim moved(from, result) == to and result.abs() <= span
+  claim reeled(from, result) == to and result.abs() <= span
 
   outward = gap(from, to)
   if outward <= span { outward } else { outward - length }

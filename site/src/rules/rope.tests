@@ -1,7 +1,7 @@
 test "a position wraps round the loop, in both directions" {
-  expect moved(950, 30) == 20
-  expect moved(10, -30) == 940
-  expect moved(123, 5 * length) == 123
+  expect reeled(950, 30) == 20
+  expect reeled(10, -30) == 940
+  expect reeled(123, 5 * length) == 123
 }
 
 test "the shortest way may go round either pulley" {
@@ -11,8 +11,8 @@ test "the shortest way may go round either pulley" {
 }
 
 test "the back strand runs the other way" {
-  expect across(100) == 100 and across(moved(100, 30)) == 130
-  expect across(860) == 100 and across(moved(860, 30)) == 70
+  expect across(100) == 100 and across(reeled(100, 30)) == 130
+  expect across(860) == 100 and across(reeled(860, 30)) == 70
 }
 
 test "a cloth bunches up at a pulley" {

@@ -5,8 +5,8 @@ import ./rope { Line }
 import ./score { Score }
 import ./washing { pass }
 
-// The player makes one move every second and a half, as a practiced person could.
-const ticks_a_move = 15
+// The player acts once every second and a half, as a practiced person could.
+const ticks_an_action = 15
 
 fn ids_where(today: Day, wanted: fn(Garment) -> Bool) -> List<Int> {
   List.filled_by(today.yard.garments.size, id => id).filter(id => wanted(today.yard.garments[id]))
@@ -17,7 +17,7 @@ fn has_pin_to_spare(today: Day, item: Garment) -> Bool {
   hanging.pins > wind.pins_needed(item.kind, today.yard.forecast(hanging.line))
 }
 
-// Fetching a garment takes one move, and touching it takes another.
+// Fetching a garment takes one action, and touching it takes another.
 fn work_on(edit today: Day, ids: [Int], touch: day.Touch) {
   if today.at_hand() is some(id) and ids.has(id) {
     today.touch(touch)
@@ -42,7 +42,7 @@ fn can_pin(today: Day, item: Garment, line: Line) -> Bool {
   gust = today.yard.gust() else return true
   needed = wind.pins_needed(item.kind, gust.force_on(line))
   needed <= today.yard.spare_pins
-    and not (0 < gust.arrives - today.yard.tick < (needed - 1) * ticks_a_move)
+    and not (0 < gust.arrives - today.yard.tick < (needed - 1) * ticks_an_action)
 }
 
 // Hangs a garment on the emptiest line that has the strength and the pins for it, if there's one.
@@ -61,7 +61,7 @@ fn urgency(today: Day, item: Garment) -> Int {
   100 * (item.water + 400) / max(listed.wanted_by - today.yard.tick, 100)
 }
 
-// How well the wash would dry where it hangs, now and a few moves on.
+// How well the wash would dry where it hangs, now and a few actions later.
 fn drying_merit(today: Day, garments: [Garment]) -> Int {
   falling = drying.drips(garments)
   garments.sum(item => {
@@ -83,11 +83,11 @@ fn chase_the_sun(edit today: Day, lines: [Line]) {
   today.pull(distance)
 }
 
-fn make_move(edit today: Day, lines: [Line], minds_wind: Bool) {
+fn act(edit today: Day, lines: [Line], minds_wind: Bool) {
   at_risk = ids_where(today, it => minds_wind and today.yard.missing_pins(it) > 0)
   dry = ids_where(today, it => it.is_dry() and it.place is :hung(_))
 
-  // Taking in what's dry is one move, where pinning it would be two or more.
+  // Taking in what's dry is one action, where pinning it would be two or more.
   if dry.first_where(id => at_risk.has(id)) is some(id) { return today.choose(id) }
   if not at_risk.is_empty() { return secure(edit today, at_risk) }
   if dry.first() is some(id) { return today.choose(id) }
@@ -102,9 +102,9 @@ fn make_move(edit today: Day, lines: [Line], minds_wind: Bool) {
 fn play(weekday: Weekday, lines: [Line] = Line.all, minds_wind: Bool = true) -> Score {
   var today = Day(weekday.plan())
   while not today.is_over() {
-    make_move(edit today, lines, minds_wind)
+    act(edit today, lines, minds_wind)
     today.finish_errand()
-    pass(edit today, ticks_a_move)
+    pass(edit today, ticks_an_action)
   }
 
   Score.of(today)
@@ -130,7 +130,7 @@ test "Saturday has six baskets, and most of its wash is sheets and towels" {
   expect saturday.baskets.size == 6 and 2 * kinds.count(it => it is :sheet | :towel) > kinds.size
 }
 
-test "a player who never moves a pin loses laundry on every day" {
+test "a player who never adds or removes a pin loses laundry on every day" {
   for weekday in Weekday.all { expect play(weekday, minds_wind: false).lost_garments > 0 }
 }
 

@@ -190,7 +190,7 @@ pub fn Yard.take_in(edit self, id: Int) {
 
 // Takes a garment that's within reach to another line's window, with the pins that it has. It does
 // nothing without the room, if that line can't bear it, or if a gust there calls for more pins.
-pub fn Yard.carry(edit self, id: Int, line: Line) {
+pub fn Yard.move(edit self, id: Int, line: Line) {
   spec was = old @garments[id]
   claim identical(self, Yard { ..old self, garments: @garments })
   claim leaves_none_short(old self, self)

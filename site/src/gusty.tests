@@ -25,7 +25,7 @@ test "a shirt that's hung in a gust gets two pins, and keeps them until the gust
   tab = start()
   wait_until(tab, "11:30")
   choose(tab, [0])
-  expect pins_on(tab, 0) == 2 and tab.count(css(".warning")) == 0 and tab.is_visible("6 spare pins")
+  expect pins_on(tab, 0) == 2 and tab.count(css(".tag")) == 0 and tab.is_visible("6 spare pins")
   wait_until(tab, "11:37")
   tab.press("a")
   expect pins_on(tab, 0) == 2 and tab.is_disabled("Remove a pin") and tab.is_enabled("Take in")
@@ -40,7 +40,7 @@ test "a shirt that's hung during the warning gets one pin and a tag, and blows a
   tab = start()
   wait_until(tab, "11:00")
   choose(tab, [0])
-  expect pins_on(tab, 0) == 1 and tab.texts(css(".warning")) == ["+1"]
+  expect pins_on(tab, 0) == 1 and tab.texts(css(".tag")) == ["+1"]
   expect tab.is_visible("7 spare pins") and tab.is_enabled("Remove a pin")
   wait_until(tab, "11:30")
   expect tab.is_disabled("Mrs. Okafor’s shirt, blown away")

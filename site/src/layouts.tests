@@ -118,7 +118,7 @@ test "on a laptop, three notices in a squall can all be read, and hide no line, 
     shown = boxes(tab, ".toast")
     expect shown.all(it => is_within(it, screen(width, height))) and are_all_apart(shown)
     expect not tab.overflows_horizontally(css(".toast")) and are_apart(shown, [laundry_space(tab)])
-    expect are_apart(shown, boxes(tab, ".load, .wind-tag"))
+    expect are_apart(shown, boxes(tab, ".load, .wind-label"))
   }
 }
 
@@ -202,7 +202,7 @@ test "a small sideways phone shows all that two tagged sheets call for, and a no
     ("[role=timer]", 1),
     (".forecast", 1),
     ("#line-top, #line-middle, #line-bottom", 3),
-    (".warning", 2),
+    (".tag", 2),
     (".touches button", 5),
     (".basket.owner-pia", 1),
   ] {

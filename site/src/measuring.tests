@@ -38,5 +38,5 @@ pub fn laundry_space(tab: BrowserTab) -> BoundingBox {
 // This measures a garment's parts, since its own box includes some shading that's clipped away.
 pub fn loads_are_clear(tab: BrowserTab) -> Bool {
   plaques = boxes(tab, ".load")
-  plaques.size == 3 and are_apart(plaques, boxes(tab, ".hung .hem, .halo, .dial, .warning"))
+  plaques.size == 3 and are_apart(plaques, boxes(tab, ".hung .hem, .halo, .dial, .tag"))
 }

@@ -35,9 +35,9 @@ test "a shirt that's moved out of a squall's way loses its tag, and stays on" {
   tab = start(weekday: "thursday")
   choose(tab, [0])
   wait_until(tab, "8:30")
-  expect tab.texts(css(".warning")) == ["+1"]
+  expect tab.texts(css(".tag")) == ["+1"]
   tab.click("Move down")
-  expect tab.texts(css(".warning")) == []
+  expect tab.texts(css(".tag")) == []
   wait_until(tab, "9:30")
   expect spot(tab, 0) == (:middle, 60) and pins_on(tab, 0) == 1
 }

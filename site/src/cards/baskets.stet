@@ -66,7 +66,7 @@ view GarmentButton(id: Int, item: Garment) {
   live missing = game.today.yard.missing_pins(item)
   live is_too_heavy =
     @next_yard.garments[id].place == :basket and not @next_yard.can_bear(item, game.today.line)
-  live warning = if @missing > 0 {
+  live trouble = if @missing > 0 {
     ", {@missing.with_noun("pin", "pins")} short"
   } else if @is_too_heavy {
     ", too heavy for the {game.today.line.name} line"
@@ -81,7 +81,7 @@ view GarmentButton(id: Int, item: Garment) {
     class.ready={item.place is :hung(_) and item.is_dry()}
     class.too-heavy={@is_too_heavy}
     class.at-risk={@missing > 0}
-    aria-label="{label(item)}{@warning}"
+    aria-label="{label(item)}{@trouble}"
     disabled={item.place is not (:basket | :hung(_))}
     on.click={game.choose(id)}
   >

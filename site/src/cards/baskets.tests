@@ -48,15 +48,15 @@ fn grown(box: BoundingBox, margin: F64) -> BoundingBox {
 }
 
 // Every garment has a tag the second time, including the one that a sideways phone puts below.
-test "on a phone, there's a clear gap between any two labels on a card" {
+test "on a phone, there's a clear gap between any two marks on a card" {
   set_time_limit(2m)
   tab = junos_wash()
-  for labels_shown in [6, 10] {
+  for marks_shown in [6, 10] {
     for (width, height) in [(360, 640), (390, 800), (667, 375), (640, 360), (844, 390)] {
       tab.resize(width, height)
-      labels = boxes(tab, ".basket.owner-juno .mark")
-      expect labels.size == labels_shown and not tab.overflows_horizontally(css(".basket, .drying"))
-      for i, label in labels { expect are_apart([grown(label, 5.0)], labels[..i]) }
+      marks = boxes(tab, ".basket.owner-juno .mark")
+      expect marks.size == marks_shown and not tab.overflows_horizontally(css(".basket, .drying"))
+      for i, mark in marks { expect are_apart([grown(mark, 5.0)], marks[..i]) }
     }
 
     for id in 8..12 {

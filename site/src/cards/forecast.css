@@ -9,7 +9,7 @@ dt { font-size: 0.72rem; color: var(--faded-ink); }
 dd { margin: 0; border-radius: 1em; background: var(--force); color: #fff; font-size: 0.78rem; font-weight: 700; }
 .force-calm dd { color: var(--faded-ink); font-weight: 400; }
 
-/* The picture has a tag for each line's force, so a phone can do without this list. */
+/* The picture has a label for each line's force, so a phone can do without this list. */
 :global(.compact) dl { display: none; }
 
 :global(.sideways) h2, :global(.sideways) p { font-size: 0.73rem; line-height: 1.4; white-space: nowrap; }

@@ -10,19 +10,19 @@ test "the wind takes just the garments that it warned of" {
   wait_until(tab, "10:10")
   choose(tab, [0, 1, 4])
   expect tab.texts(css(".forecast header")) == ["The air is still"]
-  expect tab.count(css(".ripples, .warning")) == 0
+  expect tab.count(css(".ripples, .tag")) == 0
 
   wait_until(tab, "10:46")
   expect tab.texts(css(".forecast header")) == ["Wind in 9 s 2 pins short"]
   expect tab.texts(css(".forecast dd")) == ["Gust", "Breeze", "Calm"]
-  expect tab.texts(css(".wind-tag")) == ["‹ Gust", "‹ Breeze"] and tab.count(css(".ripples")) == 2
-  expect [0, 1, 4].map(id => tab.texts(css("#hung-{id} .warning")).join("")) == ["+1", "", "+1"]
+  expect tab.texts(css(".wind-label")) == ["‹ Gust", "‹ Breeze"] and tab.count(css(".ripples")) == 2
+  expect [0, 1, 4].map(id => tab.texts(css("#hung-{id} .tag")).join("")) == ["+1", "", "+1"]
   expect 710.0 < translation(tab, "#ripples-top") < 713.0
   expect tab.name_of(css("#garment-0")) == "Reel in Mrs. Okafor’s shirt, 1 pin short"
   expect tab.texts(css(".basket .wanted")) == ["+1", "+1"]
 
   tab.click("Add a pin")
-  expect tab.is_visible("1 pin short") and tab.count(css("#hung-4 .warning")) == 0
+  expect tab.is_visible("1 pin short") and tab.count(css("#hung-4 .tag")) == 0
 
   wait_until(tab, "11:32")
   expect tab.texts(css(".forecast header")) == ["Here it comes! All secure"]
@@ -41,10 +41,10 @@ test "a shirt on the back strand is tagged as soon as the wind is seen, and then
   choose(tab, [0])
   press_times(tab, "left", 10)
   wait_until(tab, "8:05")
-  expect tab.count(css(".warning")) == 0
+  expect tab.count(css(".tag")) == 0
   wait_until(tab, "8:07")
   expect tab.texts(css(".forecast header")) == ["Wind in 16 s 1 pin short"]
-  expect tab.texts(css("#hung-0 .warning")) == ["+1"]
+  expect tab.texts(css("#hung-0 .tag")) == ["+1"]
 
   // It hangs 300 from the far pulley, which takes the squall ten minutes.
   wait_until(tab, "9:09")

@@ -70,10 +70,10 @@ test "the hint doesn't send you for a shirt that you've flicked through a gust" 
   wait_until(tab, "11:28")
   press_times(tab, "right", 11)
   while tab.is_visible("Here it comes!") {
-    expect tab.texts(css("#hung-0 .warning")) == ["+1"] and advises(tab, :leave_be)
+    expect tab.texts(css("#hung-0 .tag")) == ["+1"] and advises(tab, :leave_be)
     wait(200ms)
   }
 
   expect clock(tab) == "11:38" and tab.count(css("#hung-0")) == 1
-  expect tab.count(css(".warning")) == 0
+  expect tab.count(css(".tag")) == 0
 }

@@ -41,7 +41,7 @@ pub view Ripples(gust: Gust, line: Line) {
       <path d={ripple(streak, game.now)}/>
     }
   </g>
-  <g class="wind-tag force-{@force.name}" transform="translate(736 {label_y(line)})">
+  <g class="wind-label force-{@force.name}" transform="translate(736 {label_y(line)})">
     <rect x="-46" y="-12" width="92" height="24" rx="12"/>
     <text y="5.5">"‹ {@force.label}"</text>
   </g>

@@ -9,7 +9,7 @@ with test_tabs
 fn wind_in_sight() -> BrowserTab {
   tab = start(weekday: "wednesday")
   wait_until(tab, "8:40")
-  expect tab.count(css(".wind-tag")) == 3
+  expect tab.count(css(".wind-label")) == 3
   tab
 }
 
@@ -18,7 +18,7 @@ test "the wind's label is clear of a sheet at the far end of its line" {
   tab = wind_in_sight()
   choose(tab, [0])
   press_times(tab, "right", 14)
-  expect are_apart(boxes(tab, ".wind-tag"), boxes(tab, ".hung"))
+  expect are_apart(boxes(tab, ".wind-label"), boxes(tab, ".hung"))
 }
 
 // A sheet reaches furthest down, and a sock's tag furthest toward the wall.
@@ -31,11 +31,11 @@ test "all the way round any line, laundry and its tags are clear of labels and o
     tab.press("a")
   }
 
-  expect tab.count(css(".warning")) == 2
+  expect tab.count(css(".tag")) == 2
   space = laundry_space(tab)
   for _ in 0..rope.length / 24 {
     tab.press("right")
-    expect are_apart(boxes(tab, ".wind-tag"), boxes(tab, ".hung")) and loads_are_clear(tab)
+    expect are_apart(boxes(tab, ".wind-label"), boxes(tab, ".hung")) and loads_are_clear(tab)
     expect boxes(tab, ".hung").all(it => is_within(it, space))
   }
 }

@@ -10,8 +10,8 @@
 
 .pin { fill: var(--wood); stroke: #5d3a17; stroke-width: 1.2; stroke-linejoin: round; }
 .missing-pin { fill: var(--alarm); stroke: #fff; stroke-width: 1.2; animation: blink 0.5s infinite alternate; }
-.warning rect { fill: var(--alarm); stroke: #fff; stroke-width: 2; }
-.warning text { fill: #fff; font-size: 16px; font-weight: 700; text-anchor: middle; }
+.tag rect { fill: var(--alarm); stroke: #fff; stroke-width: 2; }
+.tag text { fill: #fff; font-size: 16px; font-weight: 700; text-anchor: middle; }
 
 .dial { fill: var(--paper); }
 .progress { fill: none; stroke: var(--tone); stroke-width: 3.5; rotate: -90deg; }

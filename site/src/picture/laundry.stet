@@ -6,7 +6,7 @@ import ../rules/rope
 import ./cloth { Cloth }
 import ./dragging
 import ./gusts
-import ./labels { Spot }
+import ./markers { Spot }
 import ./layout { rope_y, x_of }
 
 // The back strand is further away, so what hangs there is drawn a little shorter.
@@ -20,7 +20,7 @@ pub view Hung(id: Int, item: Garment, hanging: Hanging) {
   live y = rope_y(hanging.line, hanging.position, game.load(hanging.line)).round_to(1)
   live exposed = game.exposure(item, hanging)
   live missing = game.today.yard.missing_pins(item)
-  live spots = labels.place(item.kind, hanging.position, game.load(hanging.line), @missing > 0)
+  live spots = markers.place(item.kind, hanging.position, game.load(hanging.line), @missing > 0)
 
   <g
     id="hung-{id}"
@@ -44,7 +44,7 @@ pub view Hung(id: Int, item: Garment, hanging: Hanging) {
         <Badge damp={item.percent_damp()} exposed={@exposed}/>
       </g>
     }
-    if @missing > 0 { <Warning missing={@missing} spot={@spots.tag}/> }
+    if @missing > 0 { <Tag missing={@missing} spot={@spots.tag}/> }
   </g>
 }
 
@@ -88,8 +88,8 @@ pub view Pin(x: F64, is_missing: Bool = false) {
   />
 }
 
-view Warning(missing: Int, spot: Spot) {
-  <g class="warning" transform="translate({spot.x} {spot.y})">
+view Tag(missing: Int, spot: Spot) {
+  <g class="tag" transform="translate({spot.x} {spot.y})">
     <rect x="-13" y="-10.5" width="26" height="21" rx="8"/><text y="5.5">"+{missing}"</text>
   </g>
 }

@@ -6,17 +6,17 @@ import ../rules/rope { Line }
 with test_tabs
 
 // The tags and badges that are inside what a selector matches.
-fn labels(tab: BrowserTab, selector: Str) -> List<BoundingBox> {
-  boxes(tab, "{selector} :is(.warning rect, .dial, .dry circle)")
+fn markers(tab: BrowserTab, selector: Str) -> List<BoundingBox> {
+  boxes(tab, "{selector} :is(.tag rect, .dial, .dry circle)")
 }
 
 fn cloth_of(tab: BrowserTab, id: Int) -> BoundingBox { tab.bounding_box(css("#hung-{id} .hem")) }
 
-// Whether a garment's labels touch it, and touch neither the other garment nor that one's labels.
-fn has_own_labels(tab: BrowserTab, id: Int, other: Int) -> Bool {
-  own = labels(tab, "#hung-{id}")
+// Whether a garment's markers touch it, and touch neither the other garment nor that one's markers.
+fn has_own_markers(tab: BrowserTab, id: Int, other: Int) -> Bool {
+  own = markers(tab, "#hung-{id}")
   cloth = cloth_of(tab, id)
-  are_apart(own, labels(tab, "#hung-{other}") + [cloth_of(tab, other)])
+  are_apart(own, markers(tab, "#hung-{other}") + [cloth_of(tab, other)])
     and own.all(it => it.overlaps(cloth))
 }
 
@@ -33,10 +33,10 @@ test "a sheet on a back strand keeps its tag and badge off the sheet above it" {
   press_times(tab, "left", 12)
   wait_until(tab, "8:45")
   expect across(tab, 0) == 228 and across(tab, 1) == 228
-  expect tab.count(css("#hung-0 .warning")) == 0 and tab.count(css("#hung-1 .warning")) == tags
+  expect tab.count(css("#hung-0 .tag")) == 0 and tab.count(css("#hung-1 .tag")) == tags
   expect tab.count(css("#hung-0.exposed-{if line == "Top" { "sun" } else { "shade" }}")) == 1
   expect tab.count(css("#hung-1.exposed-drip")) == 1
-  expect has_own_labels(tab, 1, 0) and has_own_labels(tab, 0, 1)
+  expect has_own_markers(tab, 1, 0) and has_own_markers(tab, 0, 1)
 }
 
 test "where two shirts pass on one line, each has its own tag and badge" {
@@ -48,14 +48,14 @@ test "where two shirts pass on one line, each has its own tag and badge" {
   press_times(tab, "right", 10)
   wait_until(tab, "8:30")
   expect across(tab, 0) == 324 and across(tab, 1) == 300
-  expect tab.texts(css(".warning")) == ["+1", "+1"] and tab.count(css(".exposed-sun .dial")) == 2
-  expect has_own_labels(tab, 0, 1) and has_own_labels(tab, 1, 0)
+  expect tab.texts(css(".tag")) == ["+1", "+1"] and tab.count(css(".exposed-sun .dial")) == 2
+  expect has_own_markers(tab, 0, 1) and has_own_markers(tab, 1, 0)
 }
 
-// Everywhere that a line's labels and its laundry go in a whole turn.
-data Sweep { labels: List<BoundingBox> = [], laundry: List<BoundingBox> = [] }
+// Everywhere that a line's markers and its laundry go in a whole turn.
+data Sweep { markers: List<BoundingBox> = [], laundry: List<BoundingBox> = [] }
 
-// Every garment has a tag here, so each has two labels. They come in the order that they're drawn.
+// Every garment has a tag here, so each has two markers. They come in the order that they're drawn.
 fn sweep(tab: BrowserTab, line: Line, ids: [Int]) -> Sweep {
   var found = Sweep {}
   axle = boxes(tab, "#line-{line.name} .axle")[0]
@@ -63,16 +63,16 @@ fn sweep(tab: BrowserTab, line: Line, ids: [Int]) -> Sweep {
   for _ in 0..rope.length / 24 {
     tab.press("right")
     cloths = boxes(tab, "#line-{line.name} .hem")
-    shown = labels(tab, "#line-{line.name}")
+    shown = markers(tab, "#line-{line.name}")
     expect shown.size == 2 * cloths.size and are_all_apart(shown)
-    for i, label in shown { expect label.overlaps(cloths[i / 2]) }
+    for i, marker in shown { expect marker.overlaps(cloths[i / 2]) }
 
     // The pointer can't reach the middle of something that's covered, as a back strand's may be.
     for id in ids.filter(it => cloth_of(tab, it).y < axle.y) {
-      for label in [".warning", "> g:has(> .dial)"] { tab.hover(css("#hung-{id} {label}")) }
+      for marker in [".tag", "> g:has(> .dial)"] { tab.hover(css("#hung-{id} {marker}")) }
     }
 
-    found.labels.extend(shown)
+    found.markers.extend(shown)
     found.laundry.extend(cloths + boxes(tab, "#line-{line.name} .missing-pin"))
   }
 
@@ -80,7 +80,7 @@ fn sweep(tab: BrowserTab, line: Line, ids: [Int]) -> Sweep {
 }
 
 // Between them the two days have every kind of garment, with a sheet on a full top line.
-test "wherever the lines are reeled, a label is on its own garment and clear of all the others" {
+test "wherever the lines are reeled, a marker is on its own garment and clear of all the others" {
   set_time_limit(5m)
   weekday = each("wednesday", "friday")
   hung: List<List<Int>> = if weekday == "friday" {
@@ -102,8 +102,8 @@ test "wherever the lines are reeled, a label is on its own garment and clear of 
   sweeps = Line.all.map(line => sweep(tab, line, hung[Int(line)]))
   for i, lower in sweeps {
     for upper in sweeps[..i] {
-      expect are_apart(lower.labels, upper.laundry + upper.labels)
-      expect are_apart(upper.labels, lower.laundry)
+      expect are_apart(lower.markers, upper.laundry + upper.markers)
+      expect are_apart(upper.markers, lower.laundry)
     }
   }
 }

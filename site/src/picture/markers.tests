@@ -9,10 +9,16 @@ fn Area.overlaps(self, other: Area) -> Bool {
   @left < other.right and other.left < @right and @top < other.bottom and other.top < @bottom
 }
 
-fn label_areas(kind: Kind, line: Line, position: Position, load: Int, has_tag: Bool) -> List<Area> {
+fn marker_areas(
+  kind: Kind,
+  line: Line,
+  position: Position,
+  load: Int,
+  has_tag: Bool,
+) -> List<Area> {
   x = F64(rope.covered(position, kind.width).middle())
   y = layout.rope_y(line, position, load)
-  Labels { badge, tag } = place(kind, position, load, has_tag)
+  Markers { badge, tag } = place(kind, position, load, has_tag)
   shown: List<(Spot, F64)> = if has_tag { [(badge, 13.0), (tag, 10.5)] } else { [(badge, 13.0)] }
   shown.map(((spot, half)) => Area {
     left: x + spot.x - 13.0,
@@ -41,7 +47,7 @@ fn everything(line: Line, position: Position) -> List<Area> {
     for load in 1..=washday_strength {
       areas.push(garment_area(kind, line, position, load))
       for has_tag in [false, true] {
-        areas.append(label_areas(kind, line, position, load, has_tag))
+        areas.append(marker_areas(kind, line, position, load, has_tag))
       }
     }
   }
@@ -70,18 +76,18 @@ fn columns(area: Area) -> List<Int> {
   List.filled_by(area.right.to_int_clamped(0, rope.span) - left + 1, i => left + i)
 }
 
-test "a label touches its own garment, and no other label on its line" {
+test "a marker touches its own garment, and no other marker on its line" {
   (kind, other) = (each(Kind.all), each(Kind.all))
   room = (Int(kind.width) + other.width) / 2
   for load in Int(kind.weight) + other.weight..=washday_strength {
-    tagged = List.filled_by(rope.length, at => label_areas(other, :top, at, load, true))
+    tagged = List.filled_by(rope.length, at => marker_areas(other, :top, at, load, true))
     for position in 0..rope.length {
-      own = label_areas(kind, :top, position, load, true)
+      own = marker_areas(kind, :top, position, load, true)
       expect own.all(it => it.overlaps(garment_area(kind, :top, position, load)))
       expect not own[0].overlaps(own[1])
       for distance in room..=rope.length - room {
         theirs = tagged[rope.reeled(position, distance)]
-        expect not own.any(label => theirs.any(it => it.overlaps(label)))
+        expect not own.any(marker => theirs.any(it => it.overlaps(marker)))
       }
     }
   }

@@ -1,13 +1,13 @@
-// A garment on a line, with its pins and the badge that says how it's drying.
+// A garment on a line, with its pins and its markers, and the water that drips from it.
 import ../game
-import ../rules/drying { Drip, Exposure }
+import ../rules/drying { Drip }
 import ../rules/garment { Garment, Hanging, Kind }
 import ../rules/rope
 import ./cloth { Cloth }
 import ./dragging
 import ./gusts
-import ./markers { Spot }
-import ./layout { rope_y, x_of }
+import ./layout { halo_above, halo_below, rope_y, x_of }
+import ./markers { Badge, Tag }
 
 // The back strand is further away, so what hangs there is drawn a little shorter.
 fn perspective(hanging: Hanging) -> F64 {
@@ -31,7 +31,14 @@ pub view Hung(id: Int, item: Garment, hanging: Hanging) {
   >
     height = cloth.height(item.kind)
     <g transform="skewY({slope(hanging)})">
-      <rect class="halo" x={-@width / 2.0} y="-16" width={@width} height={height + 24.0} rx="12"/>
+      <rect
+        class="halo"
+        x={-@width / 2.0}
+        y={-halo_above}
+        width={@width}
+        height={halo_above + height + halo_below}
+        rx="12"
+      />
       <Pinned
         item={item}
         hanging={hanging}
@@ -40,9 +47,7 @@ pub view Hung(id: Int, item: Garment, hanging: Hanging) {
       />
     </g>
     if game.phase != :morning {
-      <g transform="translate({@spots.badge.x} {@spots.badge.y})">
-        <Badge damp={item.percent_damp()} exposed={@exposed}/>
-      </g>
+      <Badge damp={item.percent_damp()} exposed={@exposed} spot={@spots.badge}/>
     }
     if @missing > 0 { <Tag missing={@missing} spot={@spots.tag}/> }
   </g>
@@ -86,28 +91,6 @@ pub view Pin(x: F64, is_missing: Bool = false) {
     class={if is_missing { "missing-pin" } else { "pin" }}
     d="M{x - 3.5} -11h2.5l1 5l1-5h2.5l-1 9l0.5 11h-6l0.5-11zm1 9h5"
   />
-}
-
-view Tag(missing: Int, spot: Spot) {
-  <g class="tag" transform="translate({spot.x} {spot.y})">
-    <rect x="-13" y="-10.5" width="26" height="21" rx="8"/><text y="5.5">"+{missing}"</text>
-  </g>
-}
-
-view Badge(damp: Int, exposed: Exposure) {
-  if damp == 0 {
-    <g class="dry"><circle r="13"/><path d="M-6 0l4 5l8-9"/></g>
-  } else {
-    <circle class="dial" r="13"/>
-    <circle class="progress" r="11" pathLength="100" stroke-dasharray="{100 - damp} 100"/>
-    <path class="symbol" d={symbol(exposed)}/>
-  }
-}
-
-table symbol(exposed: Exposure) -> Str {
-  :sun   => "M-3 0a3 3 0 0 1 6 0a3 3 0 0 1-6 0M0-7v1M0 7v-1M-7 0h1M7 0h-1M-5-5l1 1M5 5l-1-1M-5 5l1-1M5-5l-1 1"
-  :shade => "M-4 3a2.5 2.5 0 0 1 0-5a3.6 3.6 0 0 1 7 0a2.5 2.5 0 0 1 1 5z"
-  :drip  => "M0-6q4 5 4 7.5a4 4 0 0 1-8 0q0-2.5 4-7.5z"
 }
 
 pub view Trickle(drip: Drip) {

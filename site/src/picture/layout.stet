@@ -7,6 +7,10 @@ pub const height = 880.0
 pub const ground = 800.0
 pub const pulley_radius = 19.0
 
+// A garment's halo lights up behind it and takes its clicks. It reaches this far past the cloth.
+pub const halo_above = 16.0
+pub const halo_below = 8.0
+
 const near_pulley = 160.0
 const top_line = 190.0
 const storey = 205.0

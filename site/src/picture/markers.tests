@@ -1,5 +1,5 @@
 // These try every kind at every place on the rope, with every load. laundry.tests measures the
-// page.
+// page. The sizes are written out again here on purpose, so that they share no slip with the code.
 import ../rules/rope { Line }
 import ../rules/yard { washday_strength }
 

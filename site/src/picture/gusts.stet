@@ -1,6 +1,7 @@
 // What the wind looks like: its ripples, the flapping of laundry, and the flight of what's lost.
 import ../game
 import ../rules/garment { Garment, Hanging }
+import ../rules/neighbor { Neighbor }
 import ../rules/rope { Line }
 import ../rules/wind { Gust }
 import ../saved
@@ -30,6 +31,7 @@ pub fn flap(hanging: Hanging) -> F64 {
 
 pub view Ripples(gust: Gust, line: Line) {
   live force = gust.force_on(line)
+  live label_height = label_y(line)
 
   if @force == :calm { return }
   <g
@@ -41,7 +43,10 @@ pub view Ripples(gust: Gust, line: Line) {
       <path d={ripple(streak, game.now)}/>
     }
   </g>
-  <g class="wind-label force-{@force.name}" transform="translate(736 {label_y(line)})">
+  <g
+    class="wind-label force-{@force.name}"
+    transform="translate({layout.neighbors_x} {@label_height})"
+  >
     <rect x="-46" y="-12" width="92" height="24" rx="12"/>
     <text y="5.5">"‹ {@force.label}"</text>
   </g>
@@ -49,7 +54,10 @@ pub view Ripples(gust: Gust, line: Line) {
 
 // Laundry or a tag can be reeled to anywhere between the walls. So a line's label goes on the
 // neighbors' wall, in the gap between two windows that's nearest to its pulley.
-fn label_y(line: Line) -> Int { 179 + 232 * Int(line) }
+fn label_y(line: Line) -> Int {
+  gaps = Neighbor.all.map(layout.wall_below)
+  gaps.min_by(y => (F64(y) - y_of(line)).abs()) else panic("there are no neighbors")
+}
 
 // A wavy streak with a curl at its head.
 fn ripple(streak: Int, now: F64) -> Text {

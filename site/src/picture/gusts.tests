@@ -13,6 +13,9 @@ fn wind_in_sight() -> BrowserTab {
   tab
 }
 
+// These are halfway from the first, third and fifth sills to the windows below them.
+expect Line.all.map(label_y) == [179, 411, 643]
+
 test "the wind's label is clear of a sheet at the far end of its line" {
   set_time_limit(2m)
   tab = wind_in_sight()

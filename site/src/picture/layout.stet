@@ -1,4 +1,5 @@
 // Where things are in the picture of the courtyard.
+import ../rules/neighbor { Neighbor }
 import ../rules/rope { Line, Position }
 import ../rules/yard { washday_strength }
 
@@ -45,4 +46,20 @@ pub fn rope_y(line: Line, position: Position, load: Int) -> F64 {
 pub fn strand_at(y: F64) -> (Line, Bool) {
   line = Line.all.last_where(it => y >= y_of(it) - 50.0) else :top
   (line, (y - (y_of(line) - pulley_radius)).abs() > 12.0)
+}
+
+// The neighbors' windows go down the far wall, one above another, with their middles at this x.
+pub const neighbors_x = 736
+pub const window_height = 86
+pub const sill_height = 8
+const first_sill = 160
+const window_spacing = 116
+
+// Where a neighbor's window ends and its sill begins.
+pub fn sill_y(owner: Neighbor) -> Int { first_sill + window_spacing * Int(owner) }
+
+// The middle of the bare wall between a neighbor's sill and the next window down.
+pub fn wall_below(owner: Neighbor) -> Int {
+  bare = window_spacing - window_height - sill_height
+  sill_y(owner) + sill_height + bare / 2
 }

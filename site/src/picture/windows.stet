@@ -4,7 +4,7 @@ import ../rules/basket { Basket }
 import ../rules/neighbor { Neighbor }
 import ../rules/rope { Line }
 import ../rules/yard { Yard }
-import ./layout
+import ./layout { sill_height, window_height }
 import ./people { Hamper, Mood, Portrait, You }
 
 pub view YourWindow(line: Line) {
@@ -46,9 +46,9 @@ pub view NeighborsWindow(owner: Neighbor) {
     it.owner == owner and it.status(game.today.yard) != :expected
   })
 
-  <g id="window-{owner.name}" transform="translate(736 {160 + 116 * Int(owner)})">
-    <rect class="room lit" x="-38" y="-86" width="76" height="86"/>
-    <rect class="sill" x="-46" width="92" height="8" rx="2"/>
+  <g id="window-{owner.name}" transform="translate({layout.neighbors_x} {layout.sill_y(owner)})">
+    <rect class="room lit" x="-38" y={-window_height} width="76" height={window_height}/>
+    <rect class="sill" x="-46" width="92" height={sill_height} rx="2"/>
     if @basket is some(basket) {
       <Shutter x={-56} width={16}/>
       <Shutter x={40} width={16}/>
@@ -61,8 +61,12 @@ pub view NeighborsWindow(owner: Neighbor) {
 }
 
 view Shutter(x: Int, width: Int) {
-  <rect class="shutter" x={x} y="-84" width={width} height="83"/>
-  <path class="slats" d="M{x + width / 2} -77v72" stroke-width={width - 8}/>
+  <rect class="shutter" x={x} y={2 - window_height} width={width} height={window_height - 3}/>
+  <path
+    class="slats"
+    d="M{x + width / 2} {9 - window_height}v{window_height - 14}"
+    stroke-width={width - 8}
+  />
 }
 
 // A click on a neighbor takes the next wet garment from them, as its button in their card

@@ -20,6 +20,8 @@ pub fn full_lines() -> Day {
     if shown.yard.garments[id].kind != :sock { shown.touch(:add_pin) }
   }
 
+  // This is only for the look. The middle line was hung last, and its farthest sheet is bunched at
+  // the pulley. A nudge inward spreads that out, and still leaves the trousers at hand.
   shown.pull(-8)
   while shown.yard.tick < sun.at(11, 40) { shown.advance() }
   shown

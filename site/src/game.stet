@@ -1,14 +1,14 @@
 // The day that's being played, and the clock that drives it.
 import widgets/toasts
-import ./rules/day { Day, Refusal, TooWindy, Touch }
+import ./rules/day { Day, Touch }
 import ./rules/drying { Exposure }
 import ./rules/garment { Garment, Hanging, Kind }
 import ./rules/neighbor { Neighbor }
+import ./rules/refusal { Refusal, TooFewPins, TooHeavy, TooWindy }
 import ./rules/rope { Direction, Line }
 import ./rules/score { Score }
 import ./rules/showcase
 import ./rules/week { Weekday }
-import ./rules/yard { TooFewPins, TooHeavy }
 import ./saved
 
 // A garment that you choose is reeled this far in a second.

@@ -2,22 +2,14 @@
 import ./basket { Basket, Baskets, kinds_of, kinds_are_kept }
 import ./garment { Garment, Hanging, Kind }
 import ./neighbor { Neighbor }
+import ./refusal { Refusal, TooFewPins }
+import ./room { is_crowded, reeling_brings_room, way_to_room }
 import ./rope { Direction, Line }
 import ./sun
 import ./wind { Gusts }
-import ./yard { Strength, TooFewPins, TooHeavy, Yard, at_window, washday_strength }
+import ./yard { Strength, Yard, at_window, washday_strength }
 
 pub data Plan { pins: Size, baskets: Baskets, gusts: Gusts, strength: Strength = washday_strength }
-
-// Why a garment stays in its basket, or on the line that you wanted to move it from.
-pub type Refusal =
-  | too_heavy(TooHeavy)
-  | no_room(line: Line, kind: Kind)
-  | too_few_pins(TooFewPins)
-  | too_windy(TooWindy)
-
-// Why a garment can't be moved to a line in a gust. `pins` is how many it has.
-pub data TooWindy { line: Line, kind: Kind, needed: Int, pins: Int }
 
 type Purpose = hang | take_in | look
 
@@ -155,9 +147,12 @@ pub fn Day.choose(edit self, id: Int) {
   item = @yard.garments[id]
   match item.place {
     :basket => {
-      if @yard.overload(item, @line) is some(excess) { fail Refusal.too_heavy(excess) }
-      if @yard.shortage(item.kind, @line) is some(shortage) { fail Refusal.too_few_pins(shortage) }
-      distance = @way_to_room(item.kind, @line) else fail Refusal.no_room(@line, item.kind)
+      if refusal.too_heavy(@yard, item, @line) is some(why) { fail Refusal.too_heavy(why) }
+      if refusal.too_few_pins(@yard, item.kind, @line) is some(why) {
+        fail Refusal.too_few_pins(why)
+      }
+
+      distance = way_to_room(@yard, item.kind, @line) else fail Refusal.no_room(@line, item.kind)
       @errand = Errand { line: @line, distance, id, purpose: :hang }
     }
     :hung(hanging) => {
@@ -201,25 +196,6 @@ pub fn Day.hang_next(edit self, owner: Neighbor?) {
 
 fn is_offered(item: Garment, owner: Neighbor?) -> Bool {
   item.place == :basket and item.owner == (owner else item.owner)
-}
-
-// The least reeling that brings a wide enough gap to a line's window.
-fn Day.way_to_room(self, kind: Kind, line: Line) -> Int? {
-  claim if result is some(distance) {
-    @yard.has_room(kind, line, rope.reeled(at_window, -distance))
-      and distance.abs() <= rope.span
-      and is_crowded(@yard, kind, line, distance.abs())
-  } else {
-    is_crowded(@yard, kind, line, rope.span + 1)
-  }
-
-  for outward in 0..=rope.span {
-    for distance in [outward, -outward] {
-      if @yard.has_room(kind, line, rope.reeled(at_window, -distance)) { return distance }
-    }
-  }
-
-  none
 }
 
 // The garment that your hands would work on: the one that's on its way, or else the nearest.
@@ -327,21 +303,16 @@ pub fn Day.move(edit self, direction: Direction) {
 
   // The errand may have brought it in dry, or a gust may have kept it in its basket.
   item = @yard.garments[id]
-  pins = item.hanging()?.pins else return
-  if @yard.overload(item, line) is some(excess) { fail Refusal.too_heavy(excess) }
-  needed = @yard.least_pins(item.kind, line)
-  if pins < needed {
-    fail Refusal.too_windy(TooWindy { line, kind: item.kind, needed, pins })
-  }
+  if item.place is not :hung(_) { return }
+  if refusal.too_heavy(@yard, item, line) is some(why) { fail Refusal.too_heavy(why) }
+  if refusal.too_windy(@yard, item, line) is some(why) { fail Refusal.too_windy(why) }
+  distance = way_to_room(@yard, item.kind, line) else fail Refusal.no_room(line, item.kind)
 
-  distance = @way_to_room(item.kind, line) else fail Refusal.no_room(line, item.kind)
-  prove @yard.within_reach(id)?.line == @line
+  // Yard.move does nothing without room, so the prover is shown that the gap has come to the
+  // window.
   proof reeling_brings_room(@yard.garments, item.kind, line, distance)
   @reel(line, distance)
-  prove @yard.within_reach(id)?.line == @line
   prove @yard.has_room(item.kind, line, at_window)
-  prove @yard.can_bear(@yard.garments[id], line)
-  prove yard.would_hold(@yard, item.kind, line, pins)
   @yard.move(id, line)
   @line = line
   proof kinds_are_kept(old @yard.garments, @yard.garments)
@@ -360,7 +331,7 @@ pub fn Day.continue_errand(edit self, most: Size) {
   claim if old @errand is some(errand)
       and errand.purpose == :hang
       and @errand is none
-      and (old @yard).shortage((old @yard).garments[errand.id].kind, errand.line)
+      and refusal.too_few_pins(old @yard, (old @yard).garments[errand.id].kind, errand.line)
         is some(shortage) {
     @late_refusals == old @late_refusals + [shortage] and @yard.spare_pins == old @yard.spare_pins
   } else {
@@ -373,7 +344,7 @@ pub fn Day.continue_errand(edit self, most: Size) {
   if step != errand.distance {
     @errand = Errand { ..errand, distance: errand.distance - step }
   } else if errand.purpose == :hang {
-    match @yard.shortage(@yard.garments[errand.id].kind, errand.line) {
+    match refusal.too_few_pins(@yard, @yard.garments[errand.id].kind, errand.line) {
       some(shortage) => @late_refusals.push(shortage)
       none => @yard.hang(errand.id, errand.line)
     }
@@ -418,22 +389,6 @@ spec fn turned(before: Day, after: Day, line: Line) -> Int {
 // How far a line has still to be reeled for an errand.
 spec fn to_go(today: Day, line: Line) -> Int {
   if today.errand is some(errand) and errand.line == line { errand.distance } else { 0 }
-}
-
-// A gap goes round with its line, just as the laundry does.
-proof fn reeling_brings_room(garments: [Garment], kind: Kind, line: Line, distance: Int) {
-  require -rope.span <= distance <= rope.span
-  claim every item in garments {
-    item.reeled(line, distance).blocks(kind, line, at_window)
-      == item.blocks(kind, line, rope.reeled(at_window, -distance))
-  }
-}
-
-// Whether no reeling that's shorter than `limit`, either way, would make room at a line's window.
-spec fn is_crowded(laundry: Yard, kind: Kind, line: Line, limit: Int) -> Bool {
-  every distance in -rope.span..=rope.span {
-    distance.abs() >= limit or not laundry.has_room(kind, line, rope.reeled(at_window, -distance))
-  }
 }
 
 // A garment has gone to a line's window with its pins, and you with it. Only that line has turned,

@@ -1,3 +1,4 @@
+import ./refusal { TooHeavy, TooWindy }
 import ./washing { day_with, pass, positions }
 
 fn choose_all(edit day: Day) {

@@ -2,8 +2,8 @@
 import ./basket { Basket }
 import ./day { Day }
 import ./neighbor { Neighbor }
+import ./refusal { TooFewPins }
 import ./rope { Line }
-import ./yard { TooFewPins }
 
 // A pulley clicks each time that this much rope has run through it.
 const rope_per_click = 40

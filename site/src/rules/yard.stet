@@ -13,12 +13,6 @@ pub const reach = 45
 pub const washday_strength = 7
 pub type Strength = Int where it >= washday_strength
 
-// Why a line can't bear a garment. `spare` is how much more it can take.
-pub data TooHeavy { line: Line, kind: Kind, weight: Int, spare: Int }
-
-// Why a garment can't be hung in a gust.
-pub data TooFewPins { kind: Kind, needed: Int, spare: Int }
-
 pub type Yard {
   pub readonly garments: List<Garment>,
   pub readonly pin_count: Size,
@@ -79,11 +73,6 @@ pub fn Yard.can_bear(self, item: Garment, line: Line) -> Bool {
   @load(line) + item.weight() <= @strength
 }
 
-pub fn Yard.overload(self, item: Garment, line: Line) -> TooHeavy? {
-  if @can_bear(item, line) { return none }
-  TooHeavy { line, kind: item.kind, weight: item.weight(), spare: @strength - @load(line) }
-}
-
 pub fn Yard.has_room(self, kind: Kind, line: Line, position: Position) -> Bool {
   not @garments.any(it => it.blocks(kind, line, position))
 }
@@ -96,15 +85,6 @@ pub fn Yard.least_pins(self, kind: Kind, line: Line) -> Int {
 
   gust = @gust() else return 0
   if @tick < gust.arrives { 0 } else { wind.pins_needed(kind, gust.force_on(line)) }
-}
-
-pub fn Yard.shortage(self, kind: Kind, line: Line) -> TooFewPins? {
-  claim (result is none) == would_hold(self, kind, line, @spare_pins)
-  claim result is none
-    or result == TooFewPins { kind, needed: @least_pins(kind, line), spare: @spare_pins }
-
-  needed = @least_pins(kind, line)
-  if needed > @spare_pins { TooFewPins { kind, needed, spare: @spare_pins } } else { none }
 }
 
 // Hangs a garment from its basket at a line's window, with the pins that a gust on the lines calls
@@ -128,7 +108,7 @@ pub fn Yard.hang(edit self, id: Int, line: Line) {
 
   kind = @garments[id].kind
   if @garments[id].place != :basket or not @can_bear(@garments[id], line) { return }
-  if not @has_room(kind, line, at_window) or @shortage(kind, line) is not none { return }
+  if not @has_room(kind, line, at_window) or @least_pins(kind, line) > @spare_pins { return }
   pins = max(@least_pins(kind, line), min(@spare_pins, 1))
   @garments[id].place = :hung(Hanging { line, position: at_window, pins })
   @spare_pins -= pins

@@ -1,6 +1,7 @@
 // Tells of what happens, by a sound and sometimes a notice.
 import widgets/toasts
 import ./game
+import ./notices
 import ./rules/news { News }
 import ./saved
 import ./sound { Speakers }
@@ -28,10 +29,5 @@ pub view Announcer() {
 
 fn announce(happening: News) {
   if saved.has_sound { Speakers.play(happening) }
-  match happening {
-    :arrived(owner) => toasts.show("{owner.title} has a basket for you.", duration: 3s)
-    :returned(owner) => toasts.show("{owner.title}’s basket is done!", kind: :success, duration: 3s)
-    :refused(shortage) => game.explain(:too_few_pins(shortage))
-    else => return
-  }
+  notices.tell(happening)
 }

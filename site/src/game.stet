@@ -1,10 +1,9 @@
 // The day that's being played, and the clock that drives it.
-import widgets/toasts
+import ./notices
 import ./rules/day { Day, Touch }
 import ./rules/drying { Exposure }
-import ./rules/garment { Garment, Hanging, Kind }
+import ./rules/garment { Garment, Hanging }
 import ./rules/neighbor { Neighbor }
-import ./rules/refusal { Refusal, TooFewPins, TooHeavy, TooWindy }
 import ./rules/rope { Direction, Line }
 import ./rules/score { Score }
 import ./rules/showcase
@@ -80,38 +79,14 @@ pub fn resume() {
 
 pub fn choose(id: Int) {
   if @can_work {
-    @today.choose(id) catch refusal { explain(refusal) }
+    @today.choose(id) catch refusal { notices.explain(refusal) }
   }
 }
 
 pub fn hang_next(owner: Neighbor?) {
   if @can_work {
-    @today.hang_next(owner) catch refusal { explain(refusal) }
+    @today.hang_next(owner) catch refusal { notices.explain(refusal) }
   }
-}
-
-pub fn explain(refusal: Refusal) { toasts.show(reason(refusal), duration: 3s) }
-
-fn reason(refusal: Refusal) -> Text {
-  match refusal {
-    :too_heavy(TooHeavy { line, kind, weight, spare }) => {
-      weighs = if kind == :trousers { "weigh" } else { "weighs" }
-      "The {kind.name} {weighs} {weight}, and the {line.name} line can take {if spare == 0 { "no" } else { "{spare}" }} more."
-    }
-    :no_room(line, kind) => "The {line.name} line has no room for the {kind.name}."
-    :too_few_pins(TooFewPins { kind, needed, spare }) => {
-      are = if spare == 1 { "is" } else { "are" }
-      "The {needs(kind, needed)} in this wind, and {spare} {are} spare."
-    }
-    :too_windy(TooWindy { line, kind, needed, pins }) => {
-      has = if kind == :trousers { "have" } else { "has" }
-      "The {needs(kind, needed)} in the {line.name} line’s wind, and {has} {if pins == 0 { "none" } else { "{pins}" }}."
-    }
-  }
-}
-
-fn needs(kind: Kind, pins: Int) -> Text {
-  "{kind.name} {if kind == :trousers { "need" } else { "needs" }} {pins.with_noun("pin", "pins")}"
 }
 
 pub fn go_to(line: Line) {
@@ -128,7 +103,7 @@ pub fn touch(how: Touch) {
 
 pub fn move(direction: Direction) {
   if @can_work {
-    @today.move(direction) catch refusal { explain(refusal) }
+    @today.move(direction) catch refusal { notices.explain(refusal) }
   }
 }
 

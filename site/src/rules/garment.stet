@@ -13,6 +13,9 @@ pub table Kind | width: u8 | soaked: u16 | sail: u8 | weight: u8 | dripping_weig
   sheet        | 116       | 1200        | 10       | 3          | 5
 }
 
+// Whether English takes one such garment as plural.
+pub fn Kind.is_a_pair(self) -> Bool { self == :trousers }
+
 pub const most_pins = 4
 pub type Pins = Int where 0 <= it <= most_pins
 

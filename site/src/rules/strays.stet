@@ -63,6 +63,6 @@ pub fn sightings(lost: [Stray]) -> List<Text> {
 
 fn sighting(stray: Stray) -> Text {
   kind = stray.item.kind
-  subject = if kind == :trousers { "A pair of trousers" } else { "A {kind.name}" }
+  subject = if kind.is_a_pair() { "A pair of {kind.name}" } else { "A {kind.name}" }
   "{subject} is {stray.perch.whereabouts}."
 }

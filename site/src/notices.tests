@@ -1,3 +1,5 @@
+import ./rules/rope { Line }
+
 fn too_heavy(line: Line, kind: Kind, weight: Int, spare: Int) -> Text {
   reason(:too_heavy(TooHeavy { line, kind, weight, spare }))
 }

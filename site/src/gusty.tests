@@ -53,7 +53,7 @@ test "in a squall, a shirt that there are too few pins for stays in its basket" 
   choose(tab, [0, 4])
   expect pins_on(tab, 0) == 2 and pins_on(tab, 4) == 3
   choose(tab, [1])
-  expect tab.texts(css(".toast")) == ["The shirt needs 2 pins in this wind, and 1 is spare. ×"]
+  expect notices(tab) == ["The shirt needs 2 pins in this wind, and 1 is spare."]
   expect [0, 4].map(id => across(tab, id)) == [130, 60] and tab.count(css(".hung")) == 2
   choose(tab, [2])
   expect pins_on(tab, 2) == 1 and tab.is_visible("0 spare pins")
@@ -79,7 +79,7 @@ test "a shirt that's clicked just before a squall is refused if pins are short w
   choose(tab, [2, 3])
   for _ in 0..3 { tab.click("Add a pin") }
   choose_at_end_of(tab, "8:59", 0)
-  expect tab.texts(css(".toast")) == ["The shirt needs 2 pins in this wind, and 1 is spare. ×"]
+  expect notices(tab) == ["The shirt needs 2 pins in this wind, and 1 is spare."]
   expect tab.count(css("#hung-0")) == 0 and tab.is_visible("1 spare pin")
 }
 

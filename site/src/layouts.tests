@@ -1,7 +1,7 @@
 // How the page is laid out in each size of window.
 import test_tabs { BrowserTab, css, open_tab }
 import ./measuring { are_all_apart, are_apart, boxes, is_within, laundry_space, screen }
-import ./playing { choose, junos_wash, loads, press_times, start, wait_until }
+import ./playing { choose, junos_wash, loads, notices, press_times, start, wait_until }
 
 with test_tabs
 
@@ -105,10 +105,10 @@ test "on a laptop, three notices in a squall can all be read, and hide no line, 
   choose(tab, [0, 4])
   expect loads(tab)[0] == "4 of 7" and tab.is_visible("1 spare pin")
   choose(tab, [6, 5, 1])
-  expect tab.texts(css(".toast")) == [
-    "The shirt needs 2 pins in this wind, and 1 is spare. ×",
-    "The dress needs 3 pins in this wind, and 1 is spare. ×",
-    "The towel weighs 4, and the top line can take 3 more. ×",
+  expect notices(tab) == [
+    "The shirt needs 2 pins in this wind, and 1 is spare.",
+    "The dress needs 3 pins in this wind, and 1 is spare.",
+    "The towel weighs 4, and the top line can take 3 more.",
   ]
 
   for (width, height) in [

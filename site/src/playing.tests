@@ -23,6 +23,10 @@ pub fn start(
   tab
 }
 
+pub fn set_pace(tab: BrowserTab, pace: Str) {
+  for button in ["Pause and help", pace, "Carry on"] { tab.click(button) }
+}
+
 pub fn clock(tab: BrowserTab) -> Text { tab.texts(css("[role=timer] strong")).join("") }
 
 fn in_minutes(time: Str) -> Int {

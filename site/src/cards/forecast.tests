@@ -1,5 +1,5 @@
 import test_tabs { css }
-import ../playing { choose, press_times, start, translation, wait_until }
+import ../playing { choose, press_times, set_pace, start, translation, wait_until }
 
 with test_tabs
 
@@ -58,7 +58,7 @@ test "the seconds until the wind comes follow the pace" {
   wait_until(tab, "8:30")
   expect tab.attribute(css("progress"), "value") == "90" and tab.is_visible("Wind in 9 s")
   for (pace, forecast) in [("Gentle", "Wind in 15 s"), ("Brisk", "Wind in 6 s")] {
-    for button in ["Pause and help", pace, "Carry on"] { tab.click(button) }
+    set_pace(tab, pace)
     expect tab.is_visible(forecast)
   }
 }

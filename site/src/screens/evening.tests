@@ -1,5 +1,5 @@
 import test_tabs { BrowserTab, css, role, wait }
-import ../playing { choose, press_times, start, wait_until, wait_until_evening }
+import ../playing { choose, press_times, set_pace, start, wait_until, wait_until_evening }
 
 with test_tabs
 
@@ -62,7 +62,8 @@ test "the evening tells of a basket on time, a late one, and one that blew away"
 test "at sunset, laundry that's dry but still outside doesn't count" {
   set_time_limit(3m)
   tab = start()
-  for button in ["Pause and help", "Brisk", "Carry on", "Bottom"] { tab.click(button) }
+  set_pace(tab, "Brisk")
+  tab.click("Bottom")
   choose(tab, [0, 1, 2])
   wait_until(tab, "17:14")
   choose(tab, [0, 1])
@@ -92,7 +93,7 @@ test "the evening tells of one lost pair of trousers, and the day can be played 
 test "Friday's evening leads on to Saturday, whose own evening ends the week" {
   set_time_limit(3m)
   tab = start(weekday: "friday")
-  for button in ["Pause and help", "Brisk", "Carry on"] { tab.click(button) }
+  set_pace(tab, "Brisk")
   wait_until_evening(tab)
   tab.click("On to Saturday")
   wait_until_evening(tab)

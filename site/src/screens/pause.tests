@@ -1,6 +1,6 @@
 import test_tabs { BrowserTab, css, role, wait }
 import ../playing {
-  across, choose, clock, courtyard, open_with, press_times, start, wait_until, x_at,
+  across, choose, clock, courtyard, open_with, press_times, set_pace, start, wait_until, x_at,
 }
 
 with test_tabs
@@ -92,7 +92,7 @@ test "losing the focus before a day has begun pauses nothing" {
 
 test "the gentle pace takes thirty seconds over an hour" {
   tab = start()
-  for button in ["Pause and help", "Gentle", "Carry on"] { tab.click(button) }
+  set_pace(tab, "Gentle")
   wait(30500ms)
   expect clock(tab) == "9:00"
 }
@@ -101,7 +101,7 @@ test "the steady pace takes ninety seconds over five hours, and the brisk one ta
   set_time_limit(2m)
   (pace, duration) = each(("Steady", 90100ms), ("Brisk", 60100ms))
   tab = start()
-  for button in ["Pause and help", pace, "Carry on"] { tab.click(button) }
+  set_pace(tab, pace)
   wait(duration)
   expect clock(tab) == "13:00"
 }
